@@ -1,0 +1,47 @@
+// Helpers that let a test write a tray as a line of characters.
+//
+//     .  an empty position        s  a strong sample        t  an ordinary sample that needs B
+//     o  a blank                  f  a faint sample         p  a sample that keeps for 30 minutes
+//     A  standard A, and so on    m  an ordinary sample     g  a faint sample that needs B
+//
+// The samples need standard A unless it says otherwise. A vial takes 10 minutes.
+import ./tray { Tray }
+import ./vials { BlankCount, Method, Portions, Reach, Sample, Slot, TraySize }
+
+const symbols = ".oABsfmtpg"
+
+const meanings: List<Slot> = [
+  :empty, :blank, :standard(:a), :standard(:b),
+  :sample(1), :sample(2), :sample(3), :sample(4), :sample(5), :sample(6),
+]
+
+pub fn tray_of(
+  sketch: Str,
+  size: TraySize = 16,
+  reach: Reach = 3,
+  blanks_needed: BlankCount = 1,
+  portions: Portions = 99,
+) -> Tray {
+  var tray = Tray(size)
+  tray.method = Method { minutes_per_vial: 10, reach, blanks_needed }
+  tray.set_sample(1, Sample { name: "Strong", signal: :strong, portions })
+  tray.set_sample(2, Sample { name: "Faint", signal: :faint, portions })
+  tray.set_sample(3, Sample { name: "Middling", portions })
+  tray.set_sample(4, Sample { name: "Tempera", standard: :b, portions })
+  tray.set_sample(5, Sample { name: "Perishable", keeps_for: 30, portions })
+  tray.set_sample(6, Sample { name: "Glaze", signal: :faint, standard: :b, portions })
+  for at, symbol in sketch.bytes {
+    slot = meanings[symbols.bytes.find(symbol) else panic("unknown symbol")]
+    if slot != :empty { tray.insert(at, slot) }
+  }
+
+  tray
+}
+
+// The empty positions at the end are left off.
+pub fn sketch_of(slots: [Slot]) -> Text {
+  last = slots.find_last_where(slot => slot != :empty) else return ""
+  spell(slots[..last + 1].map(slot => meanings.find(slot) else panic("unknown slot")))
+}
+
+fn spell(indexes: [Int]) -> Text { indexes.map(index => "{Char(symbols[index])}").join("") }

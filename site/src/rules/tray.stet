@@ -1,0 +1,106 @@
+// A tray with its samples, and every way in which it can be changed.
+import ./vials { Method, Sample, Slot, TraySize, max_positions, min_positions }
+
+pub type Refusal = tray_full | no_portion_left | portions_in_use | positions_in_use
+
+// The instrument runs the slots in order, and passes over the empty ones. Positions count from 0
+// here, and from 1 on the page.
+pub type Tray {
+  pub readonly slots: List<Slot>,
+  pub readonly samples: Map<Int, Sample> = Map(),
+  pub method: Method = Method {},
+}
+  claim min_positions <= @slots.size <= max_positions
+  // No tray ever holds more portions of a sample than exist.
+  claim every id, sample in @samples {
+    @slots.count(slot => slot == :sample(id)) <= sample.portions
+  }
+  claim every slot in @slots {
+    if slot is :sample(id) { @samples.has(id) }
+  }
+
+pub fn Tray.new(size: TraySize) -> Tray { Tray { slots: List.filled(size, Slot.empty) } }
+
+// What the instrument measures, in order.
+pub fn Tray.vials(self) -> List<Slot> { @slots.filter(slot => slot != :empty) }
+
+pub fn Tray.loaded(self, id: Int) -> Int { @slots.count(slot => slot == :sample(id)) }
+
+pub fn Tray.portions_left(self, id: Int) -> Int {
+  sample = @samples.get(id) else return 0
+  sample.portions - @loaded(id)
+}
+
+pub fn Tray.sample_in(self, slot: Slot) -> read Sample? {
+  :sample(id) = slot else return none
+  @samples.get(id)
+}
+
+pub fn Tray.sample_at(self, at: Int) -> read Sample? { @sample_in(try @slots.get(at)) }
+
+// Loads a vial so that it runs just before whatever is at this position, and returns where it is.
+// Later vials shift along as far as the next gap. If there's none, earlier ones shift back.
+pub fn Tray.insert(edit self, at: Int, vial: Slot) -> ignorable Int {
+  require 0 <= at <= @slots.size and vial != :empty
+  claim if fails { identical(self, old self) }
+  claim identical(@samples, old @samples)
+  claim if succeeds { 0 <= result < @slots.size and @slots[result] == vial }
+  claim if succeeds {
+    every id: Int { @loaded(id) == old @loaded(id) + Int(vial == :sample(id)) }
+  }
+
+  if vial is :sample(id) and @portions_left(id) <= 0 { fail Refusal.no_portion_left }
+  (gap, landing) = if @slots[at..].find(:empty) is some(distance) {
+    (at + distance, at)
+  } else {
+    (@slots[..at].find_last_where(slot => slot == :empty) else fail Refusal.tray_full, at - 1)
+  }
+
+  @slots[gap] = vial
+  slide(edit @slots, gap, landing)
+  landing
+}
+
+// Moves a vial. If its new position is taken, the vials between the two shift to make room.
+pub fn Tray.move(edit self, from: Int, to: Int) {
+  require 0 <= from < @slots.size and 0 <= to < @slots.size
+  claim identical(@samples, old @samples)
+  claim is_permutation(@slots, old @slots) and @slots[to] == old @slots[from]
+
+  if @slots[to] == :empty { @slots.swap(from, to) } else { slide(edit @slots, from, to) }
+}
+
+fn slide(edit slots: List<Slot>, from: Int, to: Int) {
+  require 0 <= from < slots.size and 0 <= to < slots.size
+  claim is_permutation(slots, old slots) and slots[to] == old slots[from]
+
+  moved = slots.remove(from)
+  slots.insert(to, moved)
+}
+
+pub fn Tray.take_out(edit self, at: Int) { @slots[at] = :empty }
+
+pub fn Tray.unload(edit self) { @slots = List.filled(@slots.size, Slot.empty) }
+
+pub fn Tray.resize(edit self, size: TraySize) {
+  if size >= @slots.size {
+    @slots += List.filled(size - @slots.size, Slot.empty)
+  } else if @slots[size..].all(slot => slot == :empty) {
+    @slots.truncate(size)
+  } else {
+    fail Refusal.positions_in_use
+  }
+}
+
+pub fn Tray.next_sample_id(self) -> Int { (@samples.keys().max() else 0) + 1 }
+
+// Adds a sample, or replaces the one that has this id.
+pub fn Tray.set_sample(edit self, id: Int, sample: Sample) {
+  if sample.portions < @loaded(id) { fail Refusal.portions_in_use }
+  @samples[id] = sample
+}
+
+pub fn Tray.remove_sample(edit self, id: Int) {
+  while @slots.find(:sample(id)) is some(at) { @take_out(at) }
+  @samples.retain((other, _) => other != id)
+}
