@@ -1,0 +1,34 @@
+// The brief's rules, in the plainest words that the prover can read. None of this is built. The
+// code that does the work is proved to agree with it.
+import ./tray { Tray }
+import ./vials { Letter }
+
+// How many vials run from one position up to another, which isn't counted.
+pub spec fn distance(tray: Tray, from: Int, to: Int) -> Int {
+  tray.slots[from..to].count(slot => slot != :empty)
+}
+
+pub spec fn has_standard_before(tray: Tray, at: Int, letter: Letter) -> Bool {
+  any other in 0..at {
+    tray.slots[other] == :standard(letter) and distance(tray, other, at) <= tray.method.reach
+  }
+}
+
+pub spec fn has_standard_after(tray: Tray, at: Int, letter: Letter) -> Bool {
+  any other in at + 1..tray.slots.size {
+    tray.slots[other] == :standard(letter) and distance(tray, at, other) <= tray.method.reach
+  }
+}
+
+// Only real blanks count, and not empty positions, standards or other samples.
+pub spec fn is_washed_before(tray: Tray, at: Int) -> Bool {
+  every other in 0..at {
+    if tray.sample_at(other) is some(sample) and sample.signal == :strong {
+      tray.slots[other..at].count(slot => slot == :blank) >= tray.method.blanks_needed
+    }
+  }
+}
+
+pub spec fn is_reached_within(tray: Tray, at: Int, minutes: Int) -> Bool {
+  distance(tray, 0, at) * tray.method.minutes_per_vial <= minutes
+}

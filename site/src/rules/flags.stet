@@ -1,0 +1,114 @@
+// Finds everything that would spoil a sample's measurement.
+import ./definitions {
+  has_standard_after, has_standard_before, is_reached_within, is_washed_before,
+}
+import ./tray { Tray }
+import ./vials { Letter }
+
+pub type Problem = carryover | no_standard_before | no_standard_after | degraded
+
+// A problem with the sample at a position.
+pub data Flag { at: Int, problem: Problem }
+
+pub spec fn breaks_rule(tray: Tray, at: Int, problem: Problem) -> Bool {
+  sample = tray.sample_at(at) else return false
+  match problem {
+    :carryover => sample.signal == :faint and not is_washed_before(tray, at)
+    :no_standard_before => not has_standard_before(tray, at, sample.standard)
+    :no_standard_after => not has_standard_after(tray, at, sample.standard)
+    :degraded => sample.keeps_for is some(limit) and not is_reached_within(tray, at, limit)
+  }
+}
+
+// The flags are in run order.
+pub fn flags_of(tray: Tray) -> List<Flag> {
+  // Every broken rule is flagged, and nothing else is.
+  claim every flag: Flag { result.has(flag) == breaks_rule(tray, flag.at, flag.problem) }
+
+  var found = List<Flag>()
+  for at in 0..tray.slots.size {
+    invariant every flag: Flag {
+      found.has(flag) == (flag.at < at and breaks_rule(tray, flag.at, flag.problem))
+    }
+
+    found += flags_at(tray, at)
+  }
+
+  found
+}
+
+pub fn flags_at(tray: Tray, at: Int) -> List<Flag> {
+  claim every flag: Flag {
+    result.has(flag) == (flag.at == at and breaks_rule(tray, at, flag.problem))
+  }
+
+  Problem.all.filter(problem => has_problem(tray, at, problem)).map(problem => Flag { at, problem })
+}
+
+pub fn has_problem(tray: Tray, at: Int, problem: Problem) -> Bool {
+  claim result == breaks_rule(tray, at, problem)
+
+  sample = tray.sample_at(at) else return false
+  match problem {
+    :carryover => sample.signal == :faint and blanks_owed(tray, at) > 0
+    :no_standard_before => not is_covered_before(tray, at, sample.standard)
+    :no_standard_after => not is_covered_after(tray, at, sample.standard)
+    :degraded => sample.keeps_for is some(limit) and minutes_until(tray, at) > limit
+  }
+}
+
+pub fn vials_from(tray: Tray, from: Int, to: Int) -> Int {
+  tray.slots[from..to].count(slot => slot != :empty)
+}
+
+// How long after the run's start the instrument gets to a position.
+pub fn minutes_until(tray: Tray, at: Int) -> Int {
+  vials_from(tray, 0, at) * tray.method.minutes_per_vial
+}
+
+pub fn last_strong_before(tray: Tray, at: Int) -> Int? {
+  tray.slots[..at].find_last_where(slot => tray.sample_in(slot)?.signal == :strong)
+}
+
+// How many more blanks would have to run before a faint sample was safe at this position.
+pub fn blanks_owed(tray: Tray, at: Int) -> Int {
+  require 0 <= at <= tray.slots.size
+  claim result >= 0 and (result == 0) == is_washed_before(tray, at)
+
+  source = last_strong_before(tray, at) else return 0
+  max(tray.method.blanks_needed - tray.slots[source..at].count(slot => slot == :blank), 0)
+}
+
+// The nearest one, however far away it is.
+pub fn standard_before(tray: Tray, at: Int, letter: Letter) -> Int? {
+  tray.slots[..at].find_last_where(slot => slot == :standard(letter))
+}
+
+pub fn standard_after(tray: Tray, at: Int, letter: Letter) -> Int? {
+  at + 1 + (try tray.slots[at + 1..].find(:standard(letter)))
+}
+
+pub fn is_covered_before(tray: Tray, at: Int, letter: Letter) -> Bool {
+  require 0 <= at < tray.slots.size
+  claim result == has_standard_before(tray, at, letter)
+
+  nearest = standard_before(tray, at, letter) else return false
+  vials_from(tray, nearest, at) <= tray.method.reach
+}
+
+pub fn is_covered_after(tray: Tray, at: Int, letter: Letter) -> Bool {
+  require 0 <= at < tray.slots.size
+  claim result == has_standard_after(tray, at, letter)
+
+  nearest = standard_after(tray, at, letter) else return false
+  vials_from(tray, at, nearest) <= tray.method.reach
+}
+
+// The harm, from the analyst's side: if all that parts a faint sample from a strong one is a row of
+// empty positions, of any length, she's warned.
+pub proof fn a_gap_is_no_blank(tray: Tray, strong: Int, faint: Int) {
+  require 0 <= strong < faint < tray.slots.size
+  require tray.sample_at(strong)?.signal == :strong and tray.sample_at(faint)?.signal == :faint
+  require every at in strong + 1..faint { tray.slots[at] == :empty }
+  claim if flags_of(tray) returns found { found.has(Flag { at: faint, problem: :carryover }) }
+}
