@@ -1,0 +1,39 @@
+import icons { Icon }
+import ../bench
+import ../rules/flags { Flag }
+import ../words
+import ./vial { Vial }
+
+pub view FlagList() {
+  <section class="stack" aria-label="Flags">
+    <h2>"Flags"</h2>
+    if not bench.flags.is_empty() {
+      <ul>
+        for flag in bench.flags key (flag.at, flag.problem) { <FlagCard flag={flag}/> }
+      </ul>
+    } else if bench.tray.slots.any(slot => slot is :sample(_)) {
+      <div class="all-clear">
+        <Icon name={icons.shield_check}/>
+        <strong>"Nothing is flagged"</strong>
+        "Every loaded sample has its standards, is safe from carryover, and is reached in time."
+      </div>
+    } else {
+      <p class="muted">"Once a sample is loaded, anything that could spoil it shows here."</p>
+    }
+  </section>
+}
+
+view FlagCard(flag: Flag) {
+  slot = bench.tray.slots[flag.at]
+
+  <li class="flag">
+    <header>
+      <Vial tray={bench.tray} slot={slot}/>
+      <div>
+        <h3>{words.flag_title(flag)}</h3>
+        <small class="muted">{words.slot_name(bench.run, slot)}</small>
+      </div>
+    </header>
+    <p>{words.explain(bench.run, flag)}</p>
+  </li>
+}

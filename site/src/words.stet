@@ -1,0 +1,71 @@
+// How the page names things and explains them.
+import ./rules/flags { Flag }
+import ./rules/run { Run }
+import ./rules/vials { Letter, Slot }
+
+pub fn flag_title(flag: Flag) -> Text {
+  number = flag.at + 1
+  match flag.problem {
+    :carryover => "Carryover at {number}"
+    :no_standard_before => "Needs a standard before {number}"
+    :no_standard_after => "Needs a standard after {number}"
+    :degraded => "Reached too late at {number}"
+  }
+}
+
+pub fn duration(minutes: Int) -> Text {
+  match (minutes / 60, minutes % 60) {
+    (0, rest) => "{rest} min"
+    (hours, 0) => "{hours} h"
+    (hours, rest) => "{hours} h {rest} min"
+  }
+}
+
+pub fn standard_name(run: Run, letter: Letter) -> Text {
+  name = run.standard_names.get(letter) else return "Standard {letter.label}"
+  "Standard {letter.label} ({name})"
+}
+
+pub fn slot_name(run: Run, slot: Slot) -> Text {
+  match slot {
+    :empty => "Empty"
+    :blank => "Blank"
+    :standard(letter) => standard_name(run, letter)
+    :sample(id) => "S{id} {run.tray.samples.get(id)?.name else ""}"
+  }
+}
+
+pub fn explain(run: Run, flag: Flag) -> Text {
+  (tray, at) = (run.tray, flag.at)
+  sample = tray.sample_at(at) else panic("only samples are flagged")
+  standard = standard_name(run, sample.standard)
+  limit = "and the limit is {tray.method.reach}"
+  match flag.problem {
+    :carryover => explain_carryover(run, at)
+    :no_standard_before => match flags.standard_before(tray, at, sample.standard) {
+      some(other) => "{standard} is {flags.vials_from(tray, other, at)} vials earlier, {limit}."
+      none => "{standard} never runs before it."
+    }
+    :no_standard_after => match flags.standard_after(tray, at, sample.standard) {
+      some(other) => "{standard} is {flags.vials_from(tray, at, other)} vials later, {limit}."
+      none => "{standard} never runs after it."
+    }
+    :degraded => {
+      keeps_for = duration(sample.keeps_for else panic("only a sample with a limit degrades"))
+      "It keeps for {keeps_for}, but is reached after {duration(flags.minutes_until(tray, at))}."
+    }
+  }
+}
+
+fn explain_carryover(run: Run, at: Int) -> Text {
+  source = flags.last_strong_before(run.tray, at) else panic("carryover has a source")
+  between = run.tray.slots[source..at]
+  blanks = match between.count(slot => slot == :blank) {
+    0 => "no blank"
+    count => "only {count} of {run.tray.method.blanks_needed} blanks"
+  }
+
+  name = slot_name(run, run.tray.slots[source])
+  reminder = if between.has(:empty) { " An empty position isn't a blank." } else { "" }
+  "It's faint, and follows the strong {name} with {blanks} between.{reminder}"
+}
