@@ -1,7 +1,66 @@
-// The run that's open.
+// The run that's open, and the position that's selected in it. Every change goes through here, so
+// that it can be undone.
+import extra/undo
+import widgets/toasts
 import ./example { example_run }
 import ./rules/flags { flags_of }
+import ./rules/run { Run }
+import ./rules/tray { Refusal, Tray }
+import ./rules/vials { Slot }
+import ./words
 
 pub var run = example_run()
+var history = undo.History<Run>.new(max_steps: 200)
+var chosen: Int? = none
+
 pub live tray = @run.tray
 pub live flags = flags_of(@tray)
+pub live can_undo = @history.can_undo()
+pub live can_redo = @history.can_redo()
+
+// Where the next vial goes. Until she picks a position, that's just after the last vial.
+pub live cursor = min(@chosen else @tray.end(), @tray.slots.size - 1)
+
+pub fn select(at: Int) { @chosen = at.floor_mod(@tray.slots.size) }
+
+// Makes one step of the history. If the closure fails, nothing changes.
+pub fn change(make: fn(edit Run) fails Refusal) fails Refusal {
+  var next = copy @run
+  make(edit next)
+  if next == @run { return }
+  @history.record(@run)
+  @run = next
+}
+
+pub fn change_tray(make: fn(edit Tray) fails Refusal) fails Refusal {
+  var next = copy @tray
+  make(edit next)
+  change(it => it.set_tray(next))
+}
+
+pub fn tell(refusal: Refusal) { toasts.show(words.refusal_reason(refusal)) }
+
+pub fn load(vial: Slot, at: Int) {
+  var landing = at
+  change_tray(it => landing = it.insert(at, vial)) catch refusal { return tell(refusal) }
+  @chosen = landing + 1
+}
+
+pub fn move(from: Int, to: Int) {
+  if @tray.slots[from] == :empty or not (0 <= to < @tray.slots.size) { return }
+  change_tray(it => it.move(from, to)) catch refusal { return tell(refusal) }
+  @chosen = to
+}
+
+pub fn take_out(at: Int) {
+  change_tray(it => it.take_out(at)) catch refusal { tell(refusal) }
+}
+
+pub fn unload() {
+  change_tray(it => it.unload()) catch refusal { return tell(refusal) }
+  @chosen = none
+}
+
+pub fn step_back() { @history.undo(edit @run) }
+
+pub fn step_forward() { @history.redo(edit @run) }

@@ -1,7 +1,24 @@
 // How the page names things and explains them.
 import ./rules/flags { Flag }
 import ./rules/run { Run }
+import ./rules/tray { Refusal, Tray }
 import ./rules/vials { Letter, Slot }
+
+pub table refusal_reason(refusal: Refusal) -> Str {
+  :tray_full        => "The tray is full. Take a vial out, or use a larger tray."
+  :no_portion_left  => "Every portion of that sample is already loaded."
+  :portions_in_use  => "More portions than that are loaded. Take some out of the tray first."
+  :positions_in_use => "There are vials beyond that position. Move them or take them out first."
+}
+
+pub fn totals(tray: Tray) -> Text {
+  loaded = tray.samples.count((id, _) => tray.loaded(id) > 0)
+  [
+    "{tray.vials().size} of {tray.slots.size} positions",
+    "{loaded} of {tray.samples.size.with_noun("sample", "samples")}",
+    duration(flags.minutes_until(tray, tray.slots.size)),
+  ].join(" · ")
+}
 
 pub fn flag_title(flag: Flag) -> Text {
   number = flag.at + 1

@@ -9,3 +9,13 @@ pub type Run {
 }
 
 pub fn Run.new(title: Str, take tray: Tray) -> Run { Run { title, tray } }
+
+pub fn Run.set_tray(edit self, take tray: Tray) { @tray = tray }
+
+// The standards that are worth offering: the first, and any that's named, needed or loaded.
+pub fn Run.letters_in_use(self) -> List<Letter> {
+  Letter.all.filter(letter => {
+    is_needed = @tray.samples.any((_, sample) => sample.standard == letter)
+    letter == :a or is_needed or @standard_names.has(letter) or @tray.slots.has(:standard(letter))
+  })
+}

@@ -24,6 +24,12 @@ pub fn Tray.new(size: TraySize) -> Tray { Tray { slots: List.filled(size, Slot.e
 // What the instrument measures, in order.
 pub fn Tray.vials(self) -> List<Slot> { @slots.filter(slot => slot != :empty) }
 
+// The position just after the last vial.
+pub fn Tray.end(self) -> Int {
+  last = @slots.find_last_where(slot => slot != :empty) else return 0
+  last + 1
+}
+
 pub fn Tray.loaded(self, id: Int) -> Int { @slots.count(slot => slot == :sample(id)) }
 
 pub fn Tray.portions_left(self, id: Int) -> Int {

@@ -1,0 +1,33 @@
+import icons { Icon }
+import ../bench
+import ../words
+
+pub view Masthead() {
+  <header>
+    <hgroup>
+      <p class="eyebrow">"Pigment Sample Tray"</p>
+      <h1>{bench.run.title}</h1>
+      <p class="totals muted">{words.totals(bench.tray)}</p>
+    </hgroup>
+    <div class="buttons no-print">
+      <button
+        class="ghost icon"
+        aria-label="Undo"
+        data-tip="Undo"
+        disabled={not bench.can_undo}
+        on.click={bench.step_back()}
+      >
+        <Icon name={icons.undo_2}/>
+      </button>
+      <button
+        class="ghost icon"
+        aria-label="Redo"
+        data-tip="Redo"
+        disabled={not bench.can_redo}
+        on.click={bench.step_forward()}
+      >
+        <Icon name={icons.redo_2}/>
+      </button>
+    </div>
+  </header>
+}

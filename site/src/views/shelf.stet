@@ -1,0 +1,50 @@
+import ../bench
+import ../rules/vials { Slot }
+import ../words
+import ./vial { Vial }
+
+// Everything that can be loaded.
+pub view Shelf() {
+  <section class="shelf stack" aria-label="Shelf">
+    <h2>"Shelf"</h2>
+    <p class="hint">"Click a vial to load it at position {bench.cursor + 1}."</p>
+    <div class="controls">
+      <Control vial={:blank} caption="Blank"/>
+      for letter in bench.run.letters_in_use() {
+        <Control
+          vial={:standard(letter)}
+          caption={bench.run.standard_names.get(letter) else "Standard"}
+        />
+      }
+    </div>
+    <div class="samples">
+      for id, sample in bench.tray.samples key id {
+        left = bench.tray.portions_left(id)
+        <Source vial={:sample(id)} class="sample" disabled={left == 0}>
+          <span>
+            {sample.name}
+            <small>
+              "{sample.signal.label} · needs {sample.standard.label} · {left} of {sample.portions} left"
+            </small>
+          </span>
+        </Source>
+      }
+    </div>
+  </section>
+}
+
+view Control(vial: Slot, caption: Str) {
+  <Source vial={vial} class="control"><small>{caption}</small></Source>
+}
+
+view Source(vial: Slot, children: view(), ...button) {
+  <button
+    class="plain"
+    aria-label="Load {words.slot_name(bench.run, vial)}"
+    on.click={bench.load(vial, bench.cursor)}
+    ...
+  >
+    <Vial tray={bench.tray} slot={vial}/>
+    children()
+  </button>
+}
