@@ -3,6 +3,7 @@
 import extra/undo
 import widgets/toasts
 import ./example { example_run }
+import ./rules/fixes { Insertion }
 import ./rules/flags { flags_of }
 import ./rules/run { Run }
 import ./rules/tray { Refusal, Tray }
@@ -54,6 +55,10 @@ pub fn move(from: Int, to: Int) {
 
 pub fn take_out(at: Int) {
   change_tray(it => it.take_out(at)) catch refusal { tell(refusal) }
+}
+
+pub fn insert(insertion: Insertion) {
+  change_tray(it => insertion.apply(edit it)) catch refusal { tell(refusal) }
 }
 
 pub fn unload() {

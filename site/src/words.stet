@@ -1,4 +1,5 @@
 // How the page names things and explains them.
+import ./rules/fixes { Fix, Insertion }
 import ./rules/flags { Flag }
 import ./rules/run { Run }
 import ./rules/tray { Refusal, Tray }
@@ -85,4 +86,23 @@ fn explain_carryover(run: Run, at: Int) -> Text {
   name = slot_name(run, run.tray.slots[source])
   reminder = if between.has(:empty) { " An empty position isn't a blank." } else { "" }
   "It's faint, and follows the strong {name} with {blanks} between.{reminder}"
+}
+
+pub fn instruction(tray: Tray, insertion: Insertion) -> Text {
+  what = match insertion.vial {
+    :standard(letter) => "{letter.label}"
+    else => if insertion.count == 1 { "a blank" } else { "{insertion.count} blanks" }
+  }
+
+  match tray.slots.get(insertion.at) {
+    none => "Add {what} at the end"
+    some(:empty) if insertion.count == 1 => "Put {what} in {insertion.at + 1}"
+    some(:empty) => "Insert {what} at {insertion.at + 1}"
+    else => "Insert {what} before {insertion.at + 1}"
+  }
+}
+
+pub fn effect(fix: Fix) -> Text {
+  cleared = "Clears {fix.clears.with_noun("flag", "flags")}"
+  if fix.raises == 0 { cleared } else { "{cleared}, but raises {fix.raises}" }
 }

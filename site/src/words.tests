@@ -18,3 +18,9 @@ test "too few blanks are counted" {
   expect explanations(tray_of("AsofA", blanks_needed: 3))
     == ["It's faint, and follows the strong S1 Strong with only 1 of 3 blanks between."]
 }
+
+test "a fix that costs something says so" {
+  fix = Fix { insertion: Insertion { at: 2, vial: :blank, count: 2 }, clears: 1, raises: 2 }
+  expect instruction(tray_of("AsfA"), fix.insertion) == "Insert 2 blanks before 3"
+  expect effect(fix) == "Clears 1 flag, but raises 2"
+}

@@ -45,3 +45,24 @@ pub fn sketch_of(slots: [Slot]) -> Text {
 }
 
 fn spell(indexes: [Int]) -> Text { indexes.map(index => "{Char(symbols[index])}").join("") }
+
+type SymbolIndex = Int where 0 <= it < 10
+type ShortReach = Int where 1 <= it <= 6
+type Spare = Int where 0 <= it <= 30
+
+// A tray for a test to generate. `spare` is how many empty positions follow the sketch.
+pub data AnyTray {
+  sketch: List<SymbolIndex>,
+  spare: Spare,
+  reach: ShortReach,
+  blanks_needed: BlankCount,
+} where sketch.size <= 12
+
+pub fn AnyTray.build(self, size: TraySize? = none) -> Tray {
+  tray_of(
+    spell(@sketch.map(index => Int(index))),
+    size else max(@sketch.size + @spare, 8),
+    @reach,
+    @blanks_needed,
+  )
+}

@@ -24,6 +24,8 @@ pub fn Tray.new(size: TraySize) -> Tray { Tray { slots: List.filled(size, Slot.e
 // What the instrument measures, in order.
 pub fn Tray.vials(self) -> List<Slot> { @slots.filter(slot => slot != :empty) }
 
+pub fn Tray.sample_vials(self) -> List<Slot> { @slots.filter(slot => slot is :sample(_)) }
+
 // The position just after the last vial.
 pub fn Tray.end(self) -> Int {
   last = @slots.find_last_where(slot => slot != :empty) else return 0

@@ -42,6 +42,9 @@ pub data Sample {
 // What one position of the tray holds. Anything but `empty` is a vial.
 pub type Slot = empty | blank | standard(Letter) | sample(Int)
 
+// A vial that checks the instrument, and uses up no paint.
+pub type Control = Slot where it is :blank | :standard(_)
+
 pub data Method {
   minutes_per_vial: VialMinutes = 20,
   // How many vials away a sample's standard may be. The very next vial is 1 away.

@@ -1,4 +1,5 @@
 ul { display: grid; gap: 0.6rem; margin: 0; padding: 0; list-style: none; }
+@media (width >= 40rem) { ul { max-height: clamp(30rem, 100dvh - 15rem, 44rem); overflow-y: auto; } }
 
 .flag {
   display: grid;
@@ -11,6 +12,7 @@ ul { display: grid; gap: 0.6rem; margin: 0; padding: 0; list-style: none; }
 .flag header { display: flex; align-items: center; gap: 0.6rem; line-height: 1.2; }
 .flag h3 { margin: 0; color: var(--alarm); font: 700 0.9rem var(--font-sans); }
 .flag p { margin: 0; font-size: 0.85rem; line-height: 1.35; }
+.flag footer { display: flex; flex-wrap: wrap; align-items: center; gap: 0.3rem 0.6rem; }
 
 .all-clear {
   display: grid;

@@ -1,11 +1,12 @@
 import icons { Icon }
 import ../bench
+import ../rules/fixes { fix_for }
 import ../rules/flags { Flag }
 import ../words
 import ./vial { Vial }
 
 pub view FlagList() {
-  <section class="stack" aria-label="Flags">
+  <section class="stack" aria-label="Flags" tabindex="-1">
     <h2>"Flags"</h2>
     if not bench.flags.is_empty() {
       <ul>
@@ -35,5 +36,23 @@ view FlagCard(flag: Flag) {
       </div>
     </header>
     <p>{words.explain(bench.run, flag)}</p>
+    if flag.problem != :degraded { <Remedy flag={flag}/> }
   </li>
+}
+
+view Remedy(flag: Flag) {
+  live found = fix_for(bench.tray, flag)
+
+  <footer>
+    if @found is some(fix) {
+      // The next flag's button slides under the pointer, so a double click's second half is
+      // ignored.
+      <button class="small" on.click={if event.click_count < 2 { bench.insert(fix.insertion) }}>
+        {words.instruction(bench.tray, fix.insertion)}
+      </button>
+      <small class="effect muted">{words.effect(fix)}</small>
+    } else {
+      <small class="muted">"There's no room on the tray to mend this."</small>
+    }
+  </footer>
 }

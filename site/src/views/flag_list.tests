@@ -1,0 +1,22 @@
+import test_tabs { css, open_tab }
+import ../steps { flag_titles, order }
+
+with test_tabs
+
+test "each suggested insertion does what it says" {
+  tab = open_tab("/")
+  expect tab.texts(css(".effect"))
+    == ["Clears 1 flag", "Clears 3 flags", "Clears 3 flags", "Clears 3 flags"]
+  tab.click("Put a blank in 4")
+  expect flag_titles(tab).size == 4
+  tab.click(css(".flag:first-child button", text: "Insert B before 14"))
+  expect order(tab) == "o A S1 o S2 S3 A o B S5 S4 S4 o B C S6 S7 C"
+  expect flag_titles(tab) == ["Reached too late at 17"]
+}
+
+test "on a full tray, nothing is suggested in place of a sample" {
+  tab = open_tab("/")
+  for _ in 0..8 { tab.click("Load Blank") }
+  expect tab.count(css(".effect")) == 0
+  expect tab.count(css(".flag small", text: "There's no room on the tray to mend this.")) == 4
+}
