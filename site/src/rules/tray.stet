@@ -22,9 +22,17 @@ pub type Tray {
 pub fn Tray.new(size: TraySize) -> Tray { Tray { slots: List.filled(size, Slot.empty) } }
 
 // What the instrument measures, in order.
-pub fn Tray.vials(self) -> List<Slot> { @slots.filter(slot => slot != :empty) }
+pub fn Tray.vials(self) -> List<Slot> {
+  claim every id: Int { result.count(slot => slot == :sample(id)) == @loaded(id) }
 
-pub fn Tray.sample_vials(self) -> List<Slot> { @slots.filter(slot => slot is :sample(_)) }
+  @slots.filter(slot => slot != :empty)
+}
+
+pub fn Tray.sample_vials(self) -> List<Slot> {
+  claim every id: Int { result.count(slot => slot == :sample(id)) == @loaded(id) }
+
+  @slots.filter(slot => slot is :sample(_))
+}
 
 // The position just after the last vial.
 pub fn Tray.end(self) -> Int {
@@ -78,7 +86,7 @@ pub fn Tray.move(edit self, from: Int, to: Int) {
   if @slots[to] == :empty { @slots.swap(from, to) } else { slide(edit @slots, from, to) }
 }
 
-fn slide(edit slots: List<Slot>, from: Int, to: Int) {
+pub fn slide(edit slots: List<Slot>, from: Int, to: Int) {
   require 0 <= from < slots.size and 0 <= to < slots.size
   claim is_permutation(slots, old slots) and slots[to] == old slots[from]
 
@@ -89,6 +97,21 @@ fn slide(edit slots: List<Slot>, from: Int, to: Int) {
 pub fn Tray.take_out(edit self, at: Int) { @slots[at] = :empty }
 
 pub fn Tray.unload(edit self) { @slots = List.filled(@slots.size, Slot.empty) }
+
+// Puts these vials in the first positions, in place of all that was loaded.
+pub fn Tray.refill(edit self, vials: [Slot]) {
+  claim identical(@samples, old @samples)
+  claim if succeeds {
+    every id: Int { @loaded(id) == vials.count(slot => slot == :sample(id)) }
+  }
+
+  if vials.size > @slots.size { fail Refusal.tray_full }
+  slots = vials + List.filled(@slots.size - vials.size, Slot.empty)
+  are_known = slots.all(slot => slot is not :sample(_) or @sample_in(slot) is not none)
+  are_in_stock = @samples.all((id, it) => slots.count(slot => slot == :sample(id)) <= it.portions)
+  if not (are_known and are_in_stock) { fail Refusal.no_portion_left }
+  @slots = slots
+}
 
 pub fn Tray.resize(edit self, size: TraySize) {
   if size >= @slots.size {

@@ -1,0 +1,106 @@
+// Suggests a layout for the whole tray. The search is a quick one, and may miss a shorter layout.
+import ./tray { Tray, slide }
+import ./vials { Slot }
+import ./weave { count_of, weave }
+
+pub type Approach = keep_order | reorder
+
+// Each round tries every sample in every other place.
+const search_rounds = 3
+
+// One vial of each sample that has a portion, but isn't on the tray.
+pub fn waiting_vials(tray: Tray) -> List<Slot> {
+  waiting = tray.samples.keys().filter(id => tray.loaded(id) == 0 and tray.portions_left(id) > 0)
+  waiting.map(id => Slot.sample(id))
+}
+
+// The tray with every blank and standard that it needs, and with the `extra` vials loaded too. If
+// that won't fit there's no plan, rather than one that leaves a sample out.
+pub fn plan_for(tray: Tray, approach: Approach, extra: [Slot] = []) -> Tray? {
+  claim if result is some(plan) {
+    identical(plan.samples, tray.samples)
+      and every id: Int { plan.loaded(id) == tray.loaded(id) + count_of(extra, id) }
+  }
+
+  sequence = match approach {
+    :keep_order => tray.vials() + extra
+    :reorder => best_order(tray, tray.sample_vials() + extra)
+  }
+
+  prove every id: Int {
+    count_of(sequence, id) == tray.loaded(id) + count_of(extra, id)
+  }
+
+  var plan = copy tray
+  plan.refill(best_weave(tray, sequence)) catch _ { return none }
+  plan
+}
+
+// The vials that don't fit, then the samples that are late, and then the length of the run.
+type Cost = (Int, Int, Int)
+
+fn cost(tray: Tray, vials: [Slot]) -> Cost {
+  var late = 0
+  for turn, vial in vials {
+    if turn * tray.method.minutes_per_vial > deadline(tray, vial) { late += 1 }
+  }
+
+  (max(vials.size - tray.slots.size, 0), late, vials.size)
+}
+
+fn deadline(tray: Tray, vial: Slot) -> Int {
+  if tray.sample_in(vial)?.keeps_for is some(minutes) { minutes } else { Int.max_value() }
+}
+
+fn best_weave(tray: Tray, sequence: [Slot]) -> List<Slot> {
+  (tidy, thrifty) = (weave(tray, sequence, :tidy), weave(tray, sequence, :thrifty))
+  if cost(tray, thrifty) < cost(tray, tidy) { thrifty } else { tidy }
+}
+
+fn cost_of_order(tray: Tray, order: [Slot]) -> Cost { cost(tray, best_weave(tray, order)) }
+
+// Starts from the present order, from groups that share a standard, or from the most perishable
+// samples, whichever is best.
+fn best_order(tray: Tray, take samples: List<Slot>) -> List<Slot> {
+  claim is_permutation(result, old samples)
+
+  grouped = samples.sorted_by(vial => group_of(tray, vial))
+  urgent = grouped.sorted_by(vial => deadline(tray, vial))
+  improved(tray, cheaper(tray, cheaper(tray, grouped, urgent), samples))
+}
+
+// Within a group the faint samples come first, where they need no blank.
+fn group_of(tray: Tray, vial: Slot) -> (Int, Int) {
+  sample = tray.sample_in(vial) else return (0, 0)
+  (Int(sample.standard), Int(sample.signal))
+}
+
+fn cheaper(tray: Tray, take a: List<Slot>, take b: List<Slot>) -> List<Slot> {
+  if cost_of_order(tray, b) < cost_of_order(tray, a) { b } else { a }
+}
+
+fn improved(tray: Tray, take order: List<Slot>) -> List<Slot> {
+  claim is_permutation(result, old order)
+
+  for _ in 0..search_rounds {
+    before = cost_of_order(tray, order)
+    for from in 0..order.size { order = with_best_move(tray, order, from) }
+    if cost_of_order(tray, order) == before { break }
+  }
+
+  order
+}
+
+fn with_best_move(tray: Tray, order: List<Slot>, from: Int) -> List<Slot> {
+  claim is_permutation(result, order)
+
+  var best = copy order, least = cost_of_order(tray, order)
+  for to in 0..order.size {
+    var moved = copy order
+    slide(edit moved, from, to)
+    moved_cost = cost_of_order(tray, moved)
+    if moved_cost < least { (best, least) = (moved, moved_cost) }
+  }
+
+  best
+}

@@ -1,0 +1,42 @@
+import ./flags { flags_of }
+import ./sketches { AnyTray, sketch_of, tray_of }
+
+fn planned(tray: Tray, approach: Approach) -> Text? {
+  plan_for(tray, approach).map(plan => sketch_of(plan.slots))
+}
+
+test "keeping the order only adds vials and closes gaps" {
+  expect planned(tray_of("oAs..fm"), :keep_order) == "oAsofAmA"
+}
+
+test "reordering saves a blank by running the faint sample first" {
+  expect planned(tray_of("AsofA"), :reorder) == "AfsA"
+}
+
+test "reordering brings a perishable sample forward" {
+  expect planned(tray_of("BtttBApA"), :reorder) == "ApABtttB"
+  expect planned(tray_of("AfffpA", reach: 4), :reorder) == "ApfffA"
+}
+
+test "a sample that can't be reached in time stays on the tray, and stays flagged" {
+  plan = plan_for(tray_of("pppp", reach: 4), :reorder) else panic("it fits")
+  expect sketch_of(plan.slots) == "AppppA" and flags_of(plan).map(flag => flag.at) == [4]
+}
+
+test "there's no plan if the samples can't all fit" {
+  expect planned(tray_of("mmmmmm", size: 8), each(Approach.keep_order, Approach.reorder)) is none
+}
+
+test "a sample waits only if it has a portion and isn't loaded" {
+  expect sketch_of(waiting_vials(tray_of("sfm"))) == "tpg"
+  expect waiting_vials(tray_of("", portions: 0)).is_empty()
+}
+
+test "given room there's always a plan, and only lateness can be left" (drawn: AnyTray) {
+  tray = drawn.build(size: 72)
+  for approach in Approach.all {
+    plan = plan_for(tray, approach) else panic("there's room")
+    expect flags_of(plan).all(flag => flag.problem == :degraded)
+    if approach == :reorder and tray.loaded(5) <= 2 { expect flags_of(plan).is_empty() }
+  }
+}
