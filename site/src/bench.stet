@@ -61,6 +61,11 @@ pub fn insert(insertion: Insertion) {
   change_tray(it => insertion.apply(edit it)) catch refusal { tell(refusal) }
 }
 
+pub fn adopt(plan: Tray) {
+  change(it => it.set_tray(plan)) catch refusal { return tell(refusal) }
+  @chosen = none
+}
+
 pub fn unload() {
   change_tray(it => it.unload()) catch refusal { return tell(refusal) }
   @chosen = none

@@ -21,6 +21,14 @@ pub fn totals(tray: Tray) -> Text {
   ].join(" · ")
 }
 
+pub fn makeup(tray: Tray) -> Text {
+  [
+    tray.sample_vials().size.with_noun("sample vial", "sample vials"),
+    tray.slots.count(slot => slot is :standard(_)).with_noun("standard", "standards"),
+    tray.slots.count(slot => slot == :blank).with_noun("blank", "blanks"),
+  ].join(", ")
+}
+
 pub fn flag_title(flag: Flag) -> Text {
   number = flag.at + 1
   match flag.problem {

@@ -3,14 +3,31 @@ import ../bench
 import ../rules/fixes { fix_for }
 import ../rules/flags { Flag }
 import ../words
+import ./plan_dialog { PlanDialog }
 import ./vial { Vial }
 
 pub view FlagList() {
+  var is_planning = false
+
   <section class="stack" aria-label="Flags" tabindex="-1">
-    <h2>"Flags"</h2>
+    <div class="row">
+      <h2>
+        if bench.flags.is_empty() { "Flags" } else { {bench.flags.size.with_noun("flag", "flags")} }
+      </h2>
+      <button
+        class="primary end"
+        disabled={bench.tray.samples.is_empty()}
+        on.click={@is_planning = true}
+      >
+        <Icon name={icons.wand_sparkles}/>"Suggest a plan"
+      </button>
+    </div>
+    if @is_planning { <PlanDialog on.close={@is_planning = false}/> }
     if not bench.flags.is_empty() {
       <ul>
-        for flag in bench.flags key (flag.at, flag.problem) { <FlagCard flag={flag}/> }
+        for flag in bench.flags key (flag.at, flag.problem) {
+          <FlagCard flag={flag} on.plan={@is_planning = true}/>
+        }
       </ul>
     } else if bench.tray.slots.any(slot => slot is :sample(_)) {
       <div class="all-clear">
@@ -24,7 +41,7 @@ pub view FlagList() {
   </section>
 }
 
-view FlagCard(flag: Flag) {
+view FlagCard(flag: Flag, on.plan) {
   slot = bench.tray.slots[flag.at]
 
   <li class="flag">
@@ -36,7 +53,11 @@ view FlagCard(flag: Flag) {
       </div>
     </header>
     <p>{words.explain(bench.run, flag)}</p>
-    if flag.problem != :degraded { <Remedy flag={flag}/> }
+    if flag.problem == :degraded {
+      <footer><button class="small" on.click={on.plan()}>"Find a better order"</button></footer>
+    } else {
+      <Remedy flag={flag}/>
+    }
   </li>
 }
 

@@ -13,7 +13,7 @@
   user-select: none;
 }
 .control { flex-direction: column; gap: 0.3rem; padding: 0.5rem 0.1rem 0.35rem; overflow-wrap: anywhere; }
-.sample { gap: 0.6rem; padding: 0.35rem 0.5rem; font-weight: 600; text-align: start; overflow-wrap: anywhere; }
+.sample { justify-content: start; gap: 0.6rem; padding: 0.35rem 0.5rem; font-weight: 600; text-align: start; overflow-wrap: anywhere; }
 .control:hover, .sample:enabled:hover { border-color: var(--brass); }
 .sample:disabled { border-color: transparent; background: none; font-weight: 400; opacity: 1; }
 small { display: block; color: var(--muted-foreground); font-size: 0.75rem; font-weight: 400; }

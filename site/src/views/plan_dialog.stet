@@ -1,0 +1,80 @@
+import widgets/dialog { Dialog }
+import ../bench
+import ../rules/flags { flags_of, minutes_until }
+import ../rules/plans { Approach, plan_for, waiting_vials }
+import ../rules/tray { Tray }
+import ../rules/vials { Slot }
+import ../words
+import ./disc { Disc }
+import ./vial { Vial }
+
+// Shows two ways to mend the whole tray. Nothing changes until one is chosen.
+pub view PlanDialog(on.close) {
+  var loads_waiting = bench.tray.sample_vials().is_empty()
+  live waiting = waiting_vials(bench.tray)
+  live extra: List<Slot> = if @loads_waiting { @waiting } else { [] }
+
+  <Dialog class="plans" aria-label="Suggested plans" on.close={on.close()}>
+    <h2>"Suggested plans"</h2>
+    <p class="hint">
+      "Now: {words.makeup(bench.tray)}. A plan keeps every sample vial, and closes any gaps."
+    </p>
+    if not @waiting.is_empty() {
+      <label>
+        <input type="checkbox" checked={edit @loads_waiting}/>
+        "Also load one portion of the {@waiting.size.with_noun("sample", "samples")} still on the shelf"
+      </label>
+    }
+    <div class="choices">
+      <Choice approach={:keep_order} extra={@extra} title="Keep my order" on.use={on.close()}>
+        "Only inserts blanks and standards."
+      </Choice>
+      <Choice approach={:reorder} extra={@extra} title="Reorder" on.use={on.close()}>
+        "Moves samples, and lays out blanks and standards afresh."
+      </Choice>
+    </div>
+    <footer><button autofocus on.click={on.close()}>"Cancel"</button></footer>
+  </Dialog>
+}
+
+view Choice(approach: Approach, extra: [Slot], title: Str, children: view(), on.use) {
+  live found = plan_for(bench.tray, approach, extra)
+
+  <article class="choice {approach.name}">
+    <h3>{title}</h3>
+    <p class="hint">children()</p>
+    if @found is some(plan) {
+      <Preview plan={plan}/>
+      <p class="makeup">{words.makeup(plan)}</p>
+      <button
+        class.primary={flags_of(plan).is_empty()}
+        aria-label="Use this plan: {title}"
+        disabled={plan == bench.tray}
+        on.click={
+          bench.adopt(plan)
+          on.use()
+        }
+      >
+        if plan == bench.tray { "This is the tray as it stands" } else { "Use this plan" }
+      </button>
+    } else {
+      <p class="no-plan">
+        "No layout was found that fits {bench.tray.slots.size} positions. Use a larger tray, or choose which samples wait for another run."
+      </p>
+    }
+  </article>
+}
+
+view Preview(plan: Tray) {
+  left = flags_of(plan)
+
+  <Disc tray={plan}>
+    view well(at) { <Vial tray={plan} slot={plan.slots[at]}/> }
+    <strong>{words.duration(minutes_until(plan, plan.slots.size))}</strong>
+    if left.is_empty() { <b class="left success">"No flags"</b> }
+    for flag in left[..min(left.size, 3)] key (flag.at, flag.problem) {
+      <b class="left danger">{words.flag_title(flag)}</b>
+    }
+    if left.size > 3 { <b class="left danger">"and {left.size - 3} more"</b> }
+  </Disc>
+}
