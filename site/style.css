@@ -19,3 +19,7 @@ h2 { margin: 0; font: 600 1.3rem var(--font-heading); }
 .page { display: grid; grid-template-columns: minmax(0, 1fr); gap: 0.7rem; max-width: 88rem; margin-inline: auto; padding: 1rem clamp(1rem, 3vw, 2.5rem) 3rem; }
 .hint { margin: 0; color: var(--muted-foreground); font-size: 0.85rem; }
 .eyebrow { color: light-dark(#7d6120, #d6b874); font-size: 0.72rem; font-weight: 700; letter-spacing: 0.12em; text-transform: uppercase; }
+.named { display: inline-flex; align-items: center; gap: 0.6rem; }
+
+.setup { display: grid; gap: 2rem; grid-template-columns: minmax(0, 1fr); align-items: start; }
+@media (width >= 70rem) { .setup { grid-template-columns: minmax(0, 1fr) 24rem; } }

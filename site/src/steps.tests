@@ -1,5 +1,5 @@
 // Steps and questions that the page tests share. Positions count from 1, as they do on the page.
-import test_tabs { BrowserTab, css }
+import test_tabs { BrowserTab, css, role }
 
 pub const example_order = "o A S1 . S2 S3 A o B S5 S4 S4 o C S6 S7 C"
 
@@ -19,3 +19,15 @@ pub fn order(tab: BrowserTab) -> Text {
 }
 
 pub fn flag_titles(tab: BrowserTab) -> List<Text> { tab.texts(css(".flag h3")) }
+
+pub fn go_to(tab: BrowserTab, stage: Str) { tab.click(role(:tab, stage)) }
+
+pub fn enter(tab: BrowserTab, field: Str, text: Str) {
+  tab.type(field, text)
+  tab.press("enter")
+}
+
+// One column of the table that's showing, counting from 1.
+pub fn cells(tab: BrowserTab, column: Int) -> List<Text> {
+  tab.texts(css("tbody tr > :nth-child({column})"))
+}

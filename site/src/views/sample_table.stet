@@ -1,0 +1,109 @@
+import fields
+import icons { Icon }
+import extra/data_table { actions_column, column }
+import widgets/dialog
+import ../bench
+import ../rules/vials { Sample, Signal }
+import ../words
+import ./sample_form { SampleForm }
+import ./vial { Vial }
+
+pub data SampleRow {
+  id: Int,
+  name: Text,
+  signal: Signal,
+  standard: Text,
+  loaded: Int,
+  portions: Int,
+  keeps_for: Int?,
+}
+
+pub SampleRow is fields.Fields
+
+fn row_of(id: Int, sample: Sample) -> SampleRow {
+  SampleRow {
+    id,
+    name: sample.name,
+    signal: sample.signal,
+    standard: words.standard_name(bench.run, sample.standard),
+    loaded: bench.tray.loaded(id),
+    portions: sample.portions,
+    keeps_for: sample.keeps_for.map(minutes => Int(minutes)),
+  }
+}
+
+action remove(row: SampleRow) {
+  skip if running
+
+  vials = row.loaded.with_noun("vial", "vials")
+  detail = if row.loaded == 0 { "" } else { "This also takes {vials} out of the tray." }
+  if await dialog.confirm("Remove {row.name}?", detail, accept: "Remove", is_destructive: true) {
+    bench.change_tray(it => it.remove_sample(row.id)) catch refusal { bench.tell(refusal) }
+  }
+}
+
+pub view SampleTable() {
+  var is_adding = false
+  var editing: Int? = none
+  live columns = [
+    column("name", "Sample", cell_class: "wrap"),
+    column("signal", "Signal"),
+    column("standard", "Checked against", cell_class: "wrap"),
+    column("loaded", "Portions loaded"),
+    column("keeps_for", "Keeps for"),
+    actions_column("Actions", width: 96),
+  ]
+  live rows = bench.tray.samples.map((id, sample) => row_of(id, sample))
+  live table = data_table.table(@rows, row => "{row.id}", @columns, is_paged: false)
+
+  <section class="samples stack" tabindex="-1">
+    <div class="row">
+      <h2>"Paint samples"</h2>
+      <button class="primary end" on.click={@is_adding = true}>
+        <Icon name={icons.plus}/>"Add a sample"
+      </button>
+    </div>
+    <data_table.Table
+      table={@table}
+      label="Paint samples"
+      empty="There are no samples yet. Add one to begin."
+    >
+      view cell(row, field) {
+        match field {
+          "name" => <span class="named">
+            <Vial tray={bench.tray} slot={:sample(row.id)}/>{row.name}
+          </span>
+          "signal" => "{row.signal.label}"
+          "loaded" => "{row.loaded} of {row.portions}"
+          "keeps_for" => if row.keeps_for is some(minutes) {
+            {words.duration(minutes)}
+          } else {
+            "Stable"
+          }
+          "actions" => <RowButtons row={row} on.edit={@editing = row.id}/>
+          else => "{row.standard}"
+        }
+      }
+    </data_table.Table>
+    if @is_adding {
+      <SampleForm id={none} sample={Sample { name: "" }} on.close={@is_adding = false}/>
+    }
+    if @editing is some(id) and bench.tray.samples.get(id) is some(sample) {
+      <SampleForm key={id} id={id} sample={sample} on.close={@editing = none}/>
+    }
+  </section>
+}
+
+view RowButtons(row: SampleRow, on.edit) {
+  <button class="ghost icon small" aria-label="Edit S{row.id}" data-tip="Edit" on.click={on.edit()}>
+    <Icon name={icons.pencil}/>
+  </button>
+  <button
+    class="ghost icon small"
+    aria-label="Remove S{row.id}"
+    data-tip="Remove"
+    on.click={remove(row)}
+  >
+    <Icon name={icons.trash_2}/>
+  </button>
+}
