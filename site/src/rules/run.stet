@@ -1,16 +1,38 @@
 // Everything that the page knows about one run of the instrument.
-import ./tray { Tray }
+import ./results { Reading, Readings }
+import ./tray { Refusal, Tray }
 import ./vials { Letter }
 
 pub type Run {
   pub title: Text,
   pub standard_names: Map<Letter, Text> = Map(),
   pub readonly tray: Tray,
+  pub readonly readings: Readings = Map(),
 }
 
 pub fn Run.new(title: Str, take tray: Tray) -> Run { Run { title, tray } }
 
-pub fn Run.set_tray(edit self, take tray: Tray) { @tray = tray }
+// Readings go by position, so a change to the tray would pin them on the wrong vials.
+pub fn Run.is_locked(self) -> Bool { not @readings.is_empty() }
+
+pub fn Run.set_tray(edit self, take tray: Tray) {
+  claim if (old @readings).size > 0 { identical(self, old self) }
+
+  if @is_locked() { fail Refusal.locked }
+  @tray = tray
+}
+
+// A reading of none takes back the one that was there.
+pub fn Run.record(edit self, at: Int, reading: Reading?) {
+  if reading is some(outcome) { @readings[at] = outcome } else { _ = @readings.swap_remove(at) }
+}
+
+pub fn Run.clear_readings(edit self) { @readings.clear() }
+
+// The positions of the blanks and standards that have no reading yet.
+pub fn Run.unread(self) -> List<Int> {
+  @tray.positions().filter(at => @tray.slots[at] is :blank | :standard(_) and not @readings.has(at))
+}
 
 pub fn Run.name_standard(edit self, letter: Letter, name: Str) {
   if name.is_empty() {

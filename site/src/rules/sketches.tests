@@ -5,6 +5,7 @@
 //     A  standard A, and so on    m  an ordinary sample     g  a faint sample that needs B
 //
 // The samples need standard A unless it says otherwise. A vial takes 10 minutes.
+import ./results { Readings }
 import ./tray { Tray }
 import ./vials { BlankCount, Method, Portions, Reach, Sample, Slot, TraySize }
 
@@ -65,4 +66,15 @@ pub fn AnyTray.build(self, size: TraySize? = none) -> Tray {
     @reach,
     @blanks_needed,
   )
+}
+
+// Lines up under a sketch, with "+" for a vial that passed and "x" for one that failed.
+pub fn readings_of(marks: Str) -> Readings {
+  var readings: Readings = Map()
+  for at, mark in marks.bytes {
+    if mark == '+' { readings[at] = :passed }
+    if mark == 'x' { readings[at] = :failed }
+  }
+
+  readings
 }

@@ -1,7 +1,7 @@
 // A tray with its samples, and every way in which it can be changed.
 import ./vials { Method, Sample, Slot, TraySize, max_positions, min_positions }
 
-pub type Refusal = tray_full | no_portion_left | portions_in_use | positions_in_use
+pub type Refusal = tray_full | no_portion_left | portions_in_use | positions_in_use | locked
 
 // The instrument runs the slots in order, and passes over the empty ones. Positions count from 0
 // here, and from 1 on the page.
@@ -20,6 +20,12 @@ pub type Tray {
   }
 
 pub fn Tray.new(size: TraySize) -> Tray { Tray { slots: List.filled(size, Slot.empty) } }
+
+pub fn Tray.positions(self) -> List<Int> {
+  claim every at: Int { result.has(at) == (0 <= at < @slots.size) }
+
+  List.filled_by(@slots.size, at => at)
+}
 
 // What the instrument measures, in order.
 pub fn Tray.vials(self) -> List<Slot> {

@@ -1,0 +1,111 @@
+// Works out which results can be relied on, once the standards and the blanks have been read.
+import ./definitions { distance }
+import ./flags { Problem, breaks_rule, has_problem, standard_after, standard_before }
+import ./tray { Tray }
+import ./vials { Letter }
+
+// A blank passes if it's clean.
+pub type Reading = passed | failed
+
+// By position. A vial that hasn't been read yet has no entry.
+pub type Readings = Map<Int, Reading>
+
+pub table Verdict | label: Str {
+  doubtful        | "In doubt"
+  waiting         | "Waiting"
+  trusted         | "Trusted"
+}
+
+// This is none for a position that has no sample.
+pub fn verdict_at(tray: Tray, readings: Readings, at: Int) -> Verdict? {
+  claim (result is none) == (tray.sample_at(at) is none)
+
+  // A result is in doubt just when it was flagged, or a failure reaches it.
+  spec was_flagged = any problem: Problem { breaks_rule(tray, at, problem) }
+  spec is_reached = any other in 0..tray.slots.size { casts_doubt(tray, readings, other, at) }
+  claim (result == :doubtful) == (was_flagged or is_reached)
+
+  // The harm would be to trust a result that no standard vouches for.
+  claim if result == :trusted and tray.sample_at(at) is some(sample) {
+    is_vouched_for(tray, readings, at, sample.standard)
+  }
+
+  sample = try tray.sample_at(at)
+  if Problem.all.any(problem => has_problem(tray, at, problem)) { return :doubtful }
+  if culprits(tray, readings, at).first() is not none { return :doubtful }
+  before = standard_before(tray, at, sample.standard)
+  after = standard_after(tray, at, sample.standard)
+  blank = tray.slots[..at].find_last_where(slot => slot == :blank)
+  is_clean = sample.signal != :faint or blank is none or has_passed(readings, blank)
+  if is_clean and has_passed(readings, before) and has_passed(readings, after) {
+    :trusted
+  } else {
+    :waiting
+  }
+}
+
+fn has_passed(readings: Readings, position: Int?) -> Bool {
+  position is some(at) and readings.get(at) == :passed
+}
+
+// The positions of the failed standards and blanks that put this result in doubt.
+pub fn culprits(tray: Tray, readings: Readings, at: Int) -> List<Int> {
+  claim every other: Int {
+    result.has(other) == (0 <= other < tray.slots.size and casts_doubt(tray, readings, other, at))
+  }
+
+  tray.positions().filter(other => is_culprit(tray, readings, other, at))
+}
+
+pub fn is_culprit(tray: Tray, readings: Readings, other: Int, at: Int) -> Bool {
+  require 0 <= other < tray.slots.size
+  claim result == casts_doubt(tray, readings, other, at)
+
+  sample = tray.sample_at(at) else return false
+  vial = tray.slots[other]
+  matters = match vial {
+    :standard(letter) => letter == sample.standard
+    :blank => sample.signal == :faint and other < at
+    else => false
+  }
+
+  if not matters or readings.get(other) != :failed { return false }
+  for between in min(other, at) + 1..max(other, at) {
+    if tray.slots[between] == vial and readings.get(between) == :passed { return false }
+  }
+
+  true
+}
+
+// Nobody knows when a drift began or ended, so a failed standard's doubt spreads both ways, as far
+// as the same standard's next pass. A dirty blank's spreads forward, and only to faint samples.
+spec fn casts_doubt(tray: Tray, readings: Readings, failure: Int, at: Int) -> Bool {
+  sample = tray.sample_at(at) else return false
+  vial = tray.slots[failure]
+  is_dirty_blank = vial == :blank and failure < at and sample.signal == :faint
+  is_shielded = any between in 0..tray.slots.size {
+    (failure < between < at or at < between < failure)
+      and tray.slots[between] == vial
+      and readings.get(between) == :passed
+  }
+
+  readings.get(failure) == :failed
+    and (vial == :standard(sample.standard) or is_dirty_blank)
+    and not is_shielded
+}
+
+spec fn is_vouched_for(tray: Tray, readings: Readings, at: Int, letter: Letter) -> Bool {
+  passed_before = any other in 0..at {
+    tray.slots[other] == :standard(letter)
+      and readings.get(other) == :passed
+      and distance(tray, other, at) <= tray.method.reach
+  }
+
+  passed_after = any other in at + 1..tray.slots.size {
+    tray.slots[other] == :standard(letter)
+      and readings.get(other) == :passed
+      and distance(tray, at, other) <= tray.method.reach
+  }
+
+  passed_before and passed_after
+}
