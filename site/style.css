@@ -4,7 +4,7 @@
 
 :root {
   --font-heading: "Iowan Old Style", "Palatino Linotype", Palatino, Georgia, "Liberation Serif", serif;
-  --paper: light-dark(#f8f4ec, #191715);
+  --background: light-dark(#f8f4ec, #191715);
   --plate: light-dark(#e7dfd0, #35312c);
   --sheen: light-dark(#fbf8f1, #47423b);
   --hole: light-dark(#cfc5b2, #1d1b18);
@@ -13,13 +13,36 @@
   --safe: light-dark(#23694a, #7fd2a6);
 }
 
-html, body { background: var(--paper); }
+main { padding-top: 0.6rem; }
 h2 { margin: 0; font: 600 1.3rem var(--font-heading); }
 
 .page { display: grid; grid-template-columns: minmax(0, 1fr); gap: 0.7rem; max-width: 88rem; margin-inline: auto; padding: 1rem clamp(1rem, 3vw, 2.5rem) 3rem; }
 .hint { margin: 0; color: var(--muted-foreground); font-size: 0.85rem; }
 .eyebrow { color: light-dark(#7d6120, #d6b874); font-size: 0.72rem; font-weight: 700; letter-spacing: 0.12em; text-transform: uppercase; }
-.named { display: inline-flex; align-items: center; gap: 0.6rem; }
+.named { display: inline-flex; align-items: center; gap: 0.6rem; padding: 2px; }
+@media (width >= 48rem) { td .named { min-width: 12.5rem; } }
 
 .setup { display: grid; gap: 2rem; grid-template-columns: minmax(0, 1fr); align-items: start; }
 @media (width >= 70rem) { .setup { grid-template-columns: minmax(0, 1fr) 24rem; } }
+
+.locked { margin-bottom: 1rem; }
+
+/* A table that has a line for each position. */
+.lines { --vial: 1.7rem; }
+.lines :is(th, td):first-child { width: 4.5rem; font-weight: 700; }
+
+/* A badge on a vial's shoulder, which shows if --mark is set. */
+.marked::after {
+  content: var(--mark, none);
+  position: absolute;
+  top: -0.2em;
+  right: -0.2em;
+  width: 1.5em;
+  border-radius: 50%;
+  background: var(--mark-color);
+  box-shadow: 0 0 0 0.15em #fff;
+  color: #fff;
+  font: 800 calc(var(--vial) * 0.23) / 1.5 var(--font-sans);
+  text-align: center;
+  print-color-adjust: exact;
+}

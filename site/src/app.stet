@@ -3,14 +3,18 @@ import widgets/dialog
 import widgets/tabs
 import widgets/toasts
 import widgets/tooltips
+import ./bench
 import ./views/loading { Loading }
 import ./views/masthead { Masthead }
 import ./views/method_form { MethodForm }
+import ./views/review { Review }
 import ./views/sample_table { SampleTable }
+import ./words
 
 table Stage | label: Str {
   samples   | "Samples"
   tray      | "Tray"
+  results   | "Results"
 }
 
 var stage = Stage.tray
@@ -30,9 +34,13 @@ view Page() {
     </tabs.Tabs>
     <main>
       <tabs.Panel id="stages">
+        if bench.run.is_locked() and @stage is :samples | :tray {
+          <p class="locked alert warning">{words.refusal_reason(:locked)}</p>
+        }
         match @stage {
           :samples => <div class="setup"><SampleTable/><MethodForm/></div>
           :tray => <Loading/>
+          :results => <Review/>
         }
       </tabs.Panel>
     </main>

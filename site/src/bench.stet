@@ -5,6 +5,7 @@ import widgets/toasts
 import ./example { example_run }
 import ./rules/fixes { Insertion }
 import ./rules/flags { flags_of }
+import ./rules/results { Reading }
 import ./rules/run { Run }
 import ./rules/tray { Refusal, Tray }
 import ./rules/vials { Slot }
@@ -25,7 +26,7 @@ pub live cursor = min(@chosen else @tray.end(), @tray.slots.size - 1)
 pub fn select(at: Int) { @chosen = at.floor_mod(@tray.slots.size) }
 
 // Makes one step of the history. If the closure fails, nothing changes.
-pub fn change(make: fn(edit Run) fails Refusal) fails Refusal {
+pub fn change<E>(make: fn(edit Run) fails E) fails E {
   var next = copy @run
   make(edit next)
   if next == @run { return }
@@ -70,6 +71,14 @@ pub fn unload() {
   change_tray(it => it.unload()) catch refusal { return tell(refusal) }
   @chosen = none
 }
+
+pub fn record(at: Int, reading: Reading?) { change(it => it.record(at, reading)) }
+
+pub fn pass_the_rest() {
+  change(it => for at in it.unread() { it.record(at, :passed) })
+}
+
+pub fn clear_readings() { change(it => it.clear_readings()) }
 
 pub fn step_back() { @history.undo(edit @run) }
 

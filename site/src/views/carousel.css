@@ -4,17 +4,4 @@
 .well { position: relative; display: grid; min-height: 0; padding: 0; border-radius: 50%; transition: scale 0.12s; }
 .well:hover { scale: 1.07; }
 .well[aria-pressed="true"] { box-shadow: 0 0 0 0.4cqw var(--card), 0 0 0 0.9cqw var(--primary-text); }
-
-.flagged::after {
-  content: "!";
-  position: absolute;
-  top: -0.25em;
-  right: -0.25em;
-  width: 1.5em;
-  border-radius: 50%;
-  background: #c62a20;
-  box-shadow: 0 0 0 0.15em #fff;
-  color: #fff;
-  font: 800 calc(var(--vial) * 0.23) / 1.5 var(--font-sans);
-  text-align: center;
-}
+.flagged { --mark: "!"; --mark-color: #c62a20; }

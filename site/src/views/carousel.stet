@@ -43,7 +43,7 @@ view Well(at: Int) {
 
   <button
     id="well-{at}"
-    class="plain well"
+    class="plain well marked"
     class.flagged={is_flagged}
     tabindex={if at == bench.cursor { 0 } else { -1 }}
     aria-pressed={at == bench.cursor}

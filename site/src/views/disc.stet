@@ -3,7 +3,7 @@ import ../rules/tray { Tray }
 import ./rings { seat_of, well_width }
 
 // The round tray. `well` draws what's at each position, and the children go on the hub.
-pub view Disc(tray: Tray, children: view(), well: view(Int)) {
+pub view Disc(tray: Tray, children: view(), well: view(Int), shows_residue: Bool = true) {
   size = tray.slots.size
 
   <div class="disc">
@@ -12,7 +12,7 @@ pub view Disc(tray: Tray, children: view(), well: view(Int)) {
       <circle class="groove" cx="50" cy="50" r="26.5"/>
       for at in 0..size {
         label = seat_of(at, size).point(outward: well_width(size) / 2.0 + 2.2)
-        <Residue tray={tray} at={at}/>
+        if shows_residue { <Residue tray={tray} at={at}/> }
         <text x={label.x} y={label.y}>"{at + 1}"</text>
       }
     </svg>

@@ -14,13 +14,11 @@ fn resize(size: TraySize) {
 fn set_title(typed: Str) {
   title = unicode.trim(typed)
   if title.is_empty() { return }
-  bench.change(it => it.title = title) catch refusal { bench.tell(refusal) }
+  bench.change(it => it.title = title)
 }
 
 fn name_standard(letter: Letter, typed: Str) {
-  bench.change(it => it.name_standard(letter, unicode.trim(typed))) catch refusal {
-    bench.tell(refusal)
-  }
+  bench.change(it => it.name_standard(letter, unicode.trim(typed)))
 }
 
 // Each field takes effect as she leaves it.

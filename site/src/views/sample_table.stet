@@ -48,7 +48,7 @@ pub view SampleTable() {
   live columns = [
     column("name", "Sample", cell_class: "wrap"),
     column("signal", "Signal"),
-    column("standard", "Checked against", cell_class: "wrap"),
+    column("standard", "Checked against"),
     column("loaded", "Portions loaded"),
     column("keeps_for", "Keeps for"),
     actions_column("Actions", width: 96),

@@ -1,0 +1,24 @@
+.review { display: grid; grid-template-columns: minmax(0, 1fr); gap: 2.5rem; align-items: start; }
+.overview { width: 100%; max-width: 32rem; margin-inline: auto; --gap: 1.5rem; }
+
+@media screen and (width >= 60rem) {
+  .review { grid-template-columns: minmax(0, 2fr) minmax(0, 3fr); }
+  .overview { position: sticky; top: 1rem; }
+}
+
+.marked { position: relative; display: grid; border-radius: 50%; }
+.good { --mark: "✓"; --mark-color: #23794f; }
+.failed { --mark: "✕"; --mark-color: #c62a20; }
+.doubtful { --mark: "?"; --mark-color: #c62a20; }
+.failed, .doubtful { background: #e0453655; box-shadow: 0 0 1.5cqw 1.2cqw #e0453688; }
+
+.reasons { display: block; margin-top: 0.2rem; }
+.segmented button { min-width: 4.4rem; }
+.mark-passed[aria-pressed="true"] { background: #23794f; color: #fff; }
+.mark-failed[aria-pressed="true"] { background: #c62a20; color: #fff; }
+
+@media print {
+  .overview { max-width: 20rem; }
+  .segmented [aria-pressed="false"] { display: none; }
+  .segmented button { print-color-adjust: exact; }
+}

@@ -1,0 +1,126 @@
+import extra/data_table { column }
+import ../bench
+import ../listing { Line, lines_of, reading_label }
+import ../rules/results { Reading, Verdict, verdict_at }
+import ./disc { Disc }
+import ./vial { Vial }
+
+live verdicts = bench.tray.positions().map(at => verdict_at(bench.tray, bench.run.readings, at))
+
+table tone(verdict: Verdict) -> Literal {
+  :doubtful => "danger"
+  :waiting  => "waiting"
+  :trusted  => "success"
+}
+
+// The screen on which she enters the readings after the run.
+pub view Review() {
+  <div class="review">
+    <section class="overview stack" aria-label="Overview">
+      <Disc tray={bench.tray} shows_residue={false}>
+        view well(at) { <Marked at={at}/> }
+        <span class="eyebrow">"Results"</span>
+        <strong>"{@verdicts.count(it => it == :doubtful)} in doubt"</strong>
+        <span class="muted">
+          "{@verdicts.count(it => it == :trusted)} trusted, {@verdicts.count(it => it == :waiting)} waiting"
+        </span>
+      </Disc>
+    </section>
+    <section class="stack">
+      <div class="row">
+        <h2>"Readings"</h2>
+        <button
+          class="small end no-print"
+          disabled={bench.run.unread().is_empty()}
+          on.click={bench.pass_the_rest()}
+        >
+          "Mark the rest as passed"
+        </button>
+        <button
+          class="ghost small no-print"
+          disabled={not bench.run.is_locked()}
+          on.click={bench.clear_readings()}
+        >
+          "Clear the readings"
+        </button>
+      </div>
+      <p class="hint no-print">
+        "After the run, mark each standard and blank. Press a mark again to take it back."
+      </p>
+      <Readings/>
+    </section>
+  </div>
+}
+
+view Marked(at: Int) {
+  slot = bench.tray.slots.get(at) else return
+  (verdict, reading) = (@verdicts[at], bench.run.readings.get(at))
+
+  <span
+    class="marked"
+    class.good={verdict == :trusted or reading == :passed}
+    class.failed={reading == :failed}
+    class.doubtful={verdict == :doubtful}
+  >
+    <Vial tray={bench.tray} slot={slot}/>
+  </span>
+}
+
+view Readings() {
+  live columns = [
+    column("position", "Position", sortable: false, cell_class: "card-top"),
+    column("contents", "Vial", sortable: false, cell_class: "wrap card-top"),
+    column("result", "Result", sortable: false, cell_class: "wrap"),
+  ]
+  live lines = lines_of(bench.run).filter(line => bench.tray.slots[line.position - 1] != :empty)
+  live table = data_table.table(@lines, line => "{line.position}", @columns, data_table.Query {
+    page_size: 100,
+  })
+
+  <data_table.Table
+    table={@table}
+    label="Readings"
+    class="lines"
+    cards={false}
+    empty="Nothing is loaded yet."
+  >
+    view cell(line, field) {
+      slot = bench.tray.slots.get(line.position - 1) else return
+      match field {
+        "position" => "{line.position}"
+        "contents" => <span class="named">
+          <Vial tray={bench.tray} slot={slot}/>{line.contents}
+        </span>
+        else => <Outcome line={line}/>
+      }
+    }
+  </data_table.Table>
+}
+
+view Outcome(line: Line) {
+  at = line.position - 1
+
+  if @verdicts[at] is some(verdict) {
+    <span class="verdict badge {tone(verdict)}">{line.result}</span>
+    if verdict == :doubtful { <small class="reasons">{line.reasons}</small> }
+  } else {
+    <div class="segmented">
+      for reading in Reading.all {
+        label = reading_label(bench.tray.slots[at], reading)
+        is_chosen = bench.run.readings.get(at) == reading
+        <button
+          class="small mark-{reading.name}"
+          aria-label="{label} at {line.position}"
+          aria-pressed={is_chosen}
+          on.click={
+            if event.click_count < 2 {
+              bench.record(at, if is_chosen { none } else { reading })
+            }
+          }
+        >
+          {label}
+        </button>
+      }
+    </div>
+  }
+}

@@ -1,0 +1,47 @@
+import test_tabs { css, open_tab }
+import ../steps { example_order, go_to, order }
+
+with test_tabs
+
+test "a failed standard puts just its own samples in doubt" {
+  tab = open_tab("/")
+  tab.click("Suggest a plan")
+  tab.click("Use this plan: Keep my order")
+  go_to(tab, "Results")
+  expect tab.texts(css(".hub > *"))[1..] == ["1 in doubt", "0 trusted, 7 waiting"]
+  tab.click("Failed at 14")
+  tab.click("Mark the rest as passed")
+  expect tab.texts(css(".hub > *"))[1..] == ["4 in doubt", "4 trusted, 0 waiting"]
+  expect tab.texts(css(".marked.failed")) == ["B"]
+  expect tab.texts(css(".marked.doubtful")) == ["S5", "S4", "S4", "S7"]
+  expect tab.texts(css(".marked.good .sample")) == ["S1", "S2", "S3", "S6"]
+  expect tab.texts(css(".verdict")).join(", ")
+    == "Trusted, Trusted, Trusted, In doubt, In doubt, In doubt, Trusted, In doubt"
+  expect tab.texts(css(".reasons"))[2..]
+    == ["Standard B failed at 14.", "It keeps for 3 h, but is reached after 5 h 20 min."]
+}
+
+test "a dirty blank is named, and a second press takes the reading back" {
+  tab = open_tab("/")
+  tab.click("Put a blank in 4")
+  go_to(tab, "Results")
+  tab.click("Residue at 4")
+  expect tab.texts(css(".reasons"))[0] == "The blank at 4 showed residue."
+  tab.click("Residue at 4")
+  expect tab.texts(css(".verdict"))[1] == "Waiting" and tab.is_disabled("Clear the readings")
+}
+
+test "the tray can't be changed under its readings" {
+  tab = open_tab("/")
+  go_to(tab, "Results")
+  tab.double_click("Passed at 2")
+  go_to(tab, "Tray")
+  tab.click("Load Blank")
+  tab.click("Put a blank in 4")
+  expect order(tab) == example_order and tab.count(css(".locked")) == 1
+  go_to(tab, "Results")
+  tab.click("Clear the readings")
+  go_to(tab, "Tray")
+  tab.click("Load Blank")
+  expect order(tab) == "{example_order} o" and tab.count(css(".locked")) == 0
+}
