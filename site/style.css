@@ -46,3 +46,11 @@ h2 { margin: 0; font: 600 1.3rem var(--font-heading); }
   text-align: center;
   print-color-adjust: exact;
 }
+
+@media print {
+  :root { --background: #fff; font-size: 13px; }
+  .no-print { display: none !important; }
+  .page { display: block; padding: 0; }
+  .lines { --vial: 1.4rem; }
+  .lines :is(tr, td) { height: auto; padding-block: 1px; }
+}

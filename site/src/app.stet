@@ -5,6 +5,7 @@ import widgets/toasts
 import widgets/tooltips
 import ./bench
 import ./views/loading { Loading }
+import ./views/loading_map { LoadingMap }
 import ./views/masthead { Masthead }
 import ./views/method_form { MethodForm }
 import ./views/review { Review }
@@ -14,6 +15,7 @@ import ./words
 table Stage | label: Str {
   samples   | "Samples"
   tray      | "Tray"
+  map       | "Loading map"
   results   | "Results"
 }
 
@@ -40,6 +42,7 @@ view Page() {
         match @stage {
           :samples => <div class="setup"><SampleTable/><MethodForm/></div>
           :tray => <Loading/>
+          :map => <LoadingMap/>
           :results => <Review/>
         }
       </tabs.Panel>

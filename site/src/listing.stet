@@ -1,13 +1,22 @@
 // The run as lines of text, one for each position.
+import csv
 import fields
-import ./rules/flags { flags_at }
+import ./rules/flags { flags_at, minutes_until }
 import ./rules/results { Reading, culprits, verdict_at }
 import ./rules/run { Run }
 import ./rules/vials { Slot }
 import ./words
 
 // `position` counts from 1. `result` is a sample's verdict, or the reading of any other vial.
-pub data Line { position: Int, contents: Text, result: Text, reasons: Text }
+pub data Line {
+  position: Int,
+  contents: Text,
+  minutes: Int?,
+  flagged: Text,
+  result: Text,
+  reasons: Text,
+}
+
 pub Line is fields.Fields
 
 // The gaps are listed too, as far as the last vial.
@@ -15,9 +24,30 @@ pub fn lines_of(run: Run) -> List<Line> {
   List.filled_by(run.tray.end(), at => Line {
     position: at + 1,
     contents: words.slot_name(run, run.tray.slots[at]),
+    minutes: if run.tray.slots[at] == :empty { none } else { minutes_until(run.tray, at) },
+    flagged: flags_at(run.tray, at).map(words.flag_title).join("; "),
     result: result_at(run, at),
     reasons: reasons_for_doubt(run, at).join(" "),
   })
+}
+
+pub fn as_csv(run: Run) -> Text {
+  var sheet = csv.Writer.for_people(',')
+  sheet.write_row(["Position", "Vial", "Reached after (min)", "Flags", "Result", "Reasons"])
+  for line in lines_of(run) {
+    minutes = line.minutes.map(count => "{count}") else ""
+    sheet.write_row([
+      "{line.position}",
+      line.contents,
+      minutes,
+      line.flagged,
+      line.result,
+      line.reasons,
+    ])
+  }
+
+  // Excel needs this mark to read the file as UTF-8.
+  "\u{feff}{sheet.take_text()}"
 }
 
 pub table reading_label(vial: Slot, reading: Reading) -> Str {

@@ -1,0 +1,16 @@
+.actions, .paper { max-width: 54rem; margin-inline: auto; }
+.actions { display: flex; justify-content: end; gap: 0.5rem; margin-bottom: 1rem; }
+.top { display: grid; grid-template-columns: repeat(auto-fit, minmax(min(16rem, 100%), 1fr)); gap: 2rem; align-items: center; margin-bottom: 1rem; }
+.summary p { margin: 0 0 0.6rem; }
+.signatures { display: flex; gap: 1rem; margin-top: 3rem; font-size: 0.75rem; }
+.signatures span { flex: 1; border-top: 1px solid; }
+.tick { display: block; width: 1rem; height: 1rem; border: 1.5px solid; border-radius: 2px; }
+
+@media screen {
+  .paper {
+    --background: var(--card);
+    padding: clamp(1rem, 4vw, 2.5rem);
+    background: var(--card);
+    box-shadow: 0 1px 2px #0002, 0 10px 30px -10px #0003;
+  }
+}

@@ -1,0 +1,44 @@
+import test_tabs { css, open_tab }
+import ../steps { cells, go_to }
+
+with test_tabs
+
+test "the map lists each position, and owns up to its flags and to what's left off" {
+  tab = open_tab("/")
+  go_to(tab, "Loading map")
+  expect tab.texts(css(".summary p")) == [
+    "Not ready to run: 5 flags.",
+    "Prepare 8 sample vials, 5 standards, 3 blanks.",
+    "Each vial takes 20 min. A sample needs its standard within 4 vials on each side, and a faint one needs 1 blank after a strong one.",
+    "Not on this tray: S8 Brazilwood, cheek.",
+    "Leave the tray empty from position 18 on.",
+  ]
+  expect cells(tab, 1) == List.filled_by(17, at => "{at + 1}")
+  expect cells(tab, 2)[3] == "Empty" and cells(tab, 2)[4].ends_with("S2 Cochineal, lips")
+  expect cells(tab, 3)[..6] == ["0 min", "20 min", "40 min", "", "1 h", "1 h 20 min"]
+  expect cells(tab, 4)[3..6] == ["", "Carryover at 5", ""]
+  expect tab.texts(css(".seat")).join(",") == ",A,S1,,S2,S3,A,,B,S5,S4,S4,,C,S6,S7,C,,,,,,,"
+}
+
+test "a printout has the title and the map, and no buttons" {
+  tab = open_tab("/")
+  go_to(tab, "Loading map")
+  expect tab.is_visible("Print")
+  tab.set_printing(true)
+  expect tab.is_visible("Lady in a Blue Gown") and tab.count(css(".tick")) == 16
+  expect not tab.is_visible("Print") and not tab.is_visible("Undo")
+}
+
+test "the download has the order and the results" {
+  tab = open_tab("/")
+  go_to(tab, "Results")
+  tab.click("Failed at 2")
+  go_to(tab, "Loading map")
+  tab.click("Download as CSV")
+  expect tab.downloads()[0].text().lines()[1..5] == [
+    "1,Blank,0,,,",
+    "2,Standard A (Alizarin),20,,Failed,",
+    `3,"S1 Madder, sleeve",40,,In doubt,Standard A failed at 2.`,
+    "4,Empty,,,,",
+  ]
+}
