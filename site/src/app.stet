@@ -43,7 +43,7 @@ view Page() {
           :samples => <div class="setup"><SampleTable/><MethodForm/></div>
           :tray => <Loading/>
           :map => <LoadingMap/>
-          :results => <Review/>
+          :results => <Review on.rerun={@stage = :tray}/>
         }
       </tabs.Panel>
     </main>

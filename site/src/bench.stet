@@ -80,6 +80,11 @@ pub fn pass_the_rest() {
 
 pub fn clear_readings() { change(it => it.clear_readings()) }
 
+pub fn open(other: Run) {
+  change(it => it = other)
+  @chosen = none
+}
+
 pub fn step_back() { @history.undo(edit @run) }
 
 pub fn step_forward() { @history.redo(edit @run) }

@@ -62,6 +62,10 @@ pub fn slot_name(run: Run, slot: Slot) -> Text {
   }
 }
 
+pub fn sample_names(run: Run, ids: [Int]) -> Text {
+  ids.map(id => slot_name(run, :sample(id))).join("; ")
+}
+
 pub fn explain(run: Run, flag: Flag) -> Text {
   (tray, at) = (run.tray, flag.at)
   sample = tray.sample_at(at) else panic("only samples are flagged")

@@ -12,6 +12,11 @@ pub type Run {
 
 pub fn Run.new(title: Str, take tray: Tray) -> Run { Run { title, tray } }
 
+// Another run in the same lab, which has the same standards.
+pub fn Run.followed_by(self, title: Str, take tray: Tray) -> Run {
+  Run { title, standard_names: @standard_names, tray }
+}
+
 // Readings go by position, so a change to the tray would pin them on the wrong vials.
 pub fn Run.is_locked(self) -> Bool { not @readings.is_empty() }
 

@@ -104,6 +104,20 @@ pub fn Tray.take_out(edit self, at: Int) { @slots[at] = :empty }
 
 pub fn Tray.unload(edit self) { @slots = List.filled(@slots.size, Slot.empty) }
 
+// What's left once the instrument has used up every vial.
+pub fn Tray.after_run(self) -> Tray {
+  claim every id, sample in @samples {
+    result.samples.get(id) is some(rest) and rest.portions == sample.portions - @loaded(id)
+  }
+
+  var samples = copy @samples
+  for id, sample in @samples {
+    samples[id] = Sample { ..sample, portions: sample.portions - @loaded(id) }
+  }
+
+  Tray { slots: List.filled(@slots.size, Slot.empty), samples, method: @method }
+}
+
 // Puts these vials in the first positions, in place of all that was loaded.
 pub fn Tray.refill(edit self, vials: [Slot]) {
   claim identical(@samples, old @samples)

@@ -49,9 +49,7 @@ view Summary() {
       "and a faint one needs {method.blanks_needed.with_noun("blank", "blanks")} after a strong one."
     </p>
     if not left_off.is_empty() {
-      <p>
-        "Not on this tray: {left_off.map(id => words.slot_name(bench.run, :sample(id))).join("; ")}."
-      </p>
+      <p>"Not on this tray: {words.sample_names(bench.run, left_off)}."</p>
     }
     if tray.end() < tray.slots.size {
       <p>"Leave the tray empty from position {tray.end() + 1} on."</p>

@@ -3,6 +3,7 @@ import ../bench
 import ../listing { Line, lines_of, reading_label }
 import ../rules/results { Reading, Verdict, verdict_at }
 import ./disc { Disc }
+import ./second_chance { SecondChance }
 import ./vial { Vial }
 
 live verdicts = bench.tray.positions().map(at => verdict_at(bench.tray, bench.run.readings, at))
@@ -14,7 +15,7 @@ table tone(verdict: Verdict) -> Literal {
 }
 
 // The screen on which she enters the readings after the run.
-pub view Review() {
+pub view Review(on.rerun) {
   <div class="review">
     <section class="overview stack" aria-label="Overview">
       <Disc tray={bench.tray} shows_residue={false}>
@@ -25,6 +26,7 @@ pub view Review() {
           "{@verdicts.count(it => it == :trusted)} trusted, {@verdicts.count(it => it == :waiting)} waiting"
         </span>
       </Disc>
+      <SecondChance on.rerun={on.rerun()}/>
     </section>
     <section class="stack">
       <div class="row">

@@ -1,0 +1,39 @@
+import widgets/dialog
+import widgets/toasts
+import ../bench
+import ../rules/rerun { rerun_of, unsettled }
+import ../words
+
+// Once everything has been read, says which doubtful samples can be measured again.
+pub view SecondChance(on.rerun) {
+  live ids = unsettled(bench.tray, bench.run.readings)
+  live repeatable = @ids.filter(id => bench.tray.portions_left(id) > 0)
+  live spent = @ids.filter(id => bench.tray.portions_left(id) == 0)
+
+  action start_rerun() {
+    skip if running
+
+    seen = copy bench.run
+    next = rerun_of(seen.tray, seen.readings)
+      else return toasts.show("No layout was found that fits all of those samples on one tray.")
+    detail = "It takes the place of this run, so save or print these results first. Each sample keeps its time limit, so check that those still hold."
+    if await dialog.confirm("Start the rerun?", detail, accept: "Start") and bench.run == seen {
+      bench.open(seen.followed_by("{seen.title}, rerun", next))
+      await on.rerun()
+    }
+  }
+
+  if @ids.is_empty() or not bench.run.is_locked() or not bench.run.unread().is_empty() { return }
+  <div class="second-chance card stack">
+    <h2>"A second chance"</h2>
+    if not @repeatable.is_empty() {
+      <p>"Can be measured again: {words.sample_names(bench.run, @repeatable)}."</p>
+    }
+    if not @spent.is_empty() {
+      <p class="danger">"No portion is left of: {words.sample_names(bench.run, @spent)}."</p>
+    }
+    <button class="primary no-print" disabled={@repeatable.is_empty()} on.click={start_rerun()}>
+      "Plan the rerun"
+    </button>
+  </div>
+}
