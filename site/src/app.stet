@@ -23,7 +23,12 @@ var stage = Stage.tray
 
 view Page() {
   <div class="page">
-    <Masthead/>
+    <Masthead on.open={@stage = if bench.tray.samples.is_empty() { :samples } else { :tray }}/>
+    if bench.is_unreadable {
+      <p class="alert danger" role="alert">
+        "The saved run couldn't be read, so this is the example."
+      </p>
+    }
     <tabs.Tabs
       id="stages"
       class="no-print"

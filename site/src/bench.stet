@@ -1,5 +1,6 @@
 // The run that's open, and the position that's selected in it. Every change goes through here, so
-// that it can be undone.
+// that it's saved and can be undone.
+import storage
 import extra/undo
 import widgets/toasts
 import ./example { example_run }
@@ -11,10 +12,14 @@ import ./rules/tray { Refusal, Tray }
 import ./rules/vials { Slot }
 import ./words
 
-pub var run = example_run()
 var history = undo.History<Run>.new(max_steps: 200)
 var chosen: Int? = none
 
+// Undo would erase another tab's work, so the history is forgotten when one makes a change.
+live store = storage.slot("run", example_run(), area: :unsent, on.outside_change: @history.clear())
+
+pub live run = @store.value
+pub live is_unreadable = @store.is_unreadable
 pub live tray = @run.tray
 pub live flags = flags_of(@tray)
 pub live can_undo = @history.can_undo()
@@ -31,7 +36,7 @@ pub fn change<E>(make: fn(edit Run) fails E) fails E {
   make(edit next)
   if next == @run { return }
   @history.record(@run)
-  @run = next
+  @store.set(next)
 }
 
 pub fn change_tray(make: fn(edit Tray) fails Refusal) fails Refusal {
@@ -85,6 +90,12 @@ pub fn open(other: Run) {
   @chosen = none
 }
 
-pub fn step_back() { @history.undo(edit @run) }
+pub fn step_back() {
+  var shown = copy @run
+  if @history.undo(edit shown) { @store.set(shown) }
+}
 
-pub fn step_forward() { @history.redo(edit @run) }
+pub fn step_forward() {
+  var shown = copy @run
+  if @history.redo(edit shown) { @store.set(shown) }
+}

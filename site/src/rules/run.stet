@@ -1,4 +1,5 @@
 // Everything that the page knows about one run of the instrument.
+import json { Json }
 import ./results { Reading, Readings }
 import ./tray { Refusal, Tray }
 import ./vials { Letter }
@@ -9,6 +10,8 @@ pub type Run {
   pub readonly tray: Tray,
   pub readonly readings: Readings = Map(),
 }
+
+pub Run is Json
 
 pub fn Run.new(title: Str, take tray: Tray) -> Run { Run { title, tray } }
 

@@ -1,4 +1,5 @@
 // A tray with its samples, and every way in which it can be changed.
+import json { Json }
 import ./vials { Method, Sample, Slot, TraySize, max_positions, min_positions }
 
 pub type Refusal = tray_full | no_portion_left | portions_in_use | positions_in_use | locked
@@ -18,6 +19,9 @@ pub type Tray {
   claim every slot in @slots {
     if slot is :sample(id) { @samples.has(id) }
   }
+
+// A tray that's read from a file is tested against those claims.
+pub Tray is Json
 
 pub fn Tray.new(size: TraySize) -> Tray { Tray { slots: List.filled(size, Slot.empty) } }
 

@@ -1,8 +1,9 @@
 import icons { Icon }
 import ../bench
 import ../words
+import ./run_menu { RunMenu }
 
-pub view Masthead() {
+pub view Masthead(on.open) {
   <header>
     <hgroup>
       <p class="eyebrow">"Pigment Sample Tray"</p>
@@ -28,6 +29,7 @@ pub view Masthead() {
       >
         <Icon name={icons.redo_2}/>
       </button>
+      <RunMenu on.open={on.open()}/>
     </div>
   </header>
 }

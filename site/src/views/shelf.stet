@@ -17,6 +17,9 @@ pub view Shelf() {
         />
       }
     </div>
+    if bench.tray.samples.is_empty() {
+      <p class="hint">"Add your paint samples under Samples, and they'll be here."</p>
+    }
     <div class="samples">
       for id, sample in bench.tray.samples key id {
         left = bench.tray.portions_left(id)

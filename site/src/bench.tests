@@ -1,0 +1,31 @@
+import test_tabs { open_tab, role, wait }
+import ./steps { example_order, go_to, order }
+
+with test_tabs
+
+test "the tray and its readings outlast a reload" {
+  tab = open_tab("/")
+  tab.click("Load Blank")
+  go_to(tab, "Results")
+  tab.click("Residue at 18")
+  tab.reload()
+  expect order(tab) == "{example_order} o"
+  go_to(tab, "Results")
+  expect tab.attribute("Residue at 18", "aria-pressed") == "true"
+}
+
+test "two tabs share the last portion, and neither can undo the other's work" {
+  (first, second) = (open_tab("/"), open_tab("/"))
+  first.click("Load Blank")
+  second.click("Load S8 Brazilwood, cheek")
+  wait(1s)
+  expect order(first) == "{example_order} o S8" and order(second) == order(first)
+  expect first.is_disabled("Load S8 Brazilwood, cheek") and first.is_disabled("Undo")
+}
+
+test "she's told if the saved run can't be read" {
+  tab = open_tab("/")
+  tab.store(:unsent, "run", "nonsense")
+  tab.reload()
+  expect tab.has_text(role(:alert), "The saved run couldn't be read, so this is the example.")
+}

@@ -1,0 +1,66 @@
+import browser
+import icons { Icon }
+import json
+import uploads { FileButton }
+import widgets/dialog
+import widgets/menus { Menu, MenuItem }
+import widgets/toasts
+import ../bench
+import ../example { example_run }
+import ../rules/run { Run }
+import ../rules/tray { Tray }
+
+// A new run keeps the lab's tray, method and standards.
+fn empty_run() -> Run {
+  var tray = Tray(bench.tray.slots.size)
+  tray.method = bench.tray.method
+  bench.run.followed_by("Untitled run", tray)
+}
+
+fn save_file() {
+  Files.download(File([json.encode(bench.run)], "{bench.run.title}.json"))
+}
+
+// The buttons that start, open and save a run.
+pub view RunMenu(on.open) {
+  action switch_to(other: Run) {
+    skip if running
+
+    detail = "It takes the place of “{bench.run.title}”, so save that first if you want to keep it."
+    is_untouched = bench.run == example_run()
+    if is_untouched or await dialog.confirm("Open “{other.title}”?", detail, accept: "Replace") {
+      bench.open(other)
+      await on.open()
+    }
+  }
+
+  action open_file(file: File) {
+    queue if running
+
+    if await Files.read_text(file) is some(text) and json.try_decode<Run>(text) is some(opened) {
+      switch_to(opened)
+    } else {
+      toasts.show("That file isn't a run that this page can open.", kind: :error)
+    }
+  }
+
+  <Menu class="ghost" aria-label="New">
+    view label() {
+      <Icon name={icons.file_plus}/><span class="wide-only">"New"</span>
+    }
+    <MenuItem on.click={switch_to(empty_run())}>"An empty run"</MenuItem>
+    <MenuItem on.click={switch_to(example_run())}>"The example"</MenuItem>
+  </Menu>
+  <FileButton
+    class="ghost"
+    aria-label="Open"
+    accept=".json"
+    multiple={false}
+    on.files={for file in value { open_file(file) }}
+  >
+    <Icon name={icons.folder_open}/><span class="wide-only">"Open"</span>
+  </FileButton>
+  <button class="ghost" aria-label="Save" on.click={save_file()}>
+    <Icon name={icons.save}/><span class="wide-only">"Save"</span>
+  </button>
+}
