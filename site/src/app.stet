@@ -4,6 +4,7 @@ import widgets/tabs
 import widgets/toasts
 import widgets/tooltips
 import ./bench
+import ./views/hand
 import ./views/loading { Loading }
 import ./views/loading_map { LoadingMap }
 import ./views/masthead { Masthead }
@@ -22,7 +23,7 @@ table Stage | label: Str {
 var stage = Stage.tray
 
 view Page() {
-  <div class="page">
+  <div class="page" on.keydown.escape={hand.cancel()}>
     <Masthead on.open={@stage = if bench.tray.samples.is_empty() { :samples } else { :tray }}/>
     if bench.is_unreadable {
       <p class="alert danger" role="alert">

@@ -5,3 +5,5 @@
 .well:hover { scale: 1.07; }
 .well[aria-pressed="true"] { box-shadow: 0 0 0 0.4cqw var(--card), 0 0 0 0.9cqw var(--primary-text); }
 .flagged { --mark: "!"; --mark-color: #c62a20; }
+.lifted { opacity: 0.35; }
+.well.target { box-shadow: 0 0 0 1.2cqw var(--brass); }

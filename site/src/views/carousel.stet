@@ -3,6 +3,7 @@ import ../bench
 import ../rules/flags
 import ../words
 import ./disc { Disc }
+import ./hand { Grip }
 import ./vial { Vial }
 
 // The tray as it's being loaded, with a button at each position.
@@ -45,10 +46,13 @@ view Well(at: Int) {
     id="well-{at}"
     class="plain well marked"
     class.flagged={is_flagged}
+    class.target={hand.target == at}
+    class.lifted={hand.held?.from == at}
     tabindex={if at == bench.cursor { 0 } else { -1 }}
     aria-pressed={at == bench.cursor}
     aria-label="Position {at + 1}: {words.slot_name(bench.run, slot)}{warning}"
     on.click={bench.select(at)}
+    on.pointerdown={hand.grab(Grip { vial: slot, from: at }, event)}
   >
     <Vial tray={bench.tray} slot={slot}/>
   </button>

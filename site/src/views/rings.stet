@@ -26,3 +26,15 @@ pub fn Seat.point(self, outward: F64 = 0.0) -> Point {
   angle = @turn * 2.0 * pi
   Point { x: 50.0 + (@radius + outward) * angle.sin(), y: 50.0 - (@radius + outward) * angle.cos() }
 }
+
+// This is none if the point is well clear of every position.
+pub fn position_near(point: Point, size: Int) -> Int? {
+  var nearest: Int? = none, least = well_width(size)
+  for at in 0..size {
+    center = seat_of(at, size).point()
+    distance = (center.x - point.x).hypot(center.y - point.y)
+    if distance < least { (nearest, least) = (at, distance) }
+  }
+
+  nearest
+}

@@ -1,13 +1,16 @@
 import ../bench
 import ../rules/vials { Slot }
 import ../words
+import ./hand { Grip }
 import ./vial { Vial }
 
 // Everything that can be loaded.
 pub view Shelf() {
   <section class="shelf stack" aria-label="Shelf">
     <h2>"Shelf"</h2>
-    <p class="hint">"Click a vial to load it at position {bench.cursor + 1}."</p>
+    <p class="hint">
+      "Click a vial to load it at position {bench.cursor + 1}, or drag it to any other."
+    </p>
     <div class="controls">
       <Control vial={:blank} caption="Blank"/>
       for letter in bench.run.letters_in_use() {
@@ -44,7 +47,8 @@ view Source(vial: Slot, children: view(), ...button) {
   <button
     class="plain"
     aria-label="Load {words.slot_name(bench.run, vial)}"
-    on.click={bench.load(vial, bench.cursor)}
+    on.click={if not hand.is_end_of_drag(event) { bench.load(vial, bench.cursor) }}
+    on.pointerdown={hand.grab(Grip { vial }, event)}
     ...
   >
     <Vial tray={bench.tray} slot={vial}/>
