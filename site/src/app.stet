@@ -5,6 +5,7 @@ import widgets/toasts
 import widgets/tooltips
 import ./bench
 import ./views/hand
+import ./views/keys { press_anywhere }
 import ./views/loading { Loading }
 import ./views/loading_map { LoadingMap }
 import ./views/masthead { Masthead }
@@ -23,7 +24,7 @@ table Stage | label: Str {
 var stage = Stage.tray
 
 view Page() {
-  <div class="page" on.keydown.escape={hand.cancel()}>
+  <div class="page" on.keydown={press_anywhere(event)} on.keydown.escape={hand.cancel()}>
     <Masthead on.open={@stage = if bench.tray.samples.is_empty() { :samples } else { :tray }}/>
     if bench.is_unreadable {
       <p class="alert danger" role="alert">

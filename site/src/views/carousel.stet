@@ -4,6 +4,7 @@ import ../rules/flags
 import ../words
 import ./disc { Disc }
 import ./hand { Grip }
+import ./keys { KeyHelp, press_on_tray }
 import ./vial { Vial }
 
 // The tray as it's being loaded, with a button at each position.
@@ -11,7 +12,7 @@ pub view Carousel() {
   at = bench.cursor
   is_empty = bench.tray.slots[at] == :empty
 
-  <section class="carousel" aria-label="Tray">
+  <section class="carousel" aria-label="Positions" on.keydown={press_on_tray(event)}>
     <Disc tray={bench.tray}>
       view well(position) { <Well at={position}/> }
       <Details at={at}/>
@@ -33,6 +34,7 @@ pub view Carousel() {
       <button class="ghost small" disabled={bench.tray.end() == 0} on.click={bench.unload()}>
         <Icon name={icons.circle_dashed}/>"Unload all"
       </button>
+      <KeyHelp/>
     </div>
   </section>
 }
