@@ -7,3 +7,4 @@
 .flagged { --mark: "!"; --mark-color: #c62a20; }
 .lifted { opacity: 0.35; }
 .well.target { box-shadow: 0 0 0 1.2cqw var(--brass); }
+.hint { margin-top: -0.6rem; text-align: center; }

@@ -36,6 +36,9 @@ pub view Carousel() {
       </button>
       <KeyHelp/>
     </div>
+    <p class="hint">
+      "▲ is a strong sample and ▽ a faint one. A smear is residue, until a blank washes it out."
+    </p>
   </section>
 }
 

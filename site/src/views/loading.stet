@@ -2,6 +2,7 @@ import ./carousel { Carousel }
 import ./flag_list { FlagList }
 import ./hand { HeldVial }
 import ./shelf { Shelf }
+import ./timeline { Timeline }
 
 // The screen on which the tray is filled.
 pub view Loading() {
@@ -10,5 +11,6 @@ pub view Loading() {
     <div class="middle"><Carousel/></div>
     <FlagList/>
   </div>
+  <Timeline/>
   <HeldVial/>
 }
