@@ -29,14 +29,20 @@ h2 { margin: 0; font: 600 1.3rem var(--font-heading); }
 
 /* A table that has a line for each position. */
 .lines { --vial: 1.7rem; }
-.lines :is(th, td):first-child { width: 4.5rem; font-weight: 700; }
+.lines :is(th, td):first-child { width: 1.5rem; font-weight: 700; }
 
-/* A badge on a vial's shoulder, which shows if --mark is set. */
+@media screen and (width < 40rem) {
+  .lines :is(th, td) { min-width: 0; padding-inline: 0.35rem; font-size: 0.8rem; white-space: normal; }
+  .lines table { min-width: 0 !important; }
+}
+
+/* A badge on the side of a vial that's away from its number, which shows if --mark is set. */
 .marked::after {
   content: var(--mark, none);
   position: absolute;
-  top: -0.2em;
-  right: -0.2em;
+  top: calc(50% - 0.75em);
+  left: calc(50% - 0.75em);
+  transform: rotate(var(--turn)) translateY(2.15em) rotate(calc(-1 * var(--turn)));
   width: 1.5em;
   border-radius: 50%;
   background: var(--mark-color);

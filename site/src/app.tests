@@ -1,4 +1,10 @@
+import colors
+import json
 import test_tabs { css, open_tab }
+import ./rules/run { Run }
+import ./rules/tray { Tray }
+import ./rules/vials { Letter, Sample, Signal }
+import ./steps { go_to }
 
 with test_tabs
 
@@ -23,4 +29,49 @@ test "residue is drawn from each strong sample as far as the next blank" {
   positions = List.filled_by(24, at => at + 1)
   smeared = positions.filter(number => tab.count(css(".residue[data-reaches='{number}']")) == 1)
   expect smeared == [4, 5, 6, 7, 8, 12, 13]
+}
+
+test "every stage fits a phone" {
+  tab = open_tab("/")
+  tab.resize(390, 800)
+  for item in Stage.all {
+    go_to(tab, item.label)
+    expect not tab.overflows_horizontally(css("html"))
+    if item is :map | :results { expect not tab.overflows_horizontally(css(".lines")) }
+  }
+}
+
+// The largest tray, with 48 samples in a muddle and no blank or standard.
+fn crowded_run() -> Run {
+  var tray = Tray(72)
+  tray.method.reach = 10
+  for id in 1..=48 {
+    tray.set_sample(id, Sample {
+      name: "Speck {id}",
+      color: colors.rgb(u8.wrap(id * 83), u8.wrap(id * 41), u8.wrap(id * 29)),
+      signal: Signal.all[id % 3],
+      standard: Letter.all[id % 4],
+      keeps_for: if id % 11 == 0 { 600 } else { none },
+    })
+
+    tray.insert(id - 1, :sample(id))
+  }
+
+  Run("Crowded", tray)
+}
+
+test "the largest tray can be planned and printed in full" {
+  set_time_limit(120s)
+  tab = open_tab("/")
+  tab.store(:unsent, "run", json.encode(crowded_run()))
+  tab.click("Suggest a plan")
+  tab.click("Use this plan: Reorder")
+  expect tab.is_visible("Nothing is flagged") and tab.count(css(".well .sample")) == 48
+  go_to(tab, "Loading map")
+  expect tab.count(css("tbody .sample")) == 48
+}
+
+test "nothing that she presses or types breaks the page" {
+  set_time_limit(5m)
+  open_tab("/").run_random_steps(150)
 }

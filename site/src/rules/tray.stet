@@ -13,6 +13,7 @@ pub type Tray {
 }
   claim min_positions <= @slots.size <= max_positions
   // No tray ever holds more portions of a sample than exist.
+  // allow(slow-guard): The inner loop is over 72 slots at most.
   claim every id, sample in @samples {
     @slots.count(slot => slot == :sample(id)) <= sample.portions
   }

@@ -1,6 +1,6 @@
 import ../rules/flags
 import ../rules/tray { Tray }
-import ./rings { seat_of, well_width }
+import ./rings { number_point, seat_of, well_width }
 
 // The round tray. `well` draws what's at each position, and the children go on the hub.
 pub view Disc(tray: Tray, children: view(), well: view(Int), shows_residue: Bool = true) {
@@ -11,18 +11,20 @@ pub view Disc(tray: Tray, children: view(), well: view(Int), shows_residue: Bool
       <circle class="plate" cx="50" cy="50" r="49.7"/>
       <circle class="groove" cx="50" cy="50" r="26.5"/>
       for at in 0..size {
-        label = seat_of(at, size).point(outward: well_width(size) / 2.0 + 2.2)
+        label = number_point(at, size)
         if shows_residue { <Residue tray={tray} at={at}/> }
         <text x={label.x} y={label.y}>"{at + 1}"</text>
       }
     </svg>
     <div class="hub">children()</div>
     for at in 0..size {
-      center = seat_of(at, size).point()
+      seat = seat_of(at, size)
+      center = seat.point()
       <div
         class="seat"
         style.left="{center.x}%"
         style.top="{center.y}%"
+        style.--turn="{if seat.is_inner { seat.turn + 0.5 } else { seat.turn }}turn"
         style.--vial="{well_width(size)}cqw"
       >
         well(at)

@@ -1,5 +1,5 @@
 ul { display: grid; gap: 0.6rem; margin: 0; padding: 0; list-style: none; }
-@media (width >= 40rem) { ul { max-height: clamp(30rem, 100dvh - 15rem, 44rem); overflow-y: auto; } }
+@media (width >= 40rem) { ul { max-height: 42rem; overflow-y: auto; } }
 
 .flag {
   display: grid;

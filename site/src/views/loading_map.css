@@ -7,10 +7,13 @@
 .tick { display: block; width: 1rem; height: 1rem; border: 1.5px solid; border-radius: 2px; }
 
 @media screen {
+  .paper :global(:is(table, tr, th, td)) { background: var(--card); }
   .paper {
-    --background: var(--card);
     padding: clamp(1rem, 4vw, 2.5rem);
     background: var(--card);
     box-shadow: 0 1px 2px #0002, 0 10px 30px -10px #0003;
   }
 }
+
+/* The boxes are for a pen, so a phone can do without their column. */
+@media screen and (width < 40rem) { .paper :global(tr > :last-child:not(:first-child)) { display: none; } }

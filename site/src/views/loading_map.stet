@@ -62,7 +62,7 @@ view Summary() {
 
 view Checklist() {
   live columns = [
-    column("position", "Position", sortable: false),
+    column("position", "No.", sortable: false),
     column("contents", "Vial", sortable: false, cell_class: "wrap"),
     column("minutes", "Reached after", sortable: false),
     column("flagged", "Flags", sortable: false, cell_class: "wrap"),

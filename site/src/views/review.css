@@ -1,5 +1,5 @@
 .review { display: grid; grid-template-columns: minmax(0, 1fr); gap: 2.5rem; align-items: start; }
-.overview { width: 100%; max-width: 32rem; margin-inline: auto; --gap: 1.5rem; }
+.overview { width: 100%; max-width: 32rem; margin-inline: auto; gap: 1.5rem; }
 
 @media screen and (width >= 60rem) {
   .review { grid-template-columns: minmax(0, 2fr) minmax(0, 3fr); }

@@ -70,7 +70,7 @@ view Marked(at: Int) {
 
 view Readings() {
   live columns = [
-    column("position", "Position", sortable: false, cell_class: "card-top"),
+    column("position", "No.", sortable: false, cell_class: "card-top"),
     column("contents", "Vial", sortable: false, cell_class: "wrap card-top"),
     column("result", "Result", sortable: false, cell_class: "wrap"),
   ]

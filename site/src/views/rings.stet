@@ -7,14 +7,14 @@ const most_in_one_ring = 36
 pub data Point { x: F64, y: F64 }
 
 // `turn` is the part of a full turn, clockwise from the top.
-pub data Seat { turn: F64, radius: F64 }
+pub data Seat { turn: F64, radius: F64, is_inner: Bool = false }
 
 pub fn seat_of(at: Int, size: Int) -> Seat {
   outer = if size <= most_in_one_ring { size } else { (size * 5).ceil_div(9) }
   if at < outer {
     Seat { turn: F64(at) / F64(outer), radius: 44.6 - well_width(size) / 2.0 }
   } else {
-    Seat { turn: F64(at - outer) / F64(size - outer), radius: 31.8 }
+    Seat { turn: F64(at - outer) / F64(size - outer), radius: 34.3, is_inner: true }
   }
 }
 
@@ -25,6 +25,14 @@ pub fn well_width(size: Int) -> F64 {
 pub fn Seat.point(self, outward: F64 = 0.0) -> Point {
   angle = @turn * 2.0 * pi
   Point { x: 50.0 + (@radius + outward) * angle.sin(), y: 50.0 - (@radius + outward) * angle.cos() }
+}
+
+// The inner ring is numbered on its inside, since a number between the rings could belong to
+// either.
+pub fn number_point(at: Int, size: Int) -> Point {
+  seat = seat_of(at, size)
+  offset = well_width(size) / 2.0 + 2.3
+  seat.point(outward: if seat.is_inner { -offset } else { offset })
 }
 
 // This is none if the point is well clear of every position.

@@ -95,15 +95,22 @@ pub view SampleTable() {
 }
 
 view RowButtons(row: SampleRow, on.edit) {
-  <button class="ghost icon small" aria-label="Edit S{row.id}" data-tip="Edit" on.click={on.edit()}>
-    <Icon name={icons.pencil}/>
-  </button>
-  <button
-    class="ghost icon small"
-    aria-label="Remove S{row.id}"
-    data-tip="Remove"
-    on.click={remove(row)}
-  >
-    <Icon name={icons.trash_2}/>
-  </button>
+  <span class="row-buttons">
+    <button
+      class="ghost icon small"
+      aria-label="Edit S{row.id}"
+      data-tip="Edit"
+      on.click={on.edit()}
+    >
+      <Icon name={icons.pencil}/>
+    </button>
+    <button
+      class="ghost icon small"
+      aria-label="Remove S{row.id}"
+      data-tip="Remove"
+      on.click={remove(row)}
+    >
+      <Icon name={icons.trash_2}/>
+    </button>
+  </span>
 }

@@ -1,10 +1,17 @@
 .timeline { --vial: 1.9rem; margin-top: 1.5rem; }
+.row { align-items: baseline; column-gap: 1rem; }
 .scroller { display: grid; grid-template-columns: minmax(min-content, 1fr); gap: 0.4rem; overflow-x: auto; }
 .line { display: flex; align-items: center; font-size: 0.8rem; }
 
 .title {
+  position: sticky;
+  left: 0;
+  z-index: 1;
   flex: none;
-  width: 10.5rem;
+  align-self: stretch;
+  width: min(10.5rem, 34vw);
+  background: var(--card);
+  line-height: 1.5rem;
   overflow: hidden;
   text-overflow: ellipsis;
   white-space: nowrap;
