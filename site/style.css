@@ -16,9 +16,22 @@
 main { padding-top: 0.6rem; }
 h2 { margin: 0; font: 600 1.3rem var(--font-heading); }
 
-.page { display: grid; grid-template-columns: minmax(0, 1fr); gap: 0.7rem; max-width: 88rem; margin-inline: auto; padding: 1rem clamp(1rem, 3vw, 2.5rem) 3rem; }
+.page {
+  display: grid;
+  grid-template-columns: minmax(0, 1fr);
+  gap: 0.7rem;
+  max-width: 88rem;
+  margin-inline: auto;
+  padding: 1rem clamp(1rem, 3vw, 2.5rem) 3rem;
+}
 .hint { margin: 0; color: var(--muted-foreground); font-size: 0.85rem; }
-.eyebrow { color: light-dark(#7d6120, #d6b874); font-size: 0.72rem; font-weight: 700; letter-spacing: 0.12em; text-transform: uppercase; }
+.eyebrow {
+  color: light-dark(#7d6120, #d6b874);
+  font-size: 0.72rem;
+  font-weight: 700;
+  letter-spacing: 0.12em;
+  text-transform: uppercase;
+}
 .named { display: inline-flex; align-items: center; gap: 0.6rem; padding: 2px; }
 @media (width >= 48rem) { td .named { min-width: 12.5rem; } }
 
@@ -32,7 +45,12 @@ h2 { margin: 0; font: 600 1.3rem var(--font-heading); }
 .lines :is(th, td):first-child { width: 1.5rem; font-weight: 700; }
 
 @media screen and (width < 40rem) {
-  .lines :is(th, td) { min-width: 0; padding-inline: 0.35rem; font-size: 0.8rem; white-space: normal; }
+  .lines :is(th, td) {
+    min-width: 0;
+    padding-inline: 0.35rem;
+    font-size: 0.8rem;
+    white-space: normal;
+  }
   .lines table { min-width: 0 !important; }
 }
 

@@ -1,6 +1,12 @@
 .actions, .paper { max-width: 54rem; margin-inline: auto; }
 .actions { display: flex; justify-content: end; gap: 0.5rem; margin-bottom: 1rem; }
-.top { display: grid; grid-template-columns: repeat(auto-fit, minmax(min(16rem, 100%), 1fr)); gap: 2rem; align-items: center; margin-bottom: 1rem; }
+.top {
+  display: grid;
+  grid-template-columns: repeat(auto-fit, minmax(min(16rem, 100%), 1fr));
+  gap: 2rem;
+  align-items: center;
+  margin-bottom: 1rem;
+}
 .summary p { margin: 0 0 0.6rem; }
 .signatures { display: flex; gap: 1rem; margin-top: 3rem; font-size: 0.75rem; }
 .signatures span { flex: 1; border-top: 1px solid; }
@@ -16,4 +22,6 @@
 }
 
 /* The boxes are for a pen, so a phone can do without their column. */
-@media screen and (width < 40rem) { .paper :global(tr > :last-child:not(:first-child)) { display: none; } }
+@media screen and (width < 40rem) {
+  .paper :global(tr > :last-child:not(:first-child)) { display: none; }
+}

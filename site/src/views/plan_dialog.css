@@ -1,5 +1,10 @@
 .plans { width: 54rem; max-width: calc(100vw - 1.5rem); }
-.choices { display: grid; grid-template-columns: repeat(auto-fit, minmax(min(17rem, 100%), 1fr)); gap: 2rem; margin-block: 0.6rem; }
+.choices {
+  display: grid;
+  grid-template-columns: repeat(auto-fit, minmax(min(17rem, 100%), 1fr));
+  gap: 2rem;
+  margin-block: 0.6rem;
+}
 .choice { display: flex; flex-direction: column; gap: 0.6rem; text-align: center; }
 .choice h3 { margin: 0 0 -0.4rem; font: 600 1.15rem var(--font-heading); }
 .makeup { margin: 0.4rem 0 0; }
