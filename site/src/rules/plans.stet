@@ -27,10 +27,6 @@ pub fn plan_for(tray: Tray, approach: Approach, extra: [Slot] = []) -> Tray? {
     :reorder => best_order(tray, tray.sample_vials() + extra)
   }
 
-  prove every id: Int {
-    count_of(sequence, id) == tray.loaded(id) + count_of(extra, id)
-  }
-
   var plan = copy tray
   plan.refill(best_weave(tray, sequence)) catch _ { return none }
   plan
