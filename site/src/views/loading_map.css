@@ -13,6 +13,7 @@
 .tick { display: block; width: 1rem; height: 1rem; border: 1.5px solid; border-radius: 2px; }
 
 @media screen {
+  .top { margin-bottom: 2.2rem; }
   .paper :global(:is(table, tr, th, td)) { background: var(--card); }
   .paper {
     padding: clamp(1rem, 4vw, 2.5rem);
