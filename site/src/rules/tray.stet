@@ -51,7 +51,11 @@ pub fn Tray.end(self) -> Int {
   last + 1
 }
 
-pub fn Tray.loaded(self, id: Int) -> Int { @slots.count(slot => slot == :sample(id)) }
+pub fn Tray.loaded(self, id: Int) -> Int {
+  claim result == @slots.count_of(:sample(id))
+
+  @slots.count(slot => slot == :sample(id))
+}
 
 pub fn Tray.portions_left(self, id: Int) -> Int {
   sample = @samples.get(id) else return 0
@@ -63,7 +67,15 @@ pub fn Tray.sample_in(self, slot: Slot) -> read Sample? {
   @samples.get(id)
 }
 
-pub fn Tray.sample_at(self, at: Int) -> read Sample? { @sample_in(try @slots.get(at)) }
+pub fn Tray.sample_at(self, at: Int) -> read Sample? {
+  claim if @slots.get(at) is some(:sample(id)) {
+    result is not none and result == @samples.get(id)
+  } else {
+    result is none
+  }
+
+  @sample_in(try @slots.get(at))
+}
 
 // Loads a vial so that it runs just before whatever is at this position, and returns where it is.
 // Later vials shift along as far as the next gap. If there's none, earlier ones shift back.
