@@ -20,3 +20,11 @@ test "on a full tray, nothing is suggested in place of a sample" {
   expect tab.count(css(".effect")) == 0
   expect tab.count(css(".flag small", text: "There's no room on the tray to mend this.")) == 4
 }
+
+test "a double click makes one insertion, and not the next flag's too" {
+  tab = open_tab("/")
+  tab.click("Unload all")
+  tab.click("Load S3 Lac, curtain")
+  tab.double_click("Insert A before 1")
+  expect order(tab) == "A S3"
+}

@@ -67,3 +67,9 @@ test "a change can be undone and redone" {
   tab.click("Redo")
   expect order(tab) == "" and tab.is_disabled("Redo")
 }
+
+test "strong and faint samples are marked as such" {
+  tab = open_tab("/")
+  expect tab.texts(css(".well .strong")) == ["S1", "S4", "S4"]
+  expect tab.texts(css(".well .faint")) == ["S2", "S5"]
+}

@@ -34,3 +34,11 @@ test "a plan that won't fit isn't offered, and cancelling changes nothing" {
   tab.click("Cancel")
   expect order(tab) == "{example_order} o o o o o o o"
 }
+
+test "the tray that she gets is the one that was previewed" {
+  tab = open_tab("/")
+  tab.click("Suggest a plan")
+  previewed = tab.texts(css(".reorder .seat"))
+  tab.click("Use this plan: Reorder")
+  expect tab.texts(css(".well")) == previewed and order(tab) != example_order
+}
