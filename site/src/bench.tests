@@ -1,3 +1,4 @@
+import json
 import test_tabs { open_tab, role, wait }
 import ./steps { example_order, go_to, order }
 
@@ -24,8 +25,9 @@ test "two tabs share the last portion, and neither can undo the other's work" {
 }
 
 test "she's told if the saved run can't be read" {
+  stray_reading = json.encode(example_run()).replace(`"readings":[]`, `"readings":[[99,"failed"]]`)
   tab = open_tab("/")
-  tab.store(:unsent, "run", "nonsense")
+  tab.store(:unsent, "run", each("nonsense", stray_reading))
   tab.reload()
   expect tab.has_text(role(:alert), "The saved run couldn't be read, so this is the example.")
 }

@@ -10,7 +10,10 @@ pub type Run {
   pub readonly tray: Tray,
   pub readonly readings: Readings = Map(),
 }
+  // A reading belongs to a blank or a standard that's on the tray.
+  claim every at, _ in @readings { @tray.has_control_at(at) }
 
+// A run that's read from a file is tested against that claim.
 pub Run is Json
 
 pub fn Run.new(title: Str, take tray: Tray) -> Run { Run { title, tray } }
@@ -25,6 +28,8 @@ pub fn Run.is_locked(self) -> Bool { not @readings.is_empty() }
 
 pub fn Run.set_tray(edit self, take tray: Tray) {
   claim if (old @readings).size > 0 { identical(self, old self) }
+  claim succeeds == (old @readings).is_empty()
+  claim if succeeds { identical(self, Run { ..old self, tray: old tray }) }
 
   if @is_locked() { fail Refusal.locked }
   @tray = tray
@@ -32,14 +37,28 @@ pub fn Run.set_tray(edit self, take tray: Tray) {
 
 // A reading of none takes back the one that was there.
 pub fn Run.record(edit self, at: Int, reading: Reading?) {
+  require @tray.has_control_at(at)
+  claim identical(@tray, old @tray) and @readings.get(at) == reading
+  claim every other: Int {
+    other == at or @readings.get(other) == (old @readings).get(other)
+  }
+
   if reading is some(outcome) { @readings[at] = outcome } else { _ = @readings.swap_remove(at) }
 }
 
-pub fn Run.clear_readings(edit self) { @readings.clear() }
+pub fn Run.clear_readings(edit self) {
+  claim identical(@tray, old @tray) and @readings.is_empty()
+
+  @readings.clear()
+}
 
 // The positions of the blanks and standards that have no reading yet.
 pub fn Run.unread(self) -> List<Int> {
-  @tray.positions().filter(at => @tray.slots[at] is :blank | :standard(_) and not @readings.has(at))
+  claim every at: Int {
+    result.has(at) == (@tray.has_control_at(at) and not @readings.has(at))
+  }
+
+  @tray.positions().filter(at => @tray.has_control_at(at) and not @readings.has(at))
 }
 
 pub fn Run.name_standard(edit self, letter: Letter, name: Str) {

@@ -1,4 +1,5 @@
-import ./sketches { tray_of }
+import json
+import ./sketches { readings_of, tray_of }
 
 test "a reading locks the tray until it's taken back" {
   var run = Run("", tray_of("AmA"))
@@ -7,4 +8,21 @@ test "a reading locks the tray until it's taken back" {
   run.record(0, none)
   run.set_tray(tray_of("oAmA"))
   expect run.unread() == [0, 1, 3]
+}
+
+// A run file for an 8-position tray, with these readings written into it by hand.
+fn file_with(readings: Str) -> Text {
+  tray = json.encode(tray_of("oAm.mmmA", size: 8))
+  "\{\"title\":\"\",\"tray\":{tray},\"readings\":{readings}}"
+}
+
+test "a file may have readings of its blanks and standards, from the first position to the last" {
+  run = json.decode<Run>(file_with(`[[0,"failed"],[7,"passed"]]`))
+  expect run.readings == readings_of("x      +") and run.unread() == [1]
+}
+
+test "a file is refused if a reading is off the tray, on a sample or on an empty position" {
+  expect json.try_decode<Run>(file_with(`[[99,"failed"],[-1,"passed"]]`)) is none
+  at = each(-1, 2, 3, 8)
+  expect json.try_decode<Run>(file_with("[[1,\"passed\"],[{at},\"passed\"]]")) is none
 }

@@ -77,6 +77,12 @@ pub fn Tray.sample_at(self, at: Int) -> read Sample? {
   @sample_in(try @slots.get(at))
 }
 
+pub fn Tray.has_control_at(self, at: Int) -> Bool {
+  claim result == (0 <= at < @slots.size and @slots[at] is not :empty | :sample(_))
+
+  @slots.get(at) is some(:blank | :standard(_))
+}
+
 // Loads a vial so that it runs just before whatever is at this position, and returns where it is.
 // Later vials shift along as far as the next gap. If there's none, earlier ones shift back.
 pub fn Tray.insert(edit self, at: Int, vial: Slot) -> ignorable Int {

@@ -29,6 +29,14 @@ test "a file that loads more portions than exist is refused" {
   expect tab.is_disabled("Undo")
 }
 
+test "a file with a reading on a sample is refused, and locks nothing" {
+  tab = open_tab("/")
+  tab.click("Save")
+  open_text(tab, tab.downloads()[0].text().replace(`"readings":[]`, `"readings":[[2,"passed"]]`))
+  expect tab.is_visible("That file isn't a run that this page can open.")
+  expect tab.count(css(".locked")) == 0
+}
+
 test "each stage of an empty run says what's missing" {
   tab = open_tab("/")
   tab.click("New")
