@@ -25,9 +25,26 @@ pub fn verdict_at(tray: Tray, readings: Readings, at: Int) -> Verdict? {
   spec is_reached = any other in 0..tray.slots.size { casts_doubt(tray, readings, other, at) }
   claim (result == :doubtful) == (was_flagged or is_reached)
 
+  // Any other result waits for just as long as a vial that it depends on is unread.
+  spec lacks_reading = any other in 0..tray.slots.size {
+    depends_on(tray, at, other) and not readings.has(other)
+  }
+
+  claim (result == :waiting) == (lacks_reading and not was_flagged and not is_reached)
+
   // The harm would be to trust a result that no standard vouches for.
   claim if result == :trusted and tray.sample_at(at) is some(sample) {
     is_vouched_for(tray, readings, at, sample.standard)
+  }
+
+  // Or to trust a faint sample before a blank has shown that a strong one's residue is gone.
+  claim if result == :trusted and tray.sample_at(at)?.signal == :faint {
+    is_shown_clean(tray, readings, at)
+  }
+
+  // Or to keep her waiting when there's nothing left to read.
+  claim if result == :waiting {
+    any other in 0..tray.slots.size { tray.has_control_at(other) and not readings.has(other) }
   }
 
   sample = try tray.sample_at(at)
@@ -92,6 +109,29 @@ spec fn casts_doubt(tray: Tray, readings: Readings, failure: Int, at: Int) -> Bo
   readings.get(failure) == :failed
     and (vial == :standard(sample.standard) or is_dirty_blank)
     and not is_shielded
+}
+
+// A result depends on the nearest run of its standard on each side. A faint one also depends on the
+// nearest blank before it.
+spec fn depends_on(tray: Tray, at: Int, other: Int) -> Bool {
+  sample = tray.sample_at(at) else return false
+  vial = tray.slots[other]
+  is_its_blank = vial == :blank and other < at and sample.signal == :faint
+  is_nearest = every between in 0..tray.slots.size {
+    if other < between < at or at < between < other { tray.slots[between] != vial }
+  }
+
+  (vial == :standard(sample.standard) or is_its_blank) and is_nearest
+}
+
+spec fn is_shown_clean(tray: Tray, readings: Readings, at: Int) -> Bool {
+  every strong in 0..at {
+    if tray.sample_at(strong)?.signal == :strong {
+      any other in strong..at {
+        tray.slots[other] == :blank and readings.get(other) == :passed
+      }
+    }
+  }
 }
 
 spec fn is_vouched_for(tray: Tray, readings: Readings, at: Int, letter: Letter) -> Bool {

@@ -33,3 +33,14 @@ test "a faint sample also needs the blank before it to be clean" {
   expect verdicts("oAfmA", "x+  +") == "doubtful trusted"
   expect verdicts("ooAfAo", "x++ +x") == "trusted"
 }
+
+test "a result waits for the nearest standards and blank, and for no others" {
+  expect verdicts("AAmAA", each("+  ++", "++  +")) == "waiting"
+  expect verdicts("AAmAA", " + +") == "trusted"
+  expect verdicts("AoofA", "++  +") == "waiting"
+  expect verdicts("AoofAo", "+ + +") == "trusted"
+}
+
+test "a faint sample that has no blank before it doesn't wait for one" {
+  expect verdicts("AfAo", "+ +") == "trusted"
+}
