@@ -1,3 +1,4 @@
+import ./full_size { drawn_tray }
 import ./sketches { AnyTray, sketch_of, tray_of }
 
 // The tray after its first flag's fix, and how many flags that clears and raises.
@@ -32,21 +33,32 @@ test "there's no fix without room, or for a late sample" {
   expect fixed(tray_of("oooApA")) is none
 }
 
+fn expect_a_true_fix(tray: Tray, index: Int) {
+  (before, flag) = (troubles(tray), flags_of(tray)[index])
+  fix = fix_for(tray, flag) else {
+    room = tray.slots.size - tray.vials().size
+    needed = if flag.problem == :carryover { blanks_owed(tray, flag.at) } else { 1 }
+    expect flag.problem == :degraded or room < needed
+    return
+  }
+
+  var changed = copy tray
+  fix.insertion.apply(edit changed)
+  expect not troubles(changed).has(before[index])
+  expect flags_of(changed).size == before.size - fix.clears + fix.raises
+  expect changed.sample_vials() == tray.sample_vials()
+}
+
 test "a fix clears its flag, keeps the samples in order and counts truly" (drawn: AnyTray) {
   tray = drawn.build()
-  before = troubles(tray)
-  for index, flag in flags_of(tray) {
-    fix = fix_for(tray, flag) else {
-      room = tray.slots.size - tray.vials().size
-      needed = if flag.problem == :carryover { blanks_owed(tray, flag.at) } else { 1 }
-      expect flag.problem == :degraded or room < needed
-      continue
-    }
+  for index in 0..flags_of(tray).size { expect_a_true_fix(tray, index) }
+}
 
-    var changed = copy tray
-    fix.insertion.apply(edit changed)
-    expect not troubles(changed).has(before[index])
-    expect flags_of(changed).size == before.size - fix.clears + fix.raises
-    expect changed.sample_vials() == tray.sample_vials()
+test "so does the fix for one flag of each kind on a full-size tray" (seed: u32, pick: u8) {
+  tray = drawn_tray(seed)
+  found = flags_of(tray)
+  for problem in Problem.all {
+    indexes = List.filled_by(found.size, it => it).filter(it => found[it].problem == problem)
+    if not indexes.is_empty() { expect_a_true_fix(tray, indexes[pick % indexes.size]) }
   }
 }

@@ -1,4 +1,5 @@
 import ./flags { flags_of }
+import ./full_size { drawn_tray }
 import ./sketches { AnyTray, sketch_of, tray_of }
 
 fn planned(tray: Tray, approach: Approach) -> Text? {
@@ -38,5 +39,14 @@ test "given room there's always a plan, and only lateness can be left" (drawn: A
     plan = plan_for(tray, approach) else panic("there's room")
     expect flags_of(plan).all(flag => flag.problem == :degraded)
     if approach == :reorder and tray.loaded(5) <= 2 { expect flags_of(plan).is_empty() }
+  }
+}
+
+test "a full-size plan has every sample, and only lateness can be left" (seed: u32) {
+  tray = drawn_tray(seed)
+  for approach in Approach.all {
+    plan = plan_for(tray, approach) else continue
+    expect flags_of(plan).all(flag => flag.problem == :degraded)
+    expect tray.samples.all((id, _) => plan.loaded(id) == tray.loaded(id))
   }
 }
