@@ -20,6 +20,13 @@ pub spec fn breaks_rule(tray: Tray, at: Int, problem: Problem) -> Bool {
   }
 }
 
+// Every sample has its standard on both sides, and every faint one has its blanks.
+pub spec fn has_every_control(tray: Tray) -> Bool {
+  every at in 0..tray.slots.size {
+    every problem: Problem { problem == :degraded or not breaks_rule(tray, at, problem) }
+  }
+}
+
 // The flags are in run order.
 pub fn flags_of(tray: Tray) -> List<Flag> {
   // Every broken rule is flagged, and nothing else is.

@@ -1,7 +1,8 @@
 // Suggests a layout for the whole tray. The search is a quick one, and may miss a shorter layout.
+import ./flags { has_every_control }
 import ./tray { Tray, slide }
 import ./vials { Slot }
-import ./weave { count_of, weave }
+import ./weave { count_of, keeps_its_controls, lacks_no_control, weave }
 
 pub type Approach = keep_order | reorder
 
@@ -22,13 +23,24 @@ pub fn plan_for(tray: Tray, approach: Approach, extra: [Slot] = []) -> Tray? {
       and every id: Int { plan.loaded(id) == tray.loaded(id) + count_of(extra, id) }
   }
 
+  // It's judged by the lab's own method, which it can't relax.
+  claim if result is some(plan) {
+    has_every_control(plan) and plan.method == tray.method and plan.slots.size == tray.slots.size
+  }
+
   sequence = match approach {
     :keep_order => tray.vials() + extra
     :reorder => best_order(tray, tray.sample_vials() + extra)
   }
 
+  prove every id: Int {
+    count_of(sequence, id) == tray.loaded(id) + count_of(extra, id)
+  }
+
+  woven = best_weave(tray, sequence)
   var plan = copy tray
-  plan.refill(best_weave(tray, sequence)) catch _ { return none }
+  plan.refill(woven) catch _ { return none }
+  proof keeps_its_controls(tray, woven, plan)
   plan
 }
 
@@ -49,6 +61,9 @@ fn deadline(tray: Tray, vial: Slot) -> Int {
 }
 
 fn best_weave(tray: Tray, sequence: [Slot]) -> List<Slot> {
+  claim every id: Int { count_of(result, id) == count_of(sequence, id) }
+  claim lacks_no_control(tray, result)
+
   (tidy, thrifty) = (weave(tray, sequence, :tidy), weave(tray, sequence, :thrifty))
   if cost(tray, thrifty) < cost(tray, tidy) { thrifty } else { tidy }
 }

@@ -148,6 +148,13 @@ pub fn Tray.refill(edit self, vials: [Slot]) {
     every id: Int { @loaded(id) == vials.count(slot => slot == :sample(id)) }
   }
 
+  claim @method == old @method and @slots.size == old @slots.size
+  claim if succeeds {
+    vials.size <= @slots.size
+      and @slots[..vials.size] == vials
+      and every at in vials.size..@slots.size { @slots[at] == :empty }
+  }
+
   if vials.size > @slots.size { fail Refusal.tray_full }
   slots = vials + List.filled(@slots.size - vials.size, Slot.empty)
   are_known = slots.all(slot => slot is not :sample(_) or @sample_in(slot) is not none)

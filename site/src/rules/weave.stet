@@ -1,6 +1,10 @@
 // Threads blanks and standards through a sequence of vials, wherever its samples need them.
+import ./definitions { distance, has_standard_after, has_standard_before, is_washed_before }
+import ./flags { has_every_control }
 import ./tray { Tray }
 import ./vials { Letter, Slot }
+
+part proofs/weave
 
 // When to run the standard that follows a sample. `tidy` runs it before a sample of another kind,
 // which is easy to read. `thrifty` waits as long as it may, which can save vials.
@@ -8,18 +12,66 @@ pub type Style = tidy | thrifty
 
 pub fn weave(tray: Tray, sequence: [Slot], style: Style) -> List<Slot> {
   claim every id: Int { count_of(result, id) == count_of(sequence, id) }
+  claim lacks_no_control(tray, result)
 
   var weaver = Weaver {}
   for vial in sequence {
+    invariant weaver.is_on_course(tray)
+
     weaver.prepare_for(tray, vial, style)
     weaver.push(tray, vial)
   }
 
-  while weaver.debts.first() is some(debt) { weaver.push(tray, :standard(debt.letter)) }
+  while not weaver.debts.is_empty() {
+    invariant weaver.is_on_course(tray)
+
+    weaver.pay_oldest(tray)
+  }
+
   weaver.vials
 }
 
 pub spec fn count_of(vials: [Slot], id: Int) -> Int { vials.count(slot => slot == :sample(id)) }
+
+// The rules on standards and blanks, for a list of vials that may be too long for any tray.
+pub spec fn lacks_no_control(tray: Tray, vials: [Slot]) -> Bool {
+  are_led(tray, vials) and are_followed(tray, vials, []) and are_washed(tray, vials)
+}
+
+spec fn are_led(tray: Tray, vials: [Slot]) -> Bool {
+  every at in 0..vials.size {
+    if tray.sample_in(vials[at]) is some(sample) {
+      any other in 0..at {
+        vials[other] == :standard(sample.standard) and at - other <= tray.method.reach
+      }
+    }
+  }
+}
+
+// Each sample has its standard after it, or else is owed one that falls due in time.
+spec fn are_followed(tray: Tray, vials: [Slot], debts: [Debt]) -> Bool {
+  every at in 0..vials.size {
+    if tray.sample_in(vials[at]) is some(sample) {
+      (any other in at + 1..vials.size {
+        vials[other] == :standard(sample.standard) and other - at <= tray.method.reach
+      })
+        or any debt in debts {
+          debt.letter == sample.standard and debt.due - at <= tray.method.reach
+        }
+    }
+  }
+}
+
+spec fn are_washed(tray: Tray, vials: [Slot]) -> Bool {
+  every faint in 0..vials.size {
+    every strong in 0..faint {
+      if tray.sample_in(vials[strong])?.signal == :strong
+          and tray.sample_in(vials[faint])?.signal == :faint {
+        vials[strong..faint].count(slot => slot == :blank) >= tray.method.blanks_needed
+      }
+    }
+  }
+}
 
 // A standard that some sample still needs after it, and the last index at which it may run.
 data Debt { letter: Letter, due: Int }
@@ -28,53 +80,114 @@ data Debt { letter: Letter, due: Int }
 data Weaver { vials: List<Slot> = [], debts: List<Debt> = [], blanks_owed: Int = 0 }
 
 fn Weaver.push(edit self, tray: Tray, vial: Slot) {
+  proved require @is_on_course(tray) and @is_ready_for(tray, vial)
   claim @vials == old @vials + [vial]
+  claim if vial is :standard(_) {
+    @debts == unpaid(old @debts, [vial]) and @blanks_owed == old @blanks_owed
+  }
+
+  claim @is_on_course(tray)
 
   if vial == :blank { @blanks_owed = max(@blanks_owed - 1, 0) }
   if vial is :standard(letter) { @debts.retain(debt => debt.letter != letter) }
+  prove @debts == unpaid(old @debts, [vial])
   if tray.sample_in(vial) is some(sample) {
     if sample.signal == :strong { @blanks_owed = tray.method.blanks_needed }
     if @debts.all(debt => debt.letter != sample.standard) {
+      prove @debts.is_empty() or @vials.size + @debts.size <= @debts[@debts.size - 1].due
       @debts.push(Debt { letter: sample.standard, due: @vials.size + tray.method.reach })
     }
   }
 
   @vials.push(vial)
+  prove are_led(tray, @vials)
+  prove are_followed(tray, @vials, @debts)
+  prove are_washed(tray, @vials)
+  prove would_wash(tray, @vials, @blanks_owed)
+  prove can_pay(@debts, @vials.size)
+}
+
+fn Weaver.pay_oldest(edit self, tray: Tray) {
+  proved require @is_on_course(tray) and not @debts.is_empty()
+  claim @is_on_course(tray) and @blanks_owed == old @blanks_owed
+  claim @vials == old @vials + [:standard(old @debts[0].letter)]
+  claim if can_pay(old @debts, old @vials.size + 1) { can_pay(@debts, @vials.size + 1) }
+
+  standard = Slot.standard(@debts[0].letter)
+  prove unpaid(@debts, [standard]) == unpaid(@debts[1..], [standard])
+  proof fewer_debts_are_no_harder(@debts[1..], @vials.size + 1, [standard])
+  prove if can_pay(@debts, @vials.size + 1) {
+    can_pay(unpaid(@debts, [standard]), @vials.size + 2)
+  } by {
+    fewer_debts_are_no_harder(@debts[1..], @vials.size + 2, [standard])
+  }
+
+  @push(tray, standard)
 }
 
 // Adds the blanks and standards that have to run before this vial.
 fn Weaver.prepare_for(edit self, tray: Tray, vial: Slot, style: Style) {
+  proved require @is_on_course(tray)
   claim every id: Int { count_of(@vials, id) == count_of(old @vials, id) }
+  claim @is_on_course(tray) and @is_ready_for(tray, vial)
 
   sample = tray.sample_in(vial) else return @make_time_for(tray, [vial])
   while style == :tidy and @debts.first() is some(debt) and debt.letter != sample.standard {
-    @push(tray, :standard(debt.letter))
+    invariant @is_on_course(tray)
+
+    @pay_oldest(tray)
   }
 
   while sample.signal == :faint and @blanks_owed > 0 {
+    invariant @is_on_course(tray)
+
     @make_time_for(tray, [:blank])
     @push(tray, :blank)
   }
 
   @make_time_for(tray, [vial])
+  prove unpaid(@debts, [vial]) == @debts
   standard = Slot.standard(sample.standard)
   while not @vials[max(@vials.size - tray.method.reach, 0)..].has(standard) {
-    letter = if @can_wait_for([standard, vial]) { sample.standard } else { @debts[0].letter }
-    @push(tray, :standard(letter))
+    invariant @is_on_course(tray) and can_pay(@debts, @vials.size + 1)
+    invariant sample.signal != :faint or @blanks_owed == 0
+
+    prove unpaid(@debts, [standard, vial]) == unpaid(@debts, [standard]) by {
+      only_a_standard_pays(@debts, standard, vial)
+    }
+
+    if @can_wait_for([standard, vial]) { @push(tray, standard) } else { @pay_oldest(tray) }
   }
+
+  prove unpaid(@debts, [vial]) == @debts
 }
 
 // Pays the oldest debts, until the rest can wait for these vials to run.
 fn Weaver.make_time_for(edit self, tray: Tray, coming: [Slot]) {
+  proved require @is_on_course(tray)
   claim every id: Int { count_of(@vials, id) == count_of(old @vials, id) }
+  claim @is_on_course(tray) and @blanks_owed == old @blanks_owed
+  claim can_pay(unpaid(@debts, coming), @vials.size + coming.size)
 
-  while not @can_wait_for(coming) { @push(tray, :standard(@debts[0].letter)) }
+  while not @can_wait_for(coming) {
+    invariant @is_on_course(tray) and @blanks_owed == old @blanks_owed
+
+    @pay_oldest(tray)
+  }
 }
 
 fn Weaver.can_wait_for(self, coming: [Slot]) -> Bool {
+  claim result == can_pay(unpaid(@debts, coming), @vials.size + coming.size)
+
   var turn = @vials.size + coming.size
-  for debt in @debts {
+  for rank, debt in @debts {
+    invariant turn == @vials.size + coming.size + unpaid(@debts[..rank], coming).size
+    invariant can_pay(unpaid(@debts[..rank], coming), @vials.size + coming.size)
+
     if coming.has(:standard(debt.letter)) { continue }
+    prove unpaid(@debts, coming)
+      == unpaid(@debts[..rank], coming) + [debt] + unpaid(@debts[rank + 1..], coming)
+    prove unpaid(@debts, coming)[unpaid(@debts[..rank], coming).size] == debt
     if turn > debt.due { return false }
     turn += 1
   }
