@@ -1,7 +1,7 @@
 // The brief's rules, in the plainest words that the prover can read. None of this is built. The
 // code that does the work is proved to agree with it.
 import ./tray { Tray }
-import ./vials { Letter }
+import ./vials { Letter, Slot }
 
 // How many vials run from one position up to another, which isn't counted.
 pub spec fn distance(tray: Tray, from: Int, to: Int) -> Int {
@@ -31,4 +31,26 @@ pub spec fn is_washed_before(tray: Tray, at: Int) -> Bool {
 
 pub spec fn is_reached_within(tray: Tray, at: Int, minutes: Int) -> Bool {
   distance(tray, 0, at) * tray.method.minutes_per_vial <= minutes
+}
+
+// `after` has all that `before` has, in the same order, and anything else is a blank or a standard.
+pub spec fn only_adds_controls(before: [Slot], after: [Slot]) -> Bool {
+  last = after.last() else return before.is_empty()
+  rest = after[..after.size - 1]
+  was_there = before.last() == last and only_adds_controls(before[..before.size - 1], rest)
+  was_there or (last is :blank | :standard(_) and only_adds_controls(before, rest))
+}
+
+pub proof fn adding_controls_moves_no_sample(before: [Slot], after: [Slot]) {
+  require only_adds_controls(before, after)
+  claim after.filter(slot => slot is :sample(_)) == before.filter(slot => slot is :sample(_))
+  claim after.has(:empty) == before.has(:empty)
+
+  if after.is_empty() { return }
+  rest = after[..after.size - 1]
+  if before.last() == after.last() and only_adds_controls(before[..before.size - 1], rest) {
+    adding_controls_moves_no_sample(before[..before.size - 1], rest)
+  } else {
+    adding_controls_moves_no_sample(before, rest)
+  }
 }

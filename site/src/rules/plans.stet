@@ -1,4 +1,5 @@
 // Suggests a layout for the whole tray. The search is a quick one, and may miss a shorter layout.
+import ./definitions { adding_controls_moves_no_sample, only_adds_controls }
 import ./flags { has_every_control }
 import ./tray { Tray, slide }
 import ./vials { Slot }
@@ -18,6 +19,7 @@ pub fn waiting_vials(tray: Tray) -> List<Slot> {
 // The tray with every blank and standard that it needs, and with the `extra` vials loaded too. If
 // that won't fit there's no plan, rather than one that leaves a sample out.
 pub fn plan_for(tray: Tray, approach: Approach, extra: [Slot] = []) -> Tray? {
+  require extra.all(vial => vial is :sample(_))
   claim if result is some(plan) {
     identical(plan.samples, tray.samples)
       and every id: Int { plan.loaded(id) == tray.loaded(id) + count_of(extra, id) }
@@ -26,6 +28,12 @@ pub fn plan_for(tray: Tray, approach: Approach, extra: [Slot] = []) -> Tray? {
   // It's judged by the lab's own method, which it can't relax.
   claim if result is some(plan) {
     has_every_control(plan) and plan.method == tray.method and plan.slots.size == tray.slots.size
+  }
+
+  // "Keep my order" keeps every vial that she loaded, her own blanks and standards too.
+  claim if approach == :keep_order and result is some(plan) {
+    only_adds_controls(tray.vials() + extra, plan.vials())
+      and plan.sample_vials() == tray.sample_vials() + extra
   }
 
   sequence = match approach {
@@ -37,9 +45,15 @@ pub fn plan_for(tray: Tray, approach: Approach, extra: [Slot] = []) -> Tray? {
     count_of(sequence, id) == tray.loaded(id) + count_of(extra, id)
   }
 
+  proof filter_all(extra, slot => slot is :sample(_))
+  proof filter_join(tray.vials(), extra, slot => slot is :sample(_))
+  prove not sequence.has(:empty)
   woven = best_weave(tray, sequence)
+  proof adding_controls_moves_no_sample(sequence, woven)
   var plan = copy tray
   plan.refill(woven) catch _ { return none }
+  prove plan.vials() == woven
+  prove plan.sample_vials() == sequence.filter(slot => slot is :sample(_))
   proof keeps_its_controls(tray, woven, plan)
   plan
 }
@@ -62,7 +76,7 @@ fn deadline(tray: Tray, vial: Slot) -> Int {
 
 fn best_weave(tray: Tray, sequence: [Slot]) -> List<Slot> {
   claim every id: Int { count_of(result, id) == count_of(sequence, id) }
-  claim lacks_no_control(tray, result)
+  claim only_adds_controls(sequence, result) and lacks_no_control(tray, result)
 
   (tidy, thrifty) = (weave(tray, sequence, :tidy), weave(tray, sequence, :thrifty))
   if cost(tray, thrifty) < cost(tray, tidy) { thrifty } else { tidy }

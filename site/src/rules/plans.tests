@@ -10,6 +10,11 @@ test "keeping the order only adds vials and closes gaps" {
   expect planned(tray_of("oAs..fm"), :keep_order) == "oAsofAmA"
 }
 
+test "keeping the order keeps even needless blanks and standards, and loads the extras last" {
+  plan = plan_for(tray_of("BooAAm.Bo"), :keep_order, [:sample(4), :sample(1)]) else panic("it fits")
+  expect sketch_of(plan.slots) == "BooAAmBoAtBsA"
+}
+
 test "reordering saves a blank by running the faint sample first" {
   expect planned(tray_of("AsofA"), :reorder) == "AfsA"
 }

@@ -34,12 +34,14 @@ pub fn Tray.positions(self) -> List<Int> {
 
 // What the instrument measures, in order.
 pub fn Tray.vials(self) -> List<Slot> {
+  claim result == @slots.filter(slot => slot is :blank | :standard(_) | :sample(_))
   claim every id: Int { result.count(slot => slot == :sample(id)) == @loaded(id) }
 
   @slots.filter(slot => slot != :empty)
 }
 
 pub fn Tray.sample_vials(self) -> List<Slot> {
+  claim result == @vials().filter(slot => slot is :sample(_))
   claim every id: Int { result.count(slot => slot == :sample(id)) == @loaded(id) }
 
   @slots.filter(slot => slot is :sample(_))
@@ -154,6 +156,8 @@ pub fn Tray.refill(edit self, vials: [Slot]) {
       and @slots[..vials.size] == vials
       and every at in vials.size..@slots.size { @slots[at] == :empty }
   }
+
+  claim if succeeds and not vials.has(:empty) { @vials() == vials }
 
   if vials.size > @slots.size { fail Refusal.tray_full }
   slots = vials + List.filled(@slots.size - vials.size, Slot.empty)

@@ -1,5 +1,7 @@
 // Threads blanks and standards through a sequence of vials, wherever its samples need them.
-import ./definitions { distance, has_standard_after, has_standard_before, is_washed_before }
+import ./definitions {
+  distance, has_standard_after, has_standard_before, is_washed_before, only_adds_controls,
+}
 import ./flags { has_every_control }
 import ./tray { Tray }
 import ./vials { Letter, Slot }
@@ -12,18 +14,19 @@ pub type Style = tidy | thrifty
 
 pub fn weave(tray: Tray, sequence: [Slot], style: Style) -> List<Slot> {
   claim every id: Int { count_of(result, id) == count_of(sequence, id) }
+  claim only_adds_controls(sequence, result)
   claim lacks_no_control(tray, result)
 
   var weaver = Weaver {}
-  for vial in sequence {
-    invariant weaver.is_on_course(tray)
+  for index, vial in sequence {
+    invariant weaver.is_on_course(tray) and only_adds_controls(sequence[..index], weaver.vials)
 
     weaver.prepare_for(tray, vial, style)
     weaver.push(tray, vial)
   }
 
   while not weaver.debts.is_empty() {
-    invariant weaver.is_on_course(tray)
+    invariant weaver.is_on_course(tray) and only_adds_controls(sequence, weaver.vials)
 
     weaver.pay_oldest(tray)
   }
@@ -129,17 +132,18 @@ fn Weaver.pay_oldest(edit self, tray: Tray) {
 fn Weaver.prepare_for(edit self, tray: Tray, vial: Slot, style: Style) {
   proved require @is_on_course(tray)
   claim every id: Int { count_of(@vials, id) == count_of(old @vials, id) }
+  claim gains_only_controls(old @vials, @vials)
   claim @is_on_course(tray) and @is_ready_for(tray, vial)
 
   sample = tray.sample_in(vial) else return @make_time_for(tray, [vial])
   while style == :tidy and @debts.first() is some(debt) and debt.letter != sample.standard {
-    invariant @is_on_course(tray)
+    invariant @is_on_course(tray) and gains_only_controls(old @vials, @vials)
 
     @pay_oldest(tray)
   }
 
   while sample.signal == :faint and @blanks_owed > 0 {
-    invariant @is_on_course(tray)
+    invariant @is_on_course(tray) and gains_only_controls(old @vials, @vials)
 
     @make_time_for(tray, [:blank])
     @push(tray, :blank)
@@ -150,6 +154,7 @@ fn Weaver.prepare_for(edit self, tray: Tray, vial: Slot, style: Style) {
   standard = Slot.standard(sample.standard)
   while not @vials[max(@vials.size - tray.method.reach, 0)..].has(standard) {
     invariant @is_on_course(tray) and can_pay(@debts, @vials.size + 1)
+    invariant gains_only_controls(old @vials, @vials)
     invariant sample.signal != :faint or @blanks_owed == 0
 
     prove unpaid(@debts, [standard, vial]) == unpaid(@debts, [standard]) by {
@@ -166,11 +171,13 @@ fn Weaver.prepare_for(edit self, tray: Tray, vial: Slot, style: Style) {
 fn Weaver.make_time_for(edit self, tray: Tray, coming: [Slot]) {
   proved require @is_on_course(tray)
   claim every id: Int { count_of(@vials, id) == count_of(old @vials, id) }
+  claim gains_only_controls(old @vials, @vials)
   claim @is_on_course(tray) and @blanks_owed == old @blanks_owed
   claim can_pay(unpaid(@debts, coming), @vials.size + coming.size)
 
   while not @can_wait_for(coming) {
     invariant @is_on_course(tray) and @blanks_owed == old @blanks_owed
+    invariant gains_only_controls(old @vials, @vials)
 
     @pay_oldest(tray)
   }

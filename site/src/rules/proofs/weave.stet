@@ -56,6 +56,13 @@ proof fn only_a_standard_pays(debts: [Debt], first: Slot, second: Slot) {
   if debts.size > 0 { only_a_standard_pays(debts[..debts.size - 1], first, second) }
 }
 
+// Whatever sequence `before` was woven from, so was `after`.
+spec fn gains_only_controls(before: [Slot], after: [Slot]) -> Bool {
+  every sequence: List<Slot> {
+    if only_adds_controls(sequence, before) { only_adds_controls(sequence, after) }
+  }
+}
+
 // What holds of a list of vials holds of a tray that begins with them, as the flags judge it.
 pub proof fn keeps_its_controls(tray: Tray, vials: [Slot], plan: Tray) {
   require lacks_no_control(tray, vials)
