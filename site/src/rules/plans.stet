@@ -3,7 +3,7 @@ import ./definitions { adding_controls_moves_no_sample, only_adds_controls }
 import ./flags { has_every_control }
 import ./tray { Tray, slide }
 import ./vials { Slot }
-import ./weave { count_of, keeps_its_controls, lacks_no_control, weave }
+import ./weave { ample_room, count_of, keeps_its_controls, lacks_no_control, weave }
 
 pub type Approach = keep_order | reorder
 
@@ -36,6 +36,13 @@ pub fn plan_for(tray: Tray, approach: Approach, extra: [Slot] = []) -> Tray? {
       and plan.sample_vials() == tray.sample_vials() + extra
   }
 
+  // It only gives up if a portion is missing, or if room is tight.
+  spec kept = if approach == :keep_order { tray.vials() } else { tray.sample_vials() }
+  spec has_room = ample_room(tray, kept + extra) <= tray.slots.size
+  spec has_portions = every id: Int { count_of(extra, id) <= tray.portions_left(id) }
+  claim if has_room and has_portions { result is not none }
+  claim terminates
+
   sequence = match approach {
     :keep_order => tray.vials() + extra
     :reorder => best_order(tray, tray.sample_vials() + extra)
@@ -48,6 +55,7 @@ pub fn plan_for(tray: Tray, approach: Approach, extra: [Slot] = []) -> Tray? {
   proof filter_all(extra, slot => slot is :sample(_))
   proof filter_join(tray.vials(), extra, slot => slot is :sample(_))
   prove not sequence.has(:empty)
+  prove ample_room(tray, sequence) == ample_room(tray, kept + extra)
   woven = best_weave(tray, sequence)
   proof adding_controls_moves_no_sample(sequence, woven)
   var plan = copy tray
@@ -77,6 +85,7 @@ fn deadline(tray: Tray, vial: Slot) -> Int {
 fn best_weave(tray: Tray, sequence: [Slot]) -> List<Slot> {
   claim every id: Int { count_of(result, id) == count_of(sequence, id) }
   claim only_adds_controls(sequence, result) and lacks_no_control(tray, result)
+  claim result.size <= ample_room(tray, sequence)
 
   (tidy, thrifty) = (weave(tray, sequence, :tidy), weave(tray, sequence, :thrifty))
   if cost(tray, thrifty) < cost(tray, tidy) { thrifty } else { tidy }

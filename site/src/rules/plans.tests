@@ -33,6 +33,16 @@ test "there's no plan if the samples can't all fit" {
   expect planned(tray_of("mmmmmm", size: 8), each(Approach.keep_order, Approach.reorder)) is none
 }
 
+test "a plan may fill the very last position" {
+  approach = each(Approach.keep_order, Approach.reorder)
+  expect planned(tray_of("mmmmmm", size: 9), approach) == "AmmmAmmmA"
+}
+
+test "there's no plan that would load a portion that isn't there" {
+  tray = tray_of("AfA", portions: 1)
+  expect plan_for(tray, :reorder, [:sample(each(2, 77))]) is none
+}
+
 test "a sample waits only if it has a portion and isn't loaded" {
   expect sketch_of(waiting_vials(tray_of("sfm"))) == "tpg"
   expect waiting_vials(tray_of("", portions: 0)).is_empty()
@@ -47,11 +57,12 @@ test "given room there's always a plan, and only lateness can be left" (drawn: A
   }
 }
 
-test "a full-size plan has every sample, and only lateness can be left" (seed: u32) {
+test "a full-size plan has every sample, lacks no control and needs no more" (seed: u32) {
   tray = drawn_tray(seed)
   for approach in Approach.all {
     plan = plan_for(tray, approach) else continue
     expect flags_of(plan).all(flag => flag.problem == :degraded)
     expect tray.samples.all((id, _) => plan.loaded(id) == tray.loaded(id))
+    expect plan_for(plan, :keep_order) == plan
   }
 }

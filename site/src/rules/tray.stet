@@ -60,6 +60,8 @@ pub fn Tray.loaded(self, id: Int) -> Int {
 }
 
 pub fn Tray.portions_left(self, id: Int) -> Int {
+  claim result >= 0 and @loaded(id) + result == (@samples.get(id)?.portions else 0)
+
   sample = @samples.get(id) else return 0
   sample.portions - @loaded(id)
 }
@@ -157,6 +159,11 @@ pub fn Tray.refill(edit self, vials: [Slot]) {
       and every at in vials.size..@slots.size { @slots[at] == :empty }
   }
 
+  spec is_in_stock = every id: Int {
+    vials.count(slot => slot == :sample(id)) <= ((old @samples).get(id)?.portions else 0)
+  }
+
+  claim succeeds == (vials.size <= @slots.size and is_in_stock)
   claim if succeeds and not vials.has(:empty) { @vials() == vials }
 
   if vials.size > @slots.size { fail Refusal.tray_full }

@@ -16,10 +16,13 @@ pub fn weave(tray: Tray, sequence: [Slot], style: Style) -> List<Slot> {
   claim every id: Int { count_of(result, id) == count_of(sequence, id) }
   claim only_adds_controls(sequence, result)
   claim lacks_no_control(tray, result)
+  claim result.size <= ample_room(tray, sequence)
+  claim terminates
 
   var weaver = Weaver {}
   for index, vial in sequence {
     invariant weaver.is_on_course(tray) and only_adds_controls(sequence[..index], weaver.vials)
+    invariant weaver.room_taken() <= ample_room(tray, sequence[..index])
 
     weaver.prepare_for(tray, vial, style)
     weaver.push(tray, vial)
@@ -27,6 +30,8 @@ pub fn weave(tray: Tray, sequence: [Slot], style: Style) -> List<Slot> {
 
   while not weaver.debts.is_empty() {
     invariant weaver.is_on_course(tray) and only_adds_controls(sequence, weaver.vials)
+    invariant weaver.room_taken() <= ample_room(tray, sequence)
+    decreases weaver.debts.size
 
     weaver.pay_oldest(tray)
   }
@@ -35,6 +40,14 @@ pub fn weave(tray: Tray, sequence: [Slot], style: Style) -> List<Slot> {
 }
 
 pub spec fn count_of(vials: [Slot], id: Int) -> Int { vials.count(slot => slot == :sample(id)) }
+
+// Positions for these vials, with two standards for each sample and blanks for each strong one.
+pub spec fn ample_room(tray: Tray, vials: [Slot]) -> Int { vials.sum(vial => room_for(tray, vial)) }
+
+spec fn room_for(tray: Tray, vial: Slot) -> Int {
+  sample = tray.sample_in(vial) else return 1
+  if sample.signal == :strong { 3 + tray.method.blanks_needed } else { 3 }
+}
 
 // The rules on standards and blanks, for a list of vials that may be too long for any tray.
 pub spec fn lacks_no_control(tray: Tray, vials: [Slot]) -> Bool {
@@ -90,6 +103,11 @@ fn Weaver.push(edit self, tray: Tray, vial: Slot) {
   }
 
   claim @is_on_course(tray)
+  claim if vial == :blank {
+    @debts == old @debts and @blanks_owed == max(old @blanks_owed - 1, 0)
+  }
+
+  claim @room_taken() + leading_room(tray, vial) <= old @room_taken() + room_for(tray, vial)
 
   if vial == :blank { @blanks_owed = max(@blanks_owed - 1, 0) }
   if vial is :standard(letter) { @debts.retain(debt => debt.letter != letter) }
@@ -113,7 +131,7 @@ fn Weaver.push(edit self, tray: Tray, vial: Slot) {
 fn Weaver.pay_oldest(edit self, tray: Tray) {
   proved require @is_on_course(tray) and not @debts.is_empty()
   claim @is_on_course(tray) and @blanks_owed == old @blanks_owed
-  claim @vials == old @vials + [:standard(old @debts[0].letter)]
+  claim @vials == old @vials + [:standard(old @debts[0].letter)] and @debts.size < old @debts.size
   claim if can_pay(old @debts, old @vials.size + 1) { can_pay(@debts, @vials.size + 1) }
 
   standard = Slot.standard(@debts[0].letter)
@@ -134,16 +152,21 @@ fn Weaver.prepare_for(edit self, tray: Tray, vial: Slot, style: Style) {
   claim every id: Int { count_of(@vials, id) == count_of(old @vials, id) }
   claim gains_only_controls(old @vials, @vials)
   claim @is_on_course(tray) and @is_ready_for(tray, vial)
+  claim @room_taken() <= old @room_taken() + leading_room(tray, vial)
 
   sample = tray.sample_in(vial) else return @make_time_for(tray, [vial])
   while style == :tidy and @debts.first() is some(debt) and debt.letter != sample.standard {
     invariant @is_on_course(tray) and gains_only_controls(old @vials, @vials)
+    invariant @room_taken() <= old @room_taken()
+    decreases @debts.size
 
     @pay_oldest(tray)
   }
 
   while sample.signal == :faint and @blanks_owed > 0 {
     invariant @is_on_course(tray) and gains_only_controls(old @vials, @vials)
+    invariant @room_taken() <= old @room_taken()
+    decreases @blanks_owed
 
     @make_time_for(tray, [:blank])
     @push(tray, :blank)
@@ -156,6 +179,8 @@ fn Weaver.prepare_for(edit self, tray: Tray, vial: Slot, style: Style) {
     invariant @is_on_course(tray) and can_pay(@debts, @vials.size + 1)
     invariant gains_only_controls(old @vials, @vials)
     invariant sample.signal != :faint or @blanks_owed == 0
+    invariant @room_taken() <= old @room_taken() + Int(@vials.last() == standard)
+    decreases @debts.size + Int(@vials.last() != standard)
 
     prove unpaid(@debts, [standard, vial]) == unpaid(@debts, [standard]) by {
       only_a_standard_pays(@debts, standard, vial)
@@ -173,11 +198,13 @@ fn Weaver.make_time_for(edit self, tray: Tray, coming: [Slot]) {
   claim every id: Int { count_of(@vials, id) == count_of(old @vials, id) }
   claim gains_only_controls(old @vials, @vials)
   claim @is_on_course(tray) and @blanks_owed == old @blanks_owed
+  claim @room_taken() <= old @room_taken()
   claim can_pay(unpaid(@debts, coming), @vials.size + coming.size)
 
   while not @can_wait_for(coming) {
     invariant @is_on_course(tray) and @blanks_owed == old @blanks_owed
-    invariant gains_only_controls(old @vials, @vials)
+    invariant gains_only_controls(old @vials, @vials) and @room_taken() <= old @room_taken()
+    decreases @debts.size
 
     @pay_oldest(tray)
   }

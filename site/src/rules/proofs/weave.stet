@@ -63,6 +63,12 @@ spec fn gains_only_controls(before: [Slot], after: [Slot]) -> Bool {
   }
 }
 
+// The positions that are filled or spoken for. Paying a debt never adds to them.
+spec fn Weaver.room_taken(self) -> Int { @vials.size + @debts.size + @blanks_owed }
+
+// A sample may need a standard before it that nobody was owed.
+spec fn leading_room(tray: Tray, vial: Slot) -> Int { Int(tray.sample_in(vial) is not none) }
+
 // What holds of a list of vials holds of a tray that begins with them, as the flags judge it.
 pub proof fn keeps_its_controls(tray: Tray, vials: [Slot], plan: Tray) {
   require lacks_no_control(tray, vials)
