@@ -42,6 +42,7 @@ pub fn plan_for(tray: Tray, approach: Approach, extra: [Slot] = []) -> Tray? {
   spec has_portions = every id: Int { count_of(extra, id) <= tray.portions_left(id) }
   claim if has_room and has_portions { result is not none }
   claim terminates
+  claim never panics
 
   sequence = match approach {
     :keep_order => tray.vials() + extra
