@@ -12,3 +12,19 @@ test "a rerun repeats what's in doubt, out of the portions that are left" {
 test "a sample with one trusted result isn't run again" {
   expect unsettled(tray_of("AmAmA"), readings_of("+ + x")).is_empty()
 }
+
+test "a sample whose result is still waiting isn't run again" {
+  expect unsettled(tray_of("AmAmA"), readings_of("  + x")).is_empty()
+}
+
+test "each rerun spends one more portion, until there's none" {
+  var tray = tray_of("AmA", portions: 3)
+  for (sketch, portions) in [("AmA", 2), ("AmA", 1), ("", 0)] {
+    tray = rerun_of(tray, readings_of("+ x")) else panic("it fits")
+    expect sketch_of(tray.slots) == sketch and tray.samples.get(3)?.portions == portions
+  }
+}
+
+test "there's no rerun, rather than one that leaves a doubtful sample out" {
+  expect rerun_of(tray_of("sfmtpg", size: 8), readings_of("")) is none
+}

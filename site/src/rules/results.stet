@@ -19,18 +19,14 @@ pub table Verdict | label: Str {
 // This is none for a position that has no sample.
 pub fn verdict_at(tray: Tray, readings: Readings, at: Int) -> Verdict? {
   claim (result is none) == (tray.sample_at(at) is none)
-
-  // A result is in doubt just when it was flagged, or a failure reaches it.
-  spec was_flagged = any problem: Problem { breaks_rule(tray, at, problem) }
-  spec is_reached = any other in 0..tray.slots.size { casts_doubt(tray, readings, other, at) }
-  claim (result == :doubtful) == (was_flagged or is_reached)
+  claim (result == :doubtful) == is_in_doubt(tray, readings, at)
 
   // Any other result waits for just as long as a vial that it depends on is unread.
   spec lacks_reading = any other in 0..tray.slots.size {
     depends_on(tray, at, other) and not readings.has(other)
   }
 
-  claim (result == :waiting) == (lacks_reading and not was_flagged and not is_reached)
+  claim (result == :waiting) == (lacks_reading and not is_in_doubt(tray, readings, at))
 
   // The harm would be to trust a result that no standard vouches for.
   claim if result == :trusted and tray.sample_at(at) is some(sample) {
@@ -92,6 +88,12 @@ pub fn is_culprit(tray: Tray, readings: Readings, other: Int, at: Int) -> Bool {
   }
 
   true
+}
+
+// A result is in doubt just when it was flagged, or a failure reaches it.
+pub spec fn is_in_doubt(tray: Tray, readings: Readings, at: Int) -> Bool {
+  was_flagged = any problem: Problem { breaks_rule(tray, at, problem) }
+  was_flagged or any other in 0..tray.slots.size { casts_doubt(tray, readings, other, at) }
 }
 
 // Nobody knows when a drift began or ended, so a failed standard's doubt spreads both ways, as far

@@ -137,12 +137,27 @@ pub fn Tray.after_run(self) -> Tray {
     result.samples.get(id) is some(rest) and rest.portions == sample.portions - @loaded(id)
   }
 
+  claim result.holds_the_rest_of(self)
+  claim every slot in result.slots { slot == :empty }
+
   var samples = copy @samples
   for id, sample in @samples {
     samples[id] = Sample { ..sample, portions: sample.portions - @loaded(id) }
   }
 
   Tray { slots: List.filled(@slots.size, Slot.empty), samples, method: @method }
+}
+
+// The same samples, method and size as the earlier tray, with the portions that it didn't use.
+pub spec fn Tray.holds_the_rest_of(self, earlier: Tray) -> Bool {
+  has_each = every id, sample in earlier.samples {
+    @samples.get(id) is some(rest)
+      and rest.portions == sample.portions - earlier.loaded(id)
+      and rest == Sample { ..sample, portions: rest.portions }
+  }
+
+  has_no_other = every id, _ in @samples { earlier.samples.has(id) }
+  has_each and has_no_other and @method == earlier.method and @slots.size == earlier.slots.size
 }
 
 // Puts these vials in the first positions, in place of all that was loaded.

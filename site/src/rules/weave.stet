@@ -44,7 +44,7 @@ pub spec fn count_of(vials: [Slot], id: Int) -> Int { vials.count(slot => slot =
 // Positions for these vials, with two standards for each sample and blanks for each strong one.
 pub spec fn ample_room(tray: Tray, vials: [Slot]) -> Int { vials.sum(vial => room_for(tray, vial)) }
 
-spec fn room_for(tray: Tray, vial: Slot) -> Int {
+pub spec fn room_for(tray: Tray, vial: Slot) -> Int {
   sample = tray.sample_in(vial) else return 1
   if sample.signal == :strong { 3 + tray.method.blanks_needed } else { 3 }
 }

@@ -1,5 +1,5 @@
-import test_tabs { css, open_tab }
-import ../steps { example_order, go_to, order }
+import test_tabs { BrowserTab, css, open_tab, wait }
+import ../steps { cells, example_order, go_to, order }
 
 with test_tabs
 
@@ -21,4 +21,38 @@ test "once all is read, a rerun loads the doubtful samples that still have a por
   expect tab.is_disabled("Load S2 Cochineal, lips")
   tab.click("Undo")
   expect order(tab) == example_order and tab.count(css(".locked")) == 1
+}
+
+fn ask_for_rerun(tab: BrowserTab, failures: [Int]) {
+  go_to(tab, "Results")
+  for number in failures { tab.click("Failed at {number}") }
+  tab.click("Mark the rest as passed")
+  tab.click("Plan the rerun")
+}
+
+test "a rerun's shelf has only the portions that are left, and so has a second rerun's" {
+  tab = open_tab("/")
+  ask_for_rerun(tab, [2])
+  tab.click("Start")
+  expect order(tab) == "A S3 S1 A B S4 B"
+  go_to(tab, "Samples")
+  expect cells(tab, 4)
+    == ["1 of 2", "0 of 0", "1 of 1", "1 of 1", "0 of 0", "0 of 1", "0 of 0", "0 of 1"]
+  ask_for_rerun(tab, [1, 5])
+  tab.click("Start")
+  expect order(tab) == "A S1 A"
+  go_to(tab, "Samples")
+  expect cells(tab, 4)
+    == ["1 of 1", "0 of 0", "0 of 0", "0 of 0", "0 of 0", "0 of 1", "0 of 0", "0 of 1"]
+}
+
+test "a rerun isn't started from readings that another tab has changed meanwhile" {
+  (first, second) = (open_tab("/"), open_tab("/"))
+  ask_for_rerun(first, [17])
+  go_to(second, "Results")
+  second.click("Failed at 2")
+  wait(1s)
+  first.click("Start")
+  go_to(first, "Tray")
+  expect order(first) == example_order and first.count(css(".locked")) == 1
 }
