@@ -33,6 +33,9 @@ pub spec fn is_reached_within(tray: Tray, at: Int, minutes: Int) -> Bool {
   distance(tray, 0, at) * tray.method.minutes_per_vial <= minutes
 }
 
+// What the instrument measures in these positions, in order.
+pub spec fn vials_in(slots: [Slot]) -> [Slot] { slots.filter(slot => slot != :empty) }
+
 // `after` has all that `before` has, in the same order, and anything else is a blank or a standard.
 pub spec fn only_adds_controls(before: [Slot], after: [Slot]) -> Bool {
   last = after.last() else return before.is_empty()

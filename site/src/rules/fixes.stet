@@ -1,7 +1,8 @@
 // Suggests the insertion that best clears one flag.
+import ./definitions { vials_in }
 import ./flags { Flag, Problem, blanks_owed, flags_of, last_strong_before, vials_from }
 import ./tray { Tray }
-import ./vials { Control }
+import ./vials { Control, Slot }
 
 // `count` vials go in so that they run just before whatever is at the position.
 pub data Insertion { at: Int, vial: Control, count: Int = 1 }
@@ -13,9 +14,33 @@ pub fn Insertion.apply(self, edit tray: Tray) {
   // An insertion neither drops a sample nor spends another portion of one.
   claim every id: Int { tray.loaded(id) == old tray.loaded(id) }
   claim identical(tray.samples, old tray.samples)
+  claim tray.method == old tray.method
+
+  // Its vials run where it said, and nothing else in the run changes.
+  claim if succeeds and @count > 0 {
+    tray.vials()
+      == vials_in((old tray.slots)[..@at])
+        + List<Slot>.filled(@count, @vial)
+        + vials_in((old tray.slots)[@at..])
+  }
 
   var at = @at
-  for _ in 0..@count { at = tray.insert(at, @vial) }
+  for done in 0..@count {
+    invariant if done == 0 { at == @at and tray.slots == old tray.slots }
+    invariant if done > 0 {
+      0 <= at <= tray.slots.size
+        and 0 <= @at <= old tray.slots.size
+        and vials_in(tray.slots[..at]) == vials_in((old tray.slots)[..@at])
+    }
+
+    invariant if done > 0 {
+      vials_in(tray.slots[at..])
+        == List<Slot>.filled(done, @vial) + vials_in((old tray.slots)[@at..])
+    }
+
+    at = tray.insert(at, @vial)
+    prove tray.slots[at..] == [tray.slots[at]] + tray.slots[at + 1..]
+  }
 }
 
 // This is none if there's no room, or if the sample is reached too late, which no insertion mends.

@@ -1,5 +1,6 @@
 // A tray with its samples, and every way in which it can be changed.
 import json { Json }
+import ./definitions { vials_in }
 import ./vials { Method, Sample, Slot, TraySize, max_positions, min_positions }
 
 pub type Refusal = tray_full | no_portion_left | portions_in_use | positions_in_use | locked
@@ -34,7 +35,7 @@ pub fn Tray.positions(self) -> List<Int> {
 
 // What the instrument measures, in order.
 pub fn Tray.vials(self) -> List<Slot> {
-  claim result == @slots.filter(slot => slot is :blank | :standard(_) | :sample(_))
+  claim result == vials_in(@slots)
   claim every id: Int { result.count(slot => slot == :sample(id)) == @loaded(id) }
 
   @slots.filter(slot => slot != :empty)
@@ -93,10 +94,20 @@ pub fn Tray.insert(edit self, at: Int, vial: Slot) -> ignorable Int {
   require 0 <= at <= @slots.size and vial != :empty
   claim if fails { identical(self, old self) }
   claim identical(@samples, old @samples)
+  claim @method == old @method and @slots.size == old @slots.size
   claim if succeeds { 0 <= result < @slots.size and @slots[result] == vial }
   claim if succeeds {
     every id: Int { @loaded(id) == old @loaded(id) + Int(vial == :sample(id)) }
   }
+
+  // The other vials all stay, in the order that they had.
+  claim if succeeds { vials_in(@slots[..result]) == vials_in((old @slots)[..at]) }
+  claim if succeeds {
+    vials_in(@slots[result + 1..]) == vials_in((old @slots)[at..])
+  }
+
+  spec lacks_portion = vial is :sample(id) and old @portions_left(id) == 0
+  claim succeeds == ((old @slots).has(:empty) and not lacks_portion)
 
   if vial is :sample(id) and @portions_left(id) <= 0 { fail Refusal.no_portion_left }
   (gap, landing) = if @slots[at..].find(:empty) is some(distance) {
@@ -107,6 +118,19 @@ pub fn Tray.insert(edit self, at: Int, vial: Slot) -> ignorable Int {
 
   @slots[gap] = vial
   slide(edit @slots, gap, landing)
+  spec before = old @slots
+  prove if gap >= at {
+    @slots[..landing] == before[..at]
+      and @slots[landing + 1..] == before[at..gap] + before[gap + 1..]
+      and before[at..] == before[at..gap] + [:empty] + before[gap + 1..]
+  }
+
+  prove if gap < at {
+    @slots[landing + 1..] == before[at..]
+      and @slots[..landing] == before[..gap] + before[gap + 1..at]
+      and before[..at] == before[..gap] + [:empty] + before[gap + 1..at]
+  }
+
   landing
 }
 
@@ -127,7 +151,12 @@ pub fn slide(edit slots: List<Slot>, from: Int, to: Int) {
   slots.insert(to, moved)
 }
 
-pub fn Tray.take_out(edit self, at: Int) { @slots[at] = :empty }
+pub fn Tray.take_out(edit self, at: Int) {
+  claim identical(self, Tray { ..old self, slots: @slots })
+  claim @slots == (old @slots).with_item_at(at, :empty)
+
+  @slots[at] = :empty
+}
 
 pub fn Tray.unload(edit self) { @slots = List.filled(@slots.size, Slot.empty) }
 
@@ -190,6 +219,9 @@ pub fn Tray.refill(edit self, vials: [Slot]) {
 }
 
 pub fn Tray.resize(edit self, size: TraySize) {
+  claim identical(@samples, old @samples) and @vials() == old @vials()
+  claim if succeeds { @slots.size == size }
+
   if size >= @slots.size {
     @slots += List.filled(size - @slots.size, Slot.empty)
   } else if @slots[size..].all(slot => slot == :empty) {
@@ -199,15 +231,32 @@ pub fn Tray.resize(edit self, size: TraySize) {
   }
 }
 
-pub fn Tray.next_sample_id(self) -> Int { (@samples.keys().max() else 0) + 1 }
+pub fn Tray.next_sample_id(self) -> Int {
+  // Or else adding a sample would replace another.
+  claim not @samples.has(result)
+
+  (@samples.keys().max() else 0) + 1
+}
 
 // Adds a sample, or replaces the one that has this id.
 pub fn Tray.set_sample(edit self, id: Int, sample: Sample) {
+  claim @slots == old @slots and if succeeds { @samples.get(id) == sample }
+  claim every other: Int {
+    other == id or @samples.get(other) == (old @samples).get(other)
+  }
+
   if sample.portions < @loaded(id) { fail Refusal.portions_in_use }
   @samples[id] = sample
 }
 
 pub fn Tray.remove_sample(edit self, id: Int) {
+  claim not @samples.has(id)
+  claim every other: Int {
+    if other != id {
+      @samples.get(other) == (old @samples).get(other) and @loaded(other) == old @loaded(other)
+    }
+  }
+
   while @slots.find(:sample(id)) is some(at) { @take_out(at) }
   @samples.retain((other, _) => other != id)
 }
