@@ -1,4 +1,5 @@
 import json
+import ./full_size { drawn_tray }
 import ./sketches { readings_of, tray_of }
 
 test "a reading locks the tray until it's taken back" {
@@ -25,4 +26,28 @@ test "a file is refused if a reading is off the tray, on a sample or on an empty
   expect json.try_decode<Run>(file_with(`[[99,"failed"],[-1,"passed"]]`)) is none
   at = each(-1, 2, 3, 8)
   expect json.try_decode<Run>(file_with("[[1,\"passed\"],[{at},\"passed\"]]")) is none
+}
+
+test "a file is refused if its tray couldn't have been loaded on the page" {
+  (written, damaged) = each(
+    (`"empty",`, ""),
+    (`"empty"`, `{"sample":77}`),
+    (`"portions":99`, `"portions":3`),
+    (`"reach":3`, `"reach":0`),
+    (`"blanks_needed":1`, `"blanks_needed":0`),
+  )
+
+  expect json.try_decode<Run>(file_with("[]").replace(written, damaged)) is none
+  expect json.try_decode<Run>(file_with("[]").replace(`"empty"`, `{"sample":1}`)) is not none
+}
+
+test "a full-size run reads back as it was saved" (seed: u32, title: Text, marks: List<Reading?>) {
+  var run = Run(title, drawn_tray(seed))
+  run.name_standard(:f, title)
+  controls = run.unread()
+  for index, mark in marks {
+    if controls.get(index) is some(at) { run.record(at, mark) }
+  }
+
+  expect json.decode<Run>(json.encode(run)) == run
 }

@@ -1,5 +1,5 @@
 import test_tabs { css, open_tab }
-import ../steps { example_order, go_to, order }
+import ../steps { cells, enter, example_order, go_to, order }
 
 with test_tabs
 
@@ -44,4 +44,22 @@ test "the tray can't be changed under its readings" {
   go_to(tab, "Tray")
   tab.click("Load Blank")
   expect order(tab) == "{example_order} o" and tab.count(css(".locked")) == 0
+}
+
+test "nor can the samples or the method, which would change the verdicts" {
+  tab = open_tab("/")
+  go_to(tab, "Results")
+  tab.click("Mark the rest as passed")
+  judged = tab.texts(css(".verdict"))
+  go_to(tab, "Samples")
+  enter(tab, "Minutes for each vial", "1")
+  tab.click("Edit S2")
+  tab.type("Expected signal", "Ordinary")
+  tab.click("Save sample")
+  tab.click("Cancel")
+  tab.click("Remove S1")
+  tab.click("Remove")
+  expect tab.value("Minutes for each vial") == "20" and cells(tab, 2)[..2] == ["Strong", "Faint"]
+  go_to(tab, "Results")
+  expect tab.texts(css(".verdict")) == judged
 }
