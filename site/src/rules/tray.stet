@@ -235,7 +235,10 @@ pub fn Tray.next_sample_id(self) -> Int {
   // Or else adding a sample would replace another.
   claim not @samples.has(result)
 
-  (@samples.keys().max() else 0) + 1
+  // A file may hold the largest id that there is, and then the first free one will do.
+  var id = (@samples.keys().max() else 0).checked_add(1) else 1
+  while @samples.has(id) { id += 1 }
+  id
 }
 
 // Adds a sample, or replaces the one that has this id.

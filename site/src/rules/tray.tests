@@ -55,3 +55,11 @@ test "removing a sample takes out its vials and no others" {
   tray.remove_sample(2)
   expect sketch_of(tray.slots) == "A.m.A" and tray.samples.keys() == [1, 3, 4, 5, 6]
 }
+
+test "a new sample gets the next id, or a free one if there's no next" {
+  var tray = tray_of("")
+  tray.remove_sample(3)
+  expect tray.next_sample_id() == 7
+  tray.set_sample(Int.max_value(), Sample { name: "Written by hand" })
+  expect tray.next_sample_id() == 3
+}
