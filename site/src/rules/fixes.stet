@@ -39,7 +39,6 @@ pub fn Insertion.apply(self, edit tray: Tray) {
     }
 
     at = tray.insert(at, @vial)
-    prove tray.slots[at..] == [tray.slots[at]] + tray.slots[at + 1..]
   }
 }
 

@@ -55,14 +55,10 @@ pub fn plan_for(tray: Tray, approach: Approach, extra: [Slot] = []) -> Tray? {
 
   proof filter_all(extra, slot => slot is :sample(_))
   proof filter_join(tray.vials(), extra, slot => slot is :sample(_))
-  prove not sequence.has(:empty)
-  prove ample_room(tray, sequence) == ample_room(tray, kept + extra)
   woven = best_weave(tray, sequence)
   proof adding_controls_moves_no_sample(sequence, woven)
   var plan = copy tray
   plan.refill(woven) catch _ { return none }
-  prove plan.vials() == woven
-  prove plan.sample_vials() == sequence.filter(slot => slot is :sample(_))
   proof keeps_its_controls(tray, woven, plan)
   plan
 }

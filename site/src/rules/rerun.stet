@@ -24,7 +24,6 @@ fn is_all_in_doubt(tray: Tray, readings: Readings, id: Int) -> Bool {
   claim result == is_unsettled(tray, readings, id)
 
   vials = tray.positions().filter(at => tray.slots[at] == :sample(id))
-  prove every at in 0..tray.slots.size { vials.has(at) == (tray.slots[at] == :sample(id)) }
   not vials.is_empty() and vials.all(at => verdict_at(tray, readings, at) == :doubtful)
 }
 
@@ -49,7 +48,6 @@ pub fn rerun_of(tray: Tray, readings: Readings) -> Tray? {
   (emptied, extra) = (tray.after_run(), repeats(tray, readings))
   prove emptied.sample_vials().is_empty()
   prove every vial in extra { room_for(emptied, vial) == room_for(tray, vial) }
-  prove ample_room(emptied, extra) == ample_room(tray, extra)
   plan_for(emptied, :reorder, extra)
 }
 

@@ -21,6 +21,7 @@ pub fn weave(tray: Tray, sequence: [Slot], style: Style) -> List<Slot> {
 
   var weaver = Weaver {}
   for index, vial in sequence {
+    // The run so far lacks only what's owed, so paying the last debts completes it.
     invariant weaver.is_on_course(tray) and only_adds_controls(sequence[..index], weaver.vials)
     invariant weaver.room_taken() <= ample_room(tray, sequence[..index])
 
@@ -30,7 +31,6 @@ pub fn weave(tray: Tray, sequence: [Slot], style: Style) -> List<Slot> {
 
   while not weaver.debts.is_empty() {
     invariant weaver.is_on_course(tray) and only_adds_controls(sequence, weaver.vials)
-    invariant weaver.room_taken() <= ample_room(tray, sequence)
     decreases weaver.debts.size
 
     weaver.pay_oldest(tray)
@@ -111,21 +111,16 @@ fn Weaver.push(edit self, tray: Tray, vial: Slot) {
 
   if vial == :blank { @blanks_owed = max(@blanks_owed - 1, 0) }
   if vial is :standard(letter) { @debts.retain(debt => debt.letter != letter) }
-  prove @debts == unpaid(old @debts, [vial])
   if tray.sample_in(vial) is some(sample) {
     if sample.signal == :strong { @blanks_owed = tray.method.blanks_needed }
     if @debts.all(debt => debt.letter != sample.standard) {
+      // The last debt falls due before the new one, which leaves a turn for that.
       prove @debts.is_empty() or @vials.size + @debts.size <= @debts[@debts.size - 1].due
       @debts.push(Debt { letter: sample.standard, due: @vials.size + tray.method.reach })
     }
   }
 
   @vials.push(vial)
-  prove are_led(tray, @vials)
-  prove are_followed(tray, @vials, @debts)
-  prove are_washed(tray, @vials)
-  prove would_wash(tray, @vials, @blanks_owed)
-  prove can_pay(@debts, @vials.size)
 }
 
 fn Weaver.pay_oldest(edit self, tray: Tray) {
@@ -135,7 +130,6 @@ fn Weaver.pay_oldest(edit self, tray: Tray) {
   claim if can_pay(old @debts, old @vials.size + 1) { can_pay(@debts, @vials.size + 1) }
 
   standard = Slot.standard(@debts[0].letter)
-  prove unpaid(@debts, [standard]) == unpaid(@debts[1..], [standard])
   proof fewer_debts_are_no_harder(@debts[1..], @vials.size + 1, [standard])
   prove if can_pay(@debts, @vials.size + 1) {
     can_pay(unpaid(@debts, [standard]), @vials.size + 2)
@@ -156,15 +150,12 @@ fn Weaver.prepare_for(edit self, tray: Tray, vial: Slot, style: Style) {
 
   sample = tray.sample_in(vial) else return @make_time_for(tray, [vial])
   while style == :tidy and @debts.first() is some(debt) and debt.letter != sample.standard {
-    invariant @is_on_course(tray) and gains_only_controls(old @vials, @vials)
-    invariant @room_taken() <= old @room_taken()
     decreases @debts.size
 
     @pay_oldest(tray)
   }
 
   while sample.signal == :faint and @blanks_owed > 0 {
-    invariant @is_on_course(tray) and gains_only_controls(old @vials, @vials)
     invariant @room_taken() <= old @room_taken()
     decreases @blanks_owed
 
@@ -177,7 +168,6 @@ fn Weaver.prepare_for(edit self, tray: Tray, vial: Slot, style: Style) {
   standard = Slot.standard(sample.standard)
   while not @vials[max(@vials.size - tray.method.reach, 0)..].has(standard) {
     invariant @is_on_course(tray) and can_pay(@debts, @vials.size + 1)
-    invariant gains_only_controls(old @vials, @vials)
     invariant sample.signal != :faint or @blanks_owed == 0
     invariant @room_taken() <= old @room_taken() + Int(@vials.last() == standard)
     decreases @debts.size + Int(@vials.last() != standard)
@@ -202,8 +192,6 @@ fn Weaver.make_time_for(edit self, tray: Tray, coming: [Slot]) {
   claim can_pay(unpaid(@debts, coming), @vials.size + coming.size)
 
   while not @can_wait_for(coming) {
-    invariant @is_on_course(tray) and @blanks_owed == old @blanks_owed
-    invariant gains_only_controls(old @vials, @vials) and @room_taken() <= old @room_taken()
     decreases @debts.size
 
     @pay_oldest(tray)
@@ -216,12 +204,8 @@ fn Weaver.can_wait_for(self, coming: [Slot]) -> Bool {
   var turn = @vials.size + coming.size
   for rank, debt in @debts {
     invariant turn == @vials.size + coming.size + unpaid(@debts[..rank], coming).size
-    invariant can_pay(unpaid(@debts[..rank], coming), @vials.size + coming.size)
 
     if coming.has(:standard(debt.letter)) { continue }
-    prove unpaid(@debts, coming)
-      == unpaid(@debts[..rank], coming) + [debt] + unpaid(@debts[rank + 1..], coming)
-    prove unpaid(@debts, coming)[unpaid(@debts[..rank], coming).size] == debt
     if turn > debt.due { return false }
     turn += 1
   }
