@@ -1,4 +1,6 @@
+import ./flags { flags_of }
 import ./sketches { readings_of, sketch_of, tray_of }
+import ./vials { Sample }
 
 test "a rerun repeats what's in doubt, out of the portions that are left" {
   tray = tray_of("AmffABtB", portions: 2)
@@ -27,4 +29,27 @@ test "each rerun spends one more portion, until there's none" {
 
 test "there's no rerun, rather than one that leaves a doubtful sample out" {
   expect rerun_of(tray_of("sfmtpg", size: 8), readings_of("")) is none
+}
+
+test "a perishable sample that the first run reached in time isn't late in the rerun" {
+  var tray = tray_of("BsogBAmA", size: 8, reach: 4)
+  tray.set_sample(1, Sample {
+    name: "Strong",
+    signal: :strong,
+    standard: :b,
+    portions: 2,
+    keeps_for: 10,
+  })
+
+  expect flags_of(tray).is_empty()
+  next = rerun_of(tray, readings_of("+ + x+ x")) else panic("it fits")
+  expect flags_of(next).is_empty() and next.sample_vials().size == 3
+}
+
+test "samples that shared a full tray still fit on it for their rerun" {
+  var tray = tray_of("BgtBAsmA", size: 8, reach: 6)
+  tray.set_sample(3, Sample { name: "Middling", signal: :strong, portions: 2 })
+  tray.set_sample(4, Sample { name: "Tempera", signal: :faint, standard: :b, portions: 2 })
+  expect flags_of(tray).is_empty()
+  expect rerun_of(tray, readings_of("+  x+  x")) is not none
 }
