@@ -1,5 +1,5 @@
 // Plans a second run, for the samples that the first left without a result to trust.
-import ./flags { has_every_control }
+import ./flags { Problem, breaks_rule, has_every_control }
 import ./plans { plan_for }
 import ./results { Readings, is_in_doubt, verdict_at }
 import ./tray { Tray }
@@ -27,6 +27,15 @@ fn is_all_in_doubt(tray: Tray, readings: Readings, id: Int) -> Bool {
   not vials.is_empty() and vials.all(at => verdict_at(tray, readings, at) == :doubtful)
 }
 
+// None of these vials breaks a rule, wherever the tray has one.
+spec fn are_safe_on(tray: Tray, vials: [Slot]) -> Bool {
+  every at in 0..tray.slots.size {
+    every problem: Problem {
+      not (vials.has(tray.slots[at]) and breaks_rule(tray, at, problem))
+    }
+  }
+}
+
 // A fresh tray, with one vial of each unsettled sample that has a portion left. It's none if no
 // layout is found that has them all.
 pub fn rerun_of(tray: Tray, readings: Readings) -> Tray? {
@@ -44,6 +53,12 @@ pub fn rerun_of(tray: Tray, readings: Readings) -> Tray? {
 
   claim if result is some(next) { next.holds_the_rest_of(tray) and has_every_control(next) }
   claim if ample_room(tray, repeats(tray, readings)) <= tray.slots.size { result is not none }
+
+  // The harm would be a second chance that's worse than the first. If these samples had no flag
+  // then, they have a rerun with none, however tight the room and the time.
+  claim if are_safe_on(tray, repeats(tray, readings)) {
+    result is some(next) and are_safe_on(next, next.slots)
+  }
 
   (emptied, extra) = (tray.after_run(), repeats(tray, readings))
   prove emptied.sample_vials().is_empty()
