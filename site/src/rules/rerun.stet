@@ -1,10 +1,12 @@
 // Plans a second run, for the samples that the first left without a result to trust.
-import ./flags { Problem, breaks_rule, has_every_control }
+import ./flags { Problem, breaks_rule, flags_of, has_every_control }
 import ./plans { plan_for }
 import ./results { Readings, is_in_doubt, verdict_at }
 import ./tray { Tray }
 import ./vials { Slot }
 import ./weave { ample_room, count_of, room_for }
+
+part proofs/rerun
 
 // The samples that were run, and whose every result is in doubt. One good duplicate is enough to
 // spare a sample's other portions.
@@ -63,7 +65,66 @@ pub fn rerun_of(tray: Tray, readings: Readings) -> Tray? {
   (emptied, extra) = (tray.after_run(), repeats(tray, readings))
   prove emptied.sample_vials().is_empty()
   prove every vial in extra { room_for(emptied, vial) == room_for(tray, vial) }
-  plan_for(emptied, :reorder, extra)
+  prove every id: Int { count_of(extra, id) == Int(extra.has(:sample(id))) }
+
+  // A new layout is usually shorter, but the search can miss an order as good as the first run's.
+  kept = in_the_same_places(tray, extra)
+  mended = if is_flagged(kept) { plan_for(kept, :keep_order) } else { some(kept) }
+  less_flagged(plan_for(emptied, :reorder, extra), mended)
+}
+
+fn is_flagged(tray: Tray) -> Bool {
+  claim result == not are_safe_on(tray, tray.slots)
+
+  flags_of(tray).first() is not none
+}
+
+// A tie goes to the first.
+fn less_flagged(take first: Tray?, take second: Tray?) -> Tray? {
+  claim identical(result, old first) or identical(result, old second)
+  claim (result is none) == (old first is none and old second is none)
+  claim if old second is some(other) and are_safe_on(other, other.slots) {
+    result is some(best) and are_safe_on(best, best.slots)
+  }
+
+  a = first else return second
+  b = second else return first
+  if flags_of(b).size < flags_of(a).size { second } else { first }
+}
+
+// The tray loaded again as it was, but with one each of these vials and no other sample.
+fn in_the_same_places(tray: Tray, vials: [Slot]) -> Tray {
+  proved require every id: Int {
+    if vials.has(:sample(id)) { tray.slots.has(:sample(id)) and tray.portions_left(id) > 0 }
+  }
+
+  claim result.holds_the_rest_of(tray)
+  claim every id: Int { result.loaded(id) == Int(vials.has(:sample(id))) }
+  claim if are_safe_on(tray, vials) { are_safe_on(result, result.slots) }
+
+  var slots = List<Slot>()
+  for at, slot in tray.slots {
+    invariant only_takes_out_samples(tray.slots[..at], slots)
+    invariant every id: Int {
+      count_of(slots, id) == Int(vials.has(:sample(id)) and tray.slots[..at].has(:sample(id)))
+    }
+
+    is_kept = slot is not :sample(_) or (vials.has(slot) and not slots.has(slot))
+    slots.push(if is_kept { slot } else { :empty })
+  }
+
+  var next = tray.after_run()
+  next.refill(slots) catch _ { panic("each of these samples has a portion left") }
+  prove next.slots == slots and only_takes_out_samples(tray.slots, next.slots)
+  prove every at in 0..slots.size {
+    every problem: Problem {
+      if breaks_rule(next, at, problem) { breaks_rule(tray, at, problem) }
+    }
+  } by {
+    taking_out_samples_raises_no_flag(tray, next, at)
+  }
+
+  next
 }
 
 fn repeats(tray: Tray, readings: Readings) -> List<Slot> {

@@ -53,3 +53,17 @@ test "samples that shared a full tray still fit on it for their rerun" {
   expect flags_of(tray).is_empty()
   expect rerun_of(tray, readings_of("+  x+  x")) is not none
 }
+
+test "a rerun that keeps the first run's order mends its flags, and drops its duplicates" {
+  var tray = tray_of("BssgBAmA", reach: 4)
+  tray.set_sample(1, Sample {
+    name: "Strong",
+    signal: :strong,
+    standard: :b,
+    portions: 4,
+    keeps_for: 10,
+  })
+
+  next = rerun_of(tray, readings_of("+   x+ x")) else panic("it fits")
+  expect sketch_of(next.slots) == "BsogBAmA"
+}
