@@ -1,5 +1,6 @@
 import json
 import test_tabs { open_tab, role, wait }
+import ./rules/sketches { tray_of }
 import ./steps { example_order, go_to, order }
 
 with test_tabs
@@ -30,4 +31,24 @@ test "she's told if the saved run can't be read" {
   tab.store(:unsent, "run", each("nonsense", stray_reading))
   tab.reload()
   expect tab.has_text(role(:alert), "The saved run couldn't be read, so this is the example.")
+}
+
+test "no dialog's answer is applied to a run that she wasn't asked about, and she's told so" {
+  set_time_limit(5m)
+  (stage, clicks, answer) = each(
+    ("Samples", "Edit S2", "Save sample"),
+    ("Samples", "Edit S8", "Save sample"),
+    ("Samples", "Remove S2", "Remove"),
+    ("Tray", "Unload all;New;An empty run", "Replace"),
+    ("Results", "Mark the rest as passed;Plan the rerun", "Start"),
+  )
+
+  other = json.encode(Run("From another tab", tray_of("AfA")))
+  tab = open_tab("/")
+  go_to(tab, stage)
+  for label in clicks.split(';') { tab.click(label) }
+  tab.store(:unsent, "run", other)
+  tab.click(answer)
+  expect tab.stored(:unsent, "run") == other
+  expect tab.screen().contains("Another tab has changed")
 }
