@@ -14,6 +14,9 @@ import ./views/review { Review }
 import ./views/sample_table { SampleTable }
 import ./words
 
+// Any other question could be answered after the run that it's about has gone.
+claim never uses dialog.confirm except [bench.confirm]
+
 table Stage | label: Str {
   samples   | "Samples"
   tray      | "Tray"

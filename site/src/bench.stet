@@ -2,6 +2,7 @@
 // that it's saved and can be undone.
 import storage
 import extra/undo
+import widgets/dialog
 import widgets/toasts
 import ./example { example_run }
 import ./rules/fixes { Insertion }
@@ -46,6 +47,17 @@ pub fn change_tray(make: fn(edit Tray) fails Refusal) fails Refusal {
 }
 
 pub fn tell(refusal: Refusal) { toasts.show(words.refusal_reason(refusal)) }
+
+// Asks about the run as it stands, so a yes doesn't count if another tab has changed it meanwhile.
+pub fn confirm(title: Str, detail: Str, accept: Str, is_destructive: Bool = false) -> Bool {
+  seen = copy @run
+  if not await dialog.confirm(title, detail, accept, is_destructive: is_destructive) {
+    return false
+  }
+
+  if @run != seen { tell(:changed_elsewhere) }
+  @run == seen
+}
 
 pub fn load(vial: Slot, at: Int) {
   var landing = at

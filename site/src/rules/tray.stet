@@ -3,7 +3,7 @@ import json { Json }
 import ./definitions { vials_in }
 import ./vials { Method, Sample, Slot, TraySize, max_positions, min_positions }
 
-pub type Refusal = tray_full | no_portion_left | portions_in_use | positions_in_use | locked
+pub type Refusal = tray_full | no_portion_left | portions_in_use | positions_in_use | locked | changed_elsewhere
 
 // The instrument runs the slots in order, and passes over the empty ones. Positions count from 0
 // here, and from 1 on the page.

@@ -2,7 +2,6 @@ import browser
 import icons { Icon }
 import json
 import uploads { FileButton }
-import widgets/dialog
 import widgets/menus { Menu, MenuItem }
 import widgets/toasts
 import ../bench
@@ -28,7 +27,7 @@ pub view RunMenu(on.open) {
 
     detail = "It takes the place of “{bench.run.title}”, so save that first if you want to keep it."
     is_untouched = bench.run == example_run()
-    if is_untouched or await dialog.confirm("Open “{other.title}”?", detail, accept: "Replace") {
+    if is_untouched or await bench.confirm("Open “{other.title}”?", detail, "Replace") {
       bench.open(other)
       await on.open()
     }

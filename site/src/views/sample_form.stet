@@ -15,6 +15,10 @@ pub view SampleForm(id: Int?, sample: Sample, on.close) {
   var problem = ""
 
   fn save() {
+    if id is some(number) and bench.tray.samples.get(number) != sample {
+      return complain(words.refusal_reason(:changed_elsewhere))
+    }
+
     trimmed = unicode.trim(@name)
     if trimmed.is_empty() { return complain("Give the sample a name.") }
     count = @portions else return complain("Say how many portions there are.")

@@ -1,7 +1,6 @@
 import fields
 import icons { Icon }
 import extra/data_table { actions_column, column }
-import widgets/dialog
 import ../bench
 import ../rules/vials { Sample, Signal }
 import ../words
@@ -37,14 +36,16 @@ action remove(row: SampleRow) {
 
   vials = row.loaded.with_noun("vial", "vials")
   detail = if row.loaded == 0 { "" } else { "This also takes {vials} out of the tray." }
-  if await dialog.confirm("Remove {row.name}?", detail, accept: "Remove", is_destructive: true) {
+  if await bench.confirm("Remove {row.name}?", detail, "Remove", is_destructive: true) {
     bench.change_tray(it => it.remove_sample(row.id)) catch refusal { bench.tell(refusal) }
   }
 }
 
 pub view SampleTable() {
   var is_adding = false
-  var editing: Int? = none
+
+  // The sample is kept as it was when its form opened.
+  var editing: (Int, Sample)? = none
   live columns = [
     column("name", "Sample", cell_class: "wrap"),
     column("signal", "Signal"),
@@ -80,7 +81,10 @@ pub view SampleTable() {
           } else {
             "Stable"
           }
-          "actions" => <RowButtons row={row} on.edit={@editing = row.id}/>
+          "actions" => <RowButtons
+            row={row}
+            on.edit={@editing = bench.tray.samples.get(row.id).map(it => (row.id, it))}
+          />
           else => "{row.standard}"
         }
       }
@@ -88,7 +92,7 @@ pub view SampleTable() {
     if @is_adding {
       <SampleForm id={none} sample={Sample { name: "" }} on.close={@is_adding = false}/>
     }
-    if @editing is some(id) and bench.tray.samples.get(id) is some(sample) {
+    if @editing is some((id, sample)) {
       <SampleForm key={id} id={id} sample={sample} on.close={@editing = none}/>
     }
   </section>

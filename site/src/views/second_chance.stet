@@ -1,4 +1,3 @@
-import widgets/dialog
 import widgets/toasts
 import ../bench
 import ../rules/rerun { rerun_of, unsettled }
@@ -17,7 +16,7 @@ pub view SecondChance(on.rerun) {
     next = rerun_of(seen.tray, seen.readings)
       else return toasts.show("No layout was found that fits all of those samples on one tray.")
     detail = "It takes the place of this run, so save or print these results first. Each sample keeps its time limit, so check that those still hold."
-    if await dialog.confirm("Start the rerun?", detail, accept: "Start") and bench.run == seen {
+    if await bench.confirm("Start the rerun?", detail, "Start") {
       bench.open(seen.followed_by("{seen.title}, rerun", next))
       await on.rerun()
     }
