@@ -52,3 +52,18 @@ test "no dialog's answer is applied to a run that she wasn't asked about, and sh
   expect tab.stored(:unsent, "run") == other
   expect tab.screen().contains("Another tab has changed")
 }
+
+// A tab that's frozen in the background doesn't hear what another one saves.
+test "a tab that slept through the readings doesn't erase them" {
+  var measured = example_run()
+  measured.record(1, :failed)
+  tab = open_tab("/")
+  tab.hide()
+  tab.store(:unsent, "run", json.encode(measured), is_heard: false)
+  tab.show()
+  tab.click("Put a blank in 4")
+  tab.reload()
+  expect order(tab) == example_order
+  go_to(tab, "Results")
+  expect tab.attribute("Failed at 2", "aria-pressed") == "true"
+}
