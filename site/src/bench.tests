@@ -1,5 +1,5 @@
 import json
-import test_tabs { open_tab, role, wait }
+import test_tabs { css, open_tab, role, wait }
 import ./rules/sketches { tray_of }
 import ./steps { example_order, go_to, order }
 
@@ -66,4 +66,41 @@ test "a tab that slept through the readings doesn't erase them" {
   expect order(tab) == example_order
   go_to(tab, "Results")
   expect tab.attribute("Failed at 2", "aria-pressed") == "true"
+}
+
+test "no kind of change is saved over a run that this tab hasn't shown" {
+  set_time_limit(5m)
+  (stage, clicks, last) = each(
+    ("Tray", "Put a blank in 4", "Unload all"),
+    ("Tray", "Suggest a plan", "Use this plan: Reorder"),
+    ("Tray", "Unload all", "Undo"),
+    ("Tray", "Unload all;Undo", "Redo"),
+    ("Tray", "New", "An empty run"),
+    ("Samples", "Edit S2", "Save sample"),
+    ("Results", "Passed at 2", "Failed at 7"),
+    ("Results", "Passed at 2", "Clear the readings"),
+    ("Results", "Mark the rest as passed;Plan the rerun", "Start"),
+  )
+
+  other = json.encode(Run("From another tab", tray_of("AfA")))
+  tab = open_tab("/")
+  go_to(tab, stage)
+  for label in clicks.split(';') { tab.click(label) }
+  tab.store(:unsent, "run", other, is_heard: false)
+  tab.click(last)
+  expect tab.stored(:unsent, "run") == other and tab.texts(css("h1")) == ["From another tab"]
+  expect tab.screen().contains("Another tab has changed")
+}
+
+test "her changes still add up while the browser has no room to save them" {
+  tab = open_tab("/")
+  tab.click("Put a blank in 4")
+  tab.set_storage_full(true)
+  for key in ["a", "b", "c", "ctrl+z"] { tab.press_in(css(".well[tabindex='0']"), key) }
+  expect order(tab).ends_with("S7 C A B")
+  expect tab.has_text(role(:alert), "Your changes couldn't be saved on this device.")
+  tab.set_storage_full(false)
+  tab.click("Undo")
+  tab.reload()
+  expect order(tab).ends_with("S7 C A")
 }
