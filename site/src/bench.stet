@@ -31,8 +31,17 @@ pub live cursor = min(@chosen else @tray.end(), @tray.slots.size - 1)
 
 pub fn select(at: Int) { @chosen = at.floor_mod(@tray.slots.size) }
 
+// A tab that was frozen hasn't heard what the others saved. This shows her the newer run, if there
+// is one, and refuses what she meant for the older.
+fn catch_up() fails Refusal {
+  shown = copy @run
+  @store.read_again()
+  if @run != shown { fail Refusal.changed_elsewhere }
+}
+
 // Makes one step of the history. If the closure fails, nothing changes.
-pub fn change<E>(make: fn(edit Run) fails E) fails E {
+fn take_step(make: fn(edit Run) fails Refusal) fails Refusal {
+  catch_up()
   var next = copy @run
   make(edit next)
   if next == @run { return }
@@ -40,10 +49,14 @@ pub fn change<E>(make: fn(edit Run) fails E) fails E {
   @store.set(next)
 }
 
+pub fn change(make: fn(edit Run)) {
+  take_step(it => make(edit it)) catch refusal { tell(refusal) }
+}
+
 pub fn change_tray(make: fn(edit Tray) fails Refusal) fails Refusal {
   var next = copy @tray
   make(edit next)
-  change(it => it.set_tray(next))
+  take_step(it => it.set_tray(next))
 }
 
 pub fn tell(refusal: Refusal) { toasts.show(words.refusal_reason(refusal)) }
@@ -80,7 +93,7 @@ pub fn insert(insertion: Insertion) {
 }
 
 pub fn adopt(plan: Tray) {
-  change(it => it.set_tray(plan)) catch refusal { return tell(refusal) }
+  take_step(it => it.set_tray(plan)) catch refusal { return tell(refusal) }
   @chosen = none
 }
 
@@ -98,16 +111,18 @@ pub fn pass_the_rest() {
 pub fn clear_readings() { change(it => it.clear_readings()) }
 
 pub fn open(other: Run) {
-  change(it => it = other)
+  take_step(it => it = other) catch refusal { return tell(refusal) }
   @chosen = none
 }
 
 pub fn step_back() {
+  catch_up() catch refusal { return tell(refusal) }
   var shown = copy @run
   if @history.undo(edit shown) { @store.set(shown) }
 }
 
 pub fn step_forward() {
+  catch_up() catch refusal { return tell(refusal) }
   var shown = copy @run
   if @history.redo(edit shown) { @store.set(shown) }
 }
