@@ -73,3 +73,12 @@ test "strong and faint samples are marked as such" {
   expect tab.texts(css(".well .strong")) == ["S1", "S4", "S4"]
   expect tab.texts(css(".well .faint")) == ["S2", "S5"]
 }
+
+test "a standard that's clicked after a sample runs after it, even at the end of the tray" {
+  tab = open_tab("/")
+  tab.click(well(24))
+  tab.click("Load S8 Brazilwood, cheek")
+  expect tab.is_visible("Click a vial to load it at position 24, or drag it to any other.")
+  tab.click("Load Standard A (Alizarin)")
+  expect order(tab) == "{example_order} . . . . . S8 A"
+}
