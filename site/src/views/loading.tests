@@ -1,4 +1,7 @@
+import json
 import test_tabs { css, open_tab }
+import ../rules/run { Run }
+import ../rules/sketches { tray_of }
 import ../steps { example_order, flag_titles, order, well }
 
 with test_tabs
@@ -81,4 +84,27 @@ test "a standard that's clicked after a sample runs after it, even at the end of
   expect tab.is_visible("Click a vial to load it at position 24, or drag it to any other.")
   tab.click("Load Standard A (Alizarin)")
   expect order(tab) == "{example_order} . . . . . S8 A"
+}
+
+test "from any position, vials run in the order that she loads them, by click or by key" {
+  set_time_limit(5m)
+  (sketch, uses_keys) = (each("..s.f...", "s...m..f"), each(false, true))
+  tab = open_tab("/")
+
+  // 0 stands for no position chosen, which loads after the last vial.
+  for number in 0..=8 {
+    tab.store(:unsent, "run", json.encode(Run("Small", tray_of(sketch, size: 8))))
+    marks = tab.texts(css(".well"))
+    at = if number == 0 { 8 } else { number - 1 }
+    if number > 0 { tab.click(well(number)) }
+    for (key, vial) in [("a", "Standard A"), ("b", "Standard B"), ("b", "Standard B")] {
+      if uses_keys {
+        tab.press_in(css(".well[tabindex='0']"), key)
+      } else {
+        tab.click("Load {vial}")
+      }
+    }
+
+    expect tab.texts(css(".well")).join("") == "{marks[..at].join("")}ABB{marks[at..].join("")}"
+  }
 }
