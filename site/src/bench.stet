@@ -26,8 +26,13 @@ pub live flags = flags_of(@tray)
 pub live can_undo = @history.can_undo()
 pub live can_redo = @history.can_redo()
 
-// Where the next vial goes. Until she picks a position, that's just after the last vial.
-pub live cursor = min(@chosen else @tray.end(), @tray.slots.size - 1)
+// The next vial runs just before whatever is here. Until she picks a position, it's just after the
+// last vial, which may be past the end of the tray.
+live next_place = min(@chosen else @tray.end(), @tray.slots.size)
+pub live is_next_place_taken = @tray.slots.get(@next_place) is some(slot) and slot != :empty
+
+// The position that's shown as selected.
+pub live cursor = min(@next_place, @tray.slots.size - 1)
 
 pub fn select(at: Int) { @chosen = at.floor_mod(@tray.slots.size) }
 
@@ -77,6 +82,8 @@ pub fn load(vial: Slot, at: Int) {
   change_tray(it => landing = it.insert(at, vial)) catch refusal { return tell(refusal) }
   @chosen = landing + 1
 }
+
+pub fn load_next(vial: Slot) { load(vial, @next_place) }
 
 pub fn move(from: Int, to: Int) {
   if @tray.slots[from] == :empty or not (0 <= to < @tray.slots.size) { return }

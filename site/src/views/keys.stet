@@ -53,7 +53,7 @@ fn perform(deed: Deed) {
     :select(step) => bench.select(at + step)
     :move(step) => bench.move(at, at + step)
     :take_out => bench.take_out(at)
-    :load(vial) => bench.load(vial, at)
+    :load(vial) => bench.load_next(vial)
   }
 }
 

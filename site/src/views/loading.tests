@@ -84,6 +84,8 @@ test "a standard that's clicked after a sample runs after it, even at the end of
   expect tab.is_visible("Click a vial to load it at position 24, or drag it to any other.")
   tab.click("Load Standard A (Alizarin)")
   expect order(tab) == "{example_order} . . . . . S8 A"
+  tab.click(well(24))
+  expect tab.has_text(css(".shelf .hint"), "load it ahead of the one at position 24,")
 }
 
 test "from any position, vials run in the order that she loads them, by click or by key" {

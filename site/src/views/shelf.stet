@@ -6,10 +6,12 @@ import ./vial { Vial }
 
 // Everything that can be loaded.
 pub view Shelf() {
+  place = if bench.is_next_place_taken { "ahead of the one at" } else { "at" }
+
   <section class="shelf stack" aria-label="Shelf">
     <h2>"Shelf"</h2>
     <p class="hint">
-      "Click a vial to load it at position {bench.cursor + 1}, or drag it to any other."
+      "Click a vial to load it {place} position {bench.cursor + 1}, or drag it to any other."
     </p>
     <div class="controls">
       <Control vial={:blank} caption="Blank"/>
@@ -47,7 +49,7 @@ view Source(vial: Slot, children: view(), ...button) {
   <button
     class="plain"
     aria-label="Load {words.slot_name(bench.run, vial)}"
-    on.click={if not hand.is_end_of_drag(event) { bench.load(vial, bench.cursor) }}
+    on.click={if not hand.is_end_of_drag(event) { bench.load_next(vial) }}
     on.pointerdown={hand.grab(Grip { vial }, event)}
     ...
   >
