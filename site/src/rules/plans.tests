@@ -1,6 +1,7 @@
 import ./flags { flags_of }
 import ./full_size { drawn_tray }
 import ./sketches { AnyTray, sketch_of, tray_of }
+import ./vials { Sample }
 
 fn planned(tray: Tray, approach: Approach) -> Text? {
   plan_for(tray, approach).map(plan => sketch_of(plan.slots))
@@ -65,4 +66,11 @@ test "a full-size plan has every sample, lacks no control and needs no more" (se
     expect tray.samples.all((id, _) => plan.loaded(id) == tray.loaded(id))
     expect plan_for(plan, :keep_order) == plan
   }
+}
+
+test "a shelf that's far too large for the tray is turned down without a long search" {
+  set_time_limit(30s)
+  var tray = Tray(24)
+  for id in 1..=2000 { tray.set_sample(id, Sample { name: "Speck {id}" }) }
+  expect plan_for(tray, :reorder, waiting_vials(tray)) is none
 }
