@@ -2,7 +2,7 @@
 import ./definitions { adding_controls_moves_no_sample, only_adds_controls }
 import ./flags { has_every_control }
 import ./tray { Tray, slide }
-import ./vials { Slot }
+import ./vials { Slot, max_positions }
 import ./weave { ample_room, count_of, keeps_its_controls, lacks_no_control, weave }
 
 pub type Approach = keep_order | reorder
@@ -93,6 +93,8 @@ fn cost_of_order(tray: Tray, order: [Slot]) -> Cost { cost(tray, best_weave(tray
 // Starts from the present order, from groups that share a standard, or from the most perishable
 // samples, whichever is best.
 fn best_order(tray: Tray, take samples: List<Slot>) -> List<Slot> {
+  // The time grows as the cube of this number, and a shelf has no limit.
+  proved require samples.size <= max_positions
   claim is_permutation(result, old samples)
 
   grouped = samples.sorted_by(vial => group_of(tray, vial))
