@@ -44,6 +44,7 @@ pub fn plan_for(tray: Tray, approach: Approach, extra: [Slot] = []) -> Tray? {
   claim terminates
   claim never panics
 
+  if extra.size > tray.slots.size - tray.sample_vials().size { return none }
   sequence = match approach {
     :keep_order => tray.vials() + extra
     :reorder => best_order(tray, tray.sample_vials() + extra)
