@@ -41,6 +41,28 @@ test "every stage fits a phone" {
   }
 }
 
+test "so it does with the longest names, which may be codes that have no space to break at" {
+  set_time_limit(120s)
+  code = "NG1234_x7_"
+  var tray = Tray(8)
+  tray.set_sample(1, Sample { name: code.repeat(6), signal: :strong, portions: 2 })
+  tray.set_sample(2, Sample { name: code.repeat(6), signal: :faint })
+  tray.set_sample(3, Sample { name: code.repeat(6) })
+  tray.refill([:standard(:a), :sample(1), :sample(2)])
+  var run = Run(code.repeat(8), tray)
+  run.name_standard(:a, code.repeat(3))
+  run.record(0, :failed)
+  tab = open_tab("/")
+  tab.store(:unsent, "run", json.encode(run))
+  tab.resize(390, 800)
+  too_wide = Stage.all.filter(item => {
+    go_to(tab, item.label)
+    tab.overflows_horizontally(css("html"))
+  })
+
+  expect too_wide == []
+}
+
 // The largest tray, with 48 samples in a muddle and no blank or standard.
 fn crowded_run() -> Run {
   var tray = Tray(72)
