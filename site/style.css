@@ -24,6 +24,7 @@ h2 { margin: 0; font: 600 1.3rem var(--font-heading); }
   margin-inline: auto;
   padding: 1rem clamp(1rem, 3vw, 2.5rem) 3rem;
 }
+p, small, .named { overflow-wrap: anywhere; }
 .hint { margin: 0; color: var(--muted-foreground); font-size: 0.85rem; }
 .eyebrow {
   color: light-dark(#7d6120, #d6b874);
@@ -33,7 +34,8 @@ h2 { margin: 0; font: 600 1.3rem var(--font-heading); }
   text-transform: uppercase;
 }
 .named { display: inline-flex; align-items: center; gap: 0.6rem; padding: 2px; }
-@media (width >= 48rem) { td .named { min-width: 12.5rem; } }
+td .named { min-width: 7.5rem; }
+@media print, (width >= 48rem) { td .named { min-width: 12.5rem; } }
 
 .setup { display: grid; gap: 2rem; grid-template-columns: minmax(0, 1fr); align-items: start; }
 @media (width >= 70rem) { .setup { grid-template-columns: minmax(0, 1fr) 24rem; } }

@@ -58,6 +58,7 @@ test "so it does with the longest names, which may be codes that have no space t
   too_wide = Stage.all.filter(item => {
     go_to(tab, item.label)
     tab.overflows_horizontally(css("html"))
+      or (item is :map | :results and tab.overflows_horizontally(css(".lines")))
   })
 
   expect too_wide == []
