@@ -6,11 +6,11 @@ import ./rules/tray { Refusal, Tray }
 import ./rules/vials { Letter, Slot }
 
 pub table refusal_reason(refusal: Refusal) -> Str {
-  :tray_full        => "The tray is full. Take a vial out, or use a larger tray."
-  :no_portion_left  => "Every portion of that sample is already loaded."
-  :portions_in_use  => "More portions than that are loaded. Take some out of the tray first."
-  :positions_in_use => "There are vials beyond that position. Move them or take them out first."
-  :locked           => "This tray has readings, so it's locked. Clear them under Results to change it."
+  :tray_full         => "The tray is full. Take a vial out, or use a larger tray."
+  :no_portion_left   => "Every portion of that sample is already loaded."
+  :portions_in_use   => "More portions than that are loaded. Take some out of the tray first."
+  :positions_in_use  => "There are vials beyond that position. Move them or take them out first."
+  :locked            => "This tray has readings, so it's locked. Clear them under Results to change it."
   :changed_elsewhere => "Another tab has changed this run, so that wasn't done. Look it over, and start again."
 }
 

@@ -3,7 +3,13 @@ import json { Json }
 import ./definitions { vials_in }
 import ./vials { Method, Sample, Slot, TraySize, max_positions, min_positions }
 
-pub type Refusal = tray_full | no_portion_left | portions_in_use | positions_in_use | locked | changed_elsewhere
+pub type Refusal =
+  | tray_full
+  | no_portion_left
+  | portions_in_use
+  | positions_in_use
+  | locked
+  | changed_elsewhere
 
 // The instrument runs the slots in order, and passes over the empty ones. Positions count from 0
 // here, and from 1 on the page.
@@ -50,6 +56,10 @@ pub fn Tray.sample_vials(self) -> List<Slot> {
 
 // The position just after the last vial.
 pub fn Tray.end(self) -> Int {
+  // The loading map stops here, so a vial beyond it would never be loaded.
+  claim 0 <= result <= @slots.size and every at in result..@slots.size { @slots[at] == :empty }
+  claim result == 0 or @slots[result - 1] != :empty
+
   last = @slots.find_last_where(slot => slot != :empty) else return 0
   last + 1
 }
@@ -137,8 +147,13 @@ pub fn Tray.insert(edit self, at: Int, vial: Slot) -> ignorable Int {
 // Moves a vial. If its new position is taken, the vials between the two shift to make room.
 pub fn Tray.move(edit self, from: Int, to: Int) {
   require 0 <= from < @slots.size and 0 <= to < @slots.size
-  claim identical(@samples, old @samples)
+  claim identical(self, Tray { ..old self, slots: @slots })
   claim is_permutation(@slots, old @slots) and @slots[to] == old @slots[from]
+  claim if old @slots[to] == :empty {
+    every at in 0..@slots.size { at == from or at == to or @slots[at] == old @slots[at] }
+  } else {
+    @slots[..to] + @slots[to + 1..] == (old @slots)[..from] + (old @slots)[from + 1..]
+  }
 
   if @slots[to] == :empty { @slots.swap(from, to) } else { slide(edit @slots, from, to) }
 }
@@ -158,7 +173,12 @@ pub fn Tray.take_out(edit self, at: Int) {
   @slots[at] = :empty
 }
 
-pub fn Tray.unload(edit self) { @slots = List.filled(@slots.size, Slot.empty) }
+pub fn Tray.unload(edit self) {
+  claim identical(self, Tray { ..old self, slots: @slots })
+  claim @slots.size == old @slots.size and @vials().is_empty()
+
+  @slots = List.filled(@slots.size, Slot.empty)
+}
 
 // What's left once the instrument has used up every vial.
 pub fn Tray.after_run(self) -> Tray {
@@ -221,6 +241,7 @@ pub fn Tray.refill(edit self, vials: [Slot]) {
 pub fn Tray.resize(edit self, size: TraySize) {
   claim identical(@samples, old @samples) and @vials() == old @vials()
   claim if succeeds { @slots.size == size }
+  claim succeeds == (size >= old @end()) and @method == old @method
 
   if size >= @slots.size {
     @slots += List.filled(size - @slots.size, Slot.empty)
@@ -244,6 +265,7 @@ pub fn Tray.next_sample_id(self) -> Int {
 // Adds a sample, or replaces the one that has this id.
 pub fn Tray.set_sample(edit self, id: Int, sample: Sample) {
   claim @slots == old @slots and if succeeds { @samples.get(id) == sample }
+  claim succeeds == (sample.portions >= @loaded(id)) and @method == old @method
   claim every other: Int {
     other == id or @samples.get(other) == (old @samples).get(other)
   }
@@ -253,7 +275,7 @@ pub fn Tray.set_sample(edit self, id: Int, sample: Sample) {
 }
 
 pub fn Tray.remove_sample(edit self, id: Int) {
-  claim not @samples.has(id)
+  claim not @samples.has(id) and @method == old @method
   claim every other: Int {
     if other != id {
       @samples.get(other) == (old @samples).get(other) and @loaded(other) == old @loaded(other)
