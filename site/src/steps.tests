@@ -1,7 +1,26 @@
 // Steps and questions that the page tests share. Positions count from 1, as they do on the page.
-import test_tabs { BrowserTab, css, role }
+import json
+import test_tabs { BrowserTab, css, open_tab, role }
+import ./rules/run { Run }
+import ./rules/tray { Tray }
+import ./rules/vials { Sample, Slot, TraySize }
 
 pub const example_order = "o A S1 . S2 S3 A o B S5 S4 S4 o C S6 S7 C"
+
+// The samples are S1, S2 and so on. A vial takes 20 minutes, and the count is 3.
+pub fn run_of(samples: [Sample], slots: [Slot], size: TraySize = 12) -> Run {
+  var tray = Tray(size)
+  tray.method.reach = 3
+  for index, sample in samples { tray.set_sample(index + 1, sample) }
+  tray.refill(slots)
+  Run("Altarpiece", tray)
+}
+
+pub fn open_with(run: Run) -> BrowserTab {
+  tab = open_tab("/")
+  tab.store(:unsent, "run", json.encode(run))
+  tab
+}
 
 pub fn well(number: Int) -> Text { css("#well-{number - 1}") }
 
