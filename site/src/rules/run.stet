@@ -43,11 +43,15 @@ pub fn Run.record(edit self, at: Int, reading: Reading?) {
     other == at or @readings.get(other) == (old @readings).get(other)
   }
 
+  // A reading shows that the paint was measured, and taking it back doesn't bring the paint back.
+  claim @is_locked() == (old @is_locked() or reading is not none)
+
   if reading is some(outcome) { @readings[at] = outcome } else { _ = @readings.swap_remove(at) }
 }
 
 pub fn Run.clear_readings(edit self) {
   claim identical(@tray, old @tray) and @readings.is_empty()
+  claim @is_locked() == old @is_locked()
 
   @readings.clear()
 }

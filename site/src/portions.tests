@@ -1,0 +1,66 @@
+// Keeps count of the paint that's really left, whatever she presses, and holds the page to it.
+import json
+import test_tabs { BrowserTab, css }
+import ./rules/run { Run }
+import ./rules/vials { Sample }
+import ./steps { go_to, open_with, run_of }
+
+with test_tabs
+
+type Step = pass_the_rest | toggle_a_failure | clear | unload | plan | rerun | reload
+type Steps = List<Step> where it.size <= 12
+
+fn saved_run(tab: BrowserTab) -> Run {
+  json.decode<Run>(tab.stored(:unsent, "run") else panic("a run is saved"))
+}
+
+// Returns false if the page doesn't offer it.
+fn press(tab: BrowserTab, stage: Str, label: Str, answer: Str? = none) -> ignorable Bool {
+  go_to(tab, stage)
+  if not tab.is_visible(label) or tab.is_disabled(label) { return false }
+  tab.click(label)
+  if answer is some(accept) { tab.click(accept) }
+  true
+}
+
+fn plan_with_the_shelf(tab: BrowserTab) {
+  press(tab, "Tray", "Suggest a plan")
+  shelf = css(".plans input:not(:checked)")
+  if tab.count(shelf) == 1 { tab.click(shelf) }
+  tab.click(
+    if tab.is_enabled("Use this plan: Reorder") { "Use this plan: Reorder" } else { "Cancel" }
+  )
+}
+
+test "a tray that has been run stays as it is, and the next has only the paint that's left" (
+  steps: Steps,
+) {
+  set_time_limit(5m)
+  samples = [Sample { name: "Lake" }, Sample { name: "Ochre", portions: 3 }]
+  tab = open_with(run_of(samples, [:standard(:a), :sample(1), :sample(2), :standard(:a)]))
+  var left = [1, 3], has_run = false
+  for step in steps {
+    before = saved_run(tab).tray
+    var is_new_tray = false
+    match step {
+      :pass_the_rest => if press(tab, "Results", "Mark the rest as passed") { has_run = true }
+      :toggle_a_failure => if press(tab, "Results", "Failed at 1") { has_run = true }
+      :clear => press(tab, "Results", "Clear the readings")
+      :unload => press(tab, "Tray", "Unload all")
+      :plan => plan_with_the_shelf(tab)
+      :rerun => is_new_tray = press(tab, "Results", "Plan the rerun", answer: "Start")
+      :reload => tab.reload()
+    }
+
+    if is_new_tray {
+      expect has_run
+      left = [left[0] - before.loaded(1), left[1] - before.loaded(2)]
+      has_run = false
+    }
+
+    after = saved_run(tab)
+    expect after.is_locked() == has_run
+    if has_run { expect after.tray == before }
+    expect after.tray.samples.values().map(sample => Int(sample.portions)) == left
+  }
+}
