@@ -4,6 +4,7 @@ import widgets/tabs
 import widgets/toasts
 import widgets/tooltips
 import ./bench
+import ./rules/run { Run }
 import ./views/hand
 import ./views/keys { press_anywhere }
 import ./views/loading { Loading }
@@ -16,6 +17,9 @@ import ./words
 
 // Any other question could be answered after the run that it's about has gone.
 claim never uses dialog.confirm except [bench.confirm]
+
+// Paint that was measured never counts as unmeasured unless she has said yes.
+claim before Run.mark_as_not_run(_) { bench.confirm returned true }
 
 table Stage | label: Str {
   samples   | "Samples"
@@ -46,14 +50,14 @@ view Page() {
     </tabs.Tabs>
     <main>
       <tabs.Panel id="stages">
-        if bench.run.is_locked() and @stage is :samples | :tray {
+        if bench.run.has_been_run() and @stage is :samples | :tray {
           <p class="locked alert warning">{words.refusal_reason(:locked)}</p>
         }
         match @stage {
           :samples => <div class="setup"><SampleTable/><MethodForm/></div>
           :tray => <Loading/>
           :map => <LoadingMap/>
-          :results => <Review on.rerun={@stage = :tray}/>
+          :results => <Review on.next_tray={@stage = :tray}/>
         }
       </tabs.Panel>
     </main>

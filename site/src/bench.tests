@@ -41,6 +41,8 @@ test "no dialog's answer is applied to a run that she wasn't asked about, and sh
     ("Samples", "Remove S2", "Remove"),
     ("Tray", "Unload all;New;An empty run", "Replace"),
     ("Results", "Mark the rest as passed;Plan the rerun", "Start"),
+    ("Results", "Passed at 2;Start the next tray", "Start"),
+    ("Results", "Passed at 2;It wasn't run", "Unlock"),
   )
 
   other = json.encode(Run("From another tab", tray_of("AfA")))
@@ -79,6 +81,8 @@ test "no kind of change is saved over a run that this tab hasn't shown" {
     ("Samples", "Edit S2", "Save sample"),
     ("Results", "Passed at 2", "Failed at 7"),
     ("Results", "Passed at 2", "Clear the readings"),
+    ("Results", "Passed at 2;Start the next tray", "Start"),
+    ("Results", "Passed at 2;It wasn't run", "Unlock"),
     ("Results", "Mark the rest as passed;Plan the rerun", "Start"),
   )
 

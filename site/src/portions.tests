@@ -1,13 +1,23 @@
 // Keeps count of the paint that's really left, whatever she presses, and holds the page to it.
 import json
-import test_tabs { BrowserTab, css }
+import test_tabs { BrowserTab, css, role }
 import ./rules/run { Run }
 import ./rules/vials { Sample }
 import ./steps { go_to, open_with, run_of }
 
 with test_tabs
 
-type Step = pass_the_rest | toggle_a_failure | clear | unload | plan | rerun | reload
+type Step =
+  | pass_the_rest
+  | toggle_a_failure
+  | clear
+  | unload
+  | plan
+  | rerun
+  | next_tray
+  | take_back
+  | reload
+
 type Steps = List<Step> where it.size <= 12
 
 fn saved_run(tab: BrowserTab) -> Run {
@@ -17,7 +27,7 @@ fn saved_run(tab: BrowserTab) -> Run {
 // Returns false if the page doesn't offer it.
 fn press(tab: BrowserTab, stage: Str, label: Str, answer: Str? = none) -> ignorable Bool {
   go_to(tab, stage)
-  if not tab.is_visible(label) or tab.is_disabled(label) { return false }
+  if tab.count(role(:button, label)) == 0 or tab.is_disabled(label) { return false }
   tab.click(label)
   if answer is some(accept) { tab.click(accept) }
   true
@@ -49,6 +59,8 @@ test "a tray that has been run stays as it is, and the next has only the paint t
       :unload => press(tab, "Tray", "Unload all")
       :plan => plan_with_the_shelf(tab)
       :rerun => is_new_tray = press(tab, "Results", "Plan the rerun", answer: "Start")
+      :next_tray => is_new_tray = press(tab, "Results", "Start the next tray", answer: "Start")
+      :take_back => if press(tab, "Results", "It wasn't run", answer: "Unlock") { has_run = false }
       :reload => tab.reload()
     }
 
@@ -59,7 +71,7 @@ test "a tray that has been run stays as it is, and the next has only the paint t
     }
 
     after = saved_run(tab)
-    expect after.is_locked() == has_run
+    expect after.has_been_run() == has_run
     if has_run { expect after.tray == before }
     expect after.tray.samples.values().map(sample => Int(sample.portions)) == left
   }

@@ -10,7 +10,7 @@ pub table refusal_reason(refusal: Refusal) -> Str {
   :no_portion_left   => "Every portion of that sample is already loaded."
   :portions_in_use   => "More portions than that are loaded. Take some out of the tray first."
   :positions_in_use  => "There are vials beyond that position. Move them or take them out first."
-  :locked            => "This tray has readings, so it's locked. Clear them under Results to change it."
+  :locked            => "This tray has been run, so it's locked. Under Results, choose “Start the next tray”, or “It wasn't run” if that's a mistake."
   :changed_elsewhere => "Another tab has changed this run, so that wasn't done. Look it over, and start again."
 }
 

@@ -9,6 +9,8 @@ pub type Run {
   pub standard_names: Map<Letter, Text> = Map(),
   pub readonly tray: Tray,
   pub readonly readings: Readings = Map(),
+  // An older file lacks this, and has only its readings to go by, so ask `has_been_run`.
+  is_marked_as_run: Bool = false,
 }
   // A reading belongs to a blank or a standard that's on the tray.
   claim every at, _ in @readings { @tray.has_control_at(at) }
@@ -20,18 +22,34 @@ pub fn Run.new(title: Str, take tray: Tray) -> Run { Run { title, tray } }
 
 // Another run in the same lab, which has the same standards.
 pub fn Run.followed_by(self, title: Str, take tray: Tray) -> Run {
-  Run { title, standard_names: @standard_names, tray }
+  claim not result.has_been_run()
+
+  Run { title, standard_names: @standard_names, tray, is_marked_as_run: false }
 }
 
-// Readings go by position, so a change to the tray would pin them on the wrong vials.
-pub fn Run.is_locked(self) -> Bool { not @readings.is_empty() }
+// An empty tray, for the portions that this one didn't use.
+pub fn Run.next_tray(self) -> Run {
+  claim result.tray.holds_the_rest_of(@tray) and result.tray.vials().is_empty()
+  claim result.title == @title and identical(result.standard_names, @standard_names)
+  claim not result.has_been_run()
 
+  @followed_by(@title, @tray.after_run())
+}
+
+pub fn Run.has_been_run(self) -> Bool {
+  claim if not @readings.is_empty() { result }
+
+  @is_marked_as_run or not @readings.is_empty()
+}
+
+// A tray that has been run is locked. It's the record of which portions are gone, and its readings
+// go by position.
 pub fn Run.set_tray(edit self, take tray: Tray) {
-  claim if (old @readings).size > 0 { identical(self, old self) }
-  claim succeeds == (old @readings).is_empty()
+  claim if old @has_been_run() { identical(self, old self) }
+  claim succeeds == (not old @has_been_run())
   claim if succeeds { identical(self, Run { ..old self, tray: old tray }) }
 
-  if @is_locked() { fail Refusal.locked }
+  if @has_been_run() { fail Refusal.locked }
   @tray = tray
 }
 
@@ -44,15 +62,24 @@ pub fn Run.record(edit self, at: Int, reading: Reading?) {
   }
 
   // A reading shows that the paint was measured, and taking it back doesn't bring the paint back.
-  claim @is_locked() == (old @is_locked() or reading is not none)
+  claim @has_been_run() == (old @has_been_run() or reading is not none)
 
+  @is_marked_as_run = @has_been_run() or reading is not none
   if reading is some(outcome) { @readings[at] = outcome } else { _ = @readings.swap_remove(at) }
 }
 
 pub fn Run.clear_readings(edit self) {
   claim identical(@tray, old @tray) and @readings.is_empty()
-  claim @is_locked() == old @is_locked()
+  claim @has_been_run() == old @has_been_run()
 
+  @is_marked_as_run = @has_been_run()
+  @readings.clear()
+}
+
+pub fn Run.mark_as_not_run(edit self) {
+  claim identical(@tray, old @tray) and @readings.is_empty() and not @has_been_run()
+
+  @is_marked_as_run = false
   @readings.clear()
 }
 

@@ -2,11 +2,13 @@ import json
 import ./full_size { drawn_tray }
 import ./sketches { readings_of, tray_of }
 
-test "a reading locks the tray until it's taken back" {
+test "a reading locks the tray, even once it's taken back, until she says that it wasn't run" {
   var run = Run("", tray_of("AmA"))
   run.record(0, :passed)
   expect run.set_tray(tray_of("oAmA")) fails Refusal.locked
   run.record(0, none)
+  expect run.set_tray(tray_of("oAmA")) fails Refusal.locked
+  run.mark_as_not_run()
   run.set_tray(tray_of("oAmA"))
   expect run.unread() == [0, 1, 3]
 }
@@ -20,6 +22,14 @@ fn file_with(readings: Str) -> Text {
 test "a file may have readings of its blanks and standards, from the first position to the last" {
   run = json.decode<Run>(file_with(`[[0,"failed"],[7,"passed"]]`))
   expect run.readings == readings_of("x      +") and run.unread() == [1]
+}
+
+test "an older file has been run just if it has a reading, and clearing that doesn't change it" {
+  expect not json.decode<Run>(file_with("[]")).has_been_run()
+  var run = json.decode<Run>(file_with(`[[0,"failed"]]`))
+  expect run.has_been_run()
+  if each(true, false) { run.clear_readings() } else { run.record(0, none) }
+  expect json.decode<Run>(json.encode(run)).has_been_run()
 }
 
 test "a file is refused if a reading is off the tray, on a sample or on an empty position" {

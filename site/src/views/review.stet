@@ -3,6 +3,7 @@ import ../bench
 import ../listing { Line, lines_of, reading_label }
 import ../rules/results { Reading, Verdict, verdict_at }
 import ./disc { Disc }
+import ./run_status { RunStatus }
 import ./second_chance { SecondChance }
 import ./vial { Vial }
 
@@ -15,7 +16,7 @@ table tone(verdict: Verdict) -> Literal {
 }
 
 // The screen on which she enters the readings after the run.
-pub view Review(on.rerun) {
+pub view Review(on.next_tray) {
   <div class="review">
     <section class="overview stack" aria-label="Overview">
       <Disc tray={bench.tray} shows_residue={false}>
@@ -26,7 +27,8 @@ pub view Review(on.rerun) {
           "{@verdicts.count(it => it == :trusted)} trusted, {@verdicts.count(it => it == :waiting)} waiting"
         </span>
       </Disc>
-      <SecondChance on.rerun={on.rerun()}/>
+      <SecondChance on.rerun={on.next_tray()}/>
+      <RunStatus on.next_tray={on.next_tray()}/>
     </section>
     <section class="stack">
       <div class="row">
@@ -40,7 +42,7 @@ pub view Review(on.rerun) {
         </button>
         <button
           class="ghost small no-print"
-          disabled={not bench.run.is_locked()}
+          disabled={bench.run.readings.is_empty()}
           on.click={bench.clear_readings()}
         >
           "Clear the readings"

@@ -1,6 +1,5 @@
-import test_tabs { BrowserTab, css, open_tab }
-import ../rules/vials { Sample }
-import ../steps { cells, enter, example_order, go_to, open_with, order, run_of }
+import test_tabs { css, open_tab }
+import ../steps { cells, enter, example_order, go_to, order }
 
 with test_tabs
 
@@ -41,7 +40,8 @@ test "the tray can't be changed under its readings" {
   tab.click("Put a blank in 4")
   expect order(tab) == example_order and tab.count(css(".locked")) == 1
   go_to(tab, "Results")
-  tab.click("Clear the readings")
+  tab.click("It wasn't run")
+  tab.click("Unlock")
   go_to(tab, "Tray")
   tab.click("Load Blank")
   expect order(tab) == "{example_order} o" and tab.count(css(".locked")) == 0
@@ -63,22 +63,4 @@ test "nor can the samples or the method, which would change the verdicts" {
   expect tab.value("Minutes for each vial") == "20" and cells(tab, 2)[..2] == ["Strong", "Faint"]
   go_to(tab, "Results")
   expect tab.texts(css(".verdict")) == judged
-}
-
-// S1's only portion is on the tray, between two standards that have passed. S2 is on the shelf.
-fn open_measured() -> BrowserTab {
-  samples = [Sample { name: "Lake" }, Sample { name: "Ochre" }]
-  tab = open_with(run_of(samples, [:standard(:a), :sample(1), :standard(:a)]))
-  go_to(tab, "Results")
-  tab.click("Passed at 1")
-  tab.click("Passed at 3")
-  tab
-}
-
-test "clearing the readings doesn't bring measured paint back" {
-  tab = open_measured()
-  tab.click("Clear the readings")
-  tab.reload()
-  tab.click("Unload all")
-  expect order(tab) == "A S1 A" and tab.count(css(".locked")) == 1
 }

@@ -22,7 +22,7 @@ pub view SecondChance(on.rerun) {
     }
   }
 
-  if @ids.is_empty() or not bench.run.is_locked() or not bench.run.unread().is_empty() { return }
+  if @ids.is_empty() or not bench.run.has_been_run() or not bench.run.unread().is_empty() { return }
   <div class="second-chance card stack">
     <h2>"A second chance"</h2>
     if not @repeatable.is_empty() {

@@ -1,0 +1,32 @@
+import ../bench
+
+// Says whether the tray has been run, and how to go on once it has.
+pub view RunStatus(on.next_tray) {
+  action start_next_tray() {
+    skip if running
+
+    detail = "It takes the place of this run, so save or print these results first. It starts empty, with the portions that this tray didn't use."
+    if await bench.confirm("Start the next tray?", detail, "Start") {
+      bench.open(bench.run.next_tray())
+      await on.next_tray()
+    }
+  }
+
+  action take_back() {
+    skip if running
+
+    detail = "The loaded portions will count as unmeasured. This clears the readings, and unlocks the tray."
+    if await bench.confirm("Was this tray never run?", detail, "Unlock", is_destructive: true) {
+      bench.mark_as_not_run()
+    }
+  }
+
+  if not bench.run.has_been_run() { return }
+  <div class="run-status stack no-print" tabindex="-1">
+    <p class="hint">"The portions on this tray are used up, and it's locked."</p>
+    <div class="row">
+      <button on.click={start_next_tray()}>"Start the next tray"</button>
+      <button class="ghost" on.click={take_back()}>"It wasn't run"</button>
+    </div>
+  </div>
+}

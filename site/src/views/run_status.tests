@@ -1,0 +1,66 @@
+import test_tabs { BrowserTab, css }
+import ../rules/vials { Sample }
+import ../steps { cells, go_to, open_with, order, run_of }
+
+with test_tabs
+
+// S1's only portion is on the tray, between two standards that have passed. S2 is on the shelf.
+fn open_measured() -> BrowserTab {
+  samples = [Sample { name: "Lake" }, Sample { name: "Ochre" }]
+  tab = open_with(run_of(samples, [:standard(:a), :sample(1), :standard(:a)]))
+  go_to(tab, "Results")
+  tab.click("Passed at 1")
+  tab.click("Passed at 3")
+  tab
+}
+
+test "clearing the readings doesn't bring measured paint back" {
+  tab = open_measured()
+  tab.click("Clear the readings")
+  tab.reload()
+  tab.click("Unload all")
+  expect order(tab) == "A S1 A" and tab.count(css(".locked")) == 1
+}
+
+test "the next tray has only the portions that weren't loaded, and Undo brings back the last" {
+  tab = open_measured()
+  tab.click("Clear the readings")
+  tab.reload()
+  go_to(tab, "Results")
+  tab.click("Start the next tray")
+  expect tab.has_text(css("dialog"), "save or print these results first")
+  tab.click("Start")
+  expect order(tab) == "" and tab.count(css(".well")) == 12 and tab.count(css(".locked")) == 0
+  expect tab.texts(css("h1")) == ["Altarpiece"]
+  go_to(tab, "Samples")
+  expect cells(tab, 4) == ["0 of 0", "0 of 1"]
+  go_to(tab, "Tray")
+  tab.click("Suggest a plan")
+  tab.click("Use this plan: Reorder")
+  expect order(tab) == "A S2 A"
+  tab.click("Undo")
+  tab.click("Undo")
+  expect order(tab) == "A S1 A"
+  expect tab.texts(css(".locked")) == [
+    "This tray has been run, so it's locked. Under Results, choose “Start the next tray”, or “It wasn't run” if that's a mistake.",
+  ]
+}
+
+test "saying that it wasn't run asks first, and then clears the readings and unlocks the tray" {
+  tab = open_measured()
+  measured = tab.stored(:unsent, "run")
+  tab.click("It wasn't run")
+  expect tab.has_text(css("dialog"), "The loaded portions will count as unmeasured.")
+  tab.click("Cancel")
+  expect tab.stored(:unsent, "run") == measured and tab.texts(css(".verdict")) == ["Trusted"]
+  tab.click("It wasn't run")
+  tab.click("Unlock")
+  expect tab.texts(css(".verdict")) == ["Waiting"] and tab.is_disabled("Clear the readings")
+  expect not tab.is_visible("Start the next tray") and not tab.is_visible("It wasn't run")
+  go_to(tab, "Samples")
+  expect cells(tab, 4) == ["1 of 1", "0 of 1"]
+  go_to(tab, "Tray")
+  expect order(tab) == "A S1 A" and tab.count(css(".locked")) == 0
+  tab.click("Undo")
+  expect tab.stored(:unsent, "run") == measured
+}
