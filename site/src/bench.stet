@@ -117,6 +117,8 @@ pub fn pass_the_rest() {
 
 pub fn clear_readings() { change(it => it.clear_readings()) }
 
+pub fn mark_as_run() { change(it => it.mark_as_run()) }
+
 pub fn mark_as_not_run() { change(it => it.mark_as_not_run()) }
 
 pub fn open(other: Run) {

@@ -81,6 +81,7 @@ test "no kind of change is saved over a run that this tab hasn't shown" {
     ("Samples", "Edit S2", "Save sample"),
     ("Results", "Passed at 2", "Failed at 7"),
     ("Results", "Passed at 2", "Clear the readings"),
+    ("Results", "Passed at 2;Undo", "This tray has been run"),
     ("Results", "Passed at 2;Start the next tray", "Start"),
     ("Results", "Passed at 2;It wasn't run", "Unlock"),
     ("Results", "Mark the rest as passed;Plan the rerun", "Start"),

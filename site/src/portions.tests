@@ -8,6 +8,7 @@ import ./steps { go_to, open_with, run_of }
 with test_tabs
 
 type Step =
+  | mark_as_run
   | pass_the_rest
   | toggle_a_failure
   | clear
@@ -53,6 +54,7 @@ test "a tray that has been run stays as it is, and the next has only the paint t
     before = saved_run(tab).tray
     var is_new_tray = false
     match step {
+      :mark_as_run => if press(tab, "Results", "This tray has been run") { has_run = true }
       :pass_the_rest => if press(tab, "Results", "Mark the rest as passed") { has_run = true }
       :toggle_a_failure => if press(tab, "Results", "Failed at 1") { has_run = true }
       :clear => press(tab, "Results", "Clear the readings")

@@ -76,6 +76,12 @@ pub fn Run.clear_readings(edit self) {
   @readings.clear()
 }
 
+pub fn Run.mark_as_run(edit self) {
+  claim identical(@tray, old @tray) and identical(@readings, old @readings) and @has_been_run()
+
+  @is_marked_as_run = true
+}
+
 pub fn Run.mark_as_not_run(edit self) {
   claim identical(@tray, old @tray) and @readings.is_empty() and not @has_been_run()
 

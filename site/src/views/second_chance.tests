@@ -1,5 +1,6 @@
 import test_tabs { BrowserTab, css, open_tab, wait }
-import ../steps { cells, example_order, go_to, order }
+import ../rules/vials { Sample }
+import ../steps { cells, example_order, go_to, open_with, order, run_of }
 
 with test_tabs
 
@@ -55,4 +56,27 @@ test "a rerun isn't started from readings that another tab has changed meanwhile
   first.click("Start")
   go_to(first, "Tray")
   expect order(first) == example_order and first.count(css(".locked")) == 1
+}
+
+test "a tray with no blank or standard has a rerun, once she says that it has been run" {
+  tab = open_with(run_of([Sample { name: "Lake", portions: 2 }], [:sample(1)]))
+  go_to(tab, "Results")
+  expect not tab.is_visible("Plan the rerun")
+  tab.click("This tray has been run")
+  tab.click("Plan the rerun")
+  tab.click("Start")
+  expect order(tab) == "A S1 A" and tab.count(css(".locked")) == 0
+  go_to(tab, "Samples")
+  expect cells(tab, 4) == ["1 of 1"]
+}
+
+test "a tray that has been run has no rerun while a blank or a standard is unread" {
+  tab = open_tab("/")
+  go_to(tab, "Results")
+  tab.click("This tray has been run")
+  expect not tab.is_visible("Plan the rerun")
+  tab.click("Mark the rest as passed")
+  expect tab.is_visible("Plan the rerun")
+  tab.click("Clear the readings")
+  expect not tab.is_visible("Plan the rerun")
 }
