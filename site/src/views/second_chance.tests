@@ -1,6 +1,6 @@
 import test_tabs { BrowserTab, css, open_tab, wait }
 import ../rules/vials { Sample }
-import ../steps { cells, example_order, go_to, open_with, order, run_of }
+import ../steps { cells, example_order, flag_titles, go_to, open_with, order, run_of }
 
 with test_tabs
 
@@ -79,4 +79,22 @@ test "a tray that has been run has no rerun while a blank or a standard is unrea
   expect tab.is_visible("Plan the rerun")
   tab.click("Clear the readings")
   expect not tab.is_visible("Plan the rerun")
+}
+
+test "a faint sample that's rerun for residue isn't trusted until a blank has been read as clean" {
+  glaze = Sample { name: "Glaze", signal: :faint, portions: 2 }
+  tab = open_with(run_of([glaze], [:blank, :standard(:a), :sample(1), :standard(:a)]))
+  go_to(tab, "Results")
+  tab.click("Residue at 1")
+  ask_for_rerun(tab, [])
+  tab.click("Start")
+  expect order(tab) == "o A S1 A" and flag_titles(tab) == []
+  go_to(tab, "Results")
+  tab.click("Passed at 2")
+  tab.click("Passed at 4")
+  expect tab.texts(css(".verdict")) == ["Waiting"]
+  tab.click("Clean at 1")
+  expect tab.texts(css(".verdict")) == ["Trusted"]
+  tab.click("Residue at 1")
+  expect tab.texts(css(".verdict")) == ["In doubt"]
 }
