@@ -38,6 +38,11 @@ pub fn verdict_at(tray: Tray, readings: Readings, at: Int) -> Verdict? {
     is_shown_clean(tray, readings, at)
   }
 
+  // Or to trust one, even with no strong sample, unless the last blank before it was clean.
+  claim if result == :trusted and tray.sample_at(at)?.signal == :faint {
+    follows_a_clean_blank(tray, readings, at)
+  }
+
   // Or to keep her waiting when there's nothing left to read.
   claim if result == :waiting {
     any other in 0..tray.slots.size { tray.has_control_at(other) and not readings.has(other) }
@@ -133,6 +138,14 @@ spec fn is_shown_clean(tray: Tray, readings: Readings, at: Int) -> Bool {
         tray.slots[other] == :blank and readings.get(other) == :passed
       }
     }
+  }
+}
+
+spec fn follows_a_clean_blank(tray: Tray, readings: Readings, at: Int) -> Bool {
+  any blank in 0..at {
+    tray.slots[blank] == :blank
+      and readings.get(blank) == :passed
+      and every later in blank + 1..at { tray.slots[later] != :blank }
   }
 }
 
