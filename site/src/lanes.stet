@@ -1,5 +1,7 @@
 // The timeline's lanes. Each shows, for one rule, the stretches of the run where a sample is safe.
-import ./rules/flags { blanks_owed, is_covered_after, is_covered_before, minutes_until }
+import ./rules/flags {
+  blank_before, blanks_owed, is_covered_after, is_covered_before, minutes_until,
+}
 import ./rules/run { Run }
 import ./rules/tray { Tray }
 import ./rules/vials { Letter }
@@ -47,7 +49,8 @@ fn cell(is_safe: Bool, has_sample: Bool) -> Cell {
 
 fn residue_cell(tray: Tray, at: Int) -> Cell {
   if tray.slots[at] == :blank { return guard }
-  cell(blanks_owed(tray, at) == 0, tray.sample_at(at)?.signal == :faint)
+  is_washed = blank_before(tray, at) is not none and blanks_owed(tray, at) == 0
+  cell(is_washed, tray.sample_at(at)?.signal == :faint)
 }
 
 fn standard_cell(tray: Tray, at: Int, letter: Letter) -> Cell {

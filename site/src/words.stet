@@ -35,6 +35,7 @@ pub fn flag_title(flag: Flag) -> Text {
   number = flag.at + 1
   match flag.problem {
     :carryover => "Carryover at {number}"
+    :no_blank_before => "Needs a blank before {number}"
     :no_standard_before => "Needs a standard before {number}"
     :no_standard_after => "Needs a standard after {number}"
     :degraded => "Reached too late at {number}"
@@ -74,6 +75,7 @@ pub fn explain(run: Run, flag: Flag) -> Text {
   limit = "and the limit is {tray.method.reach}"
   match flag.problem {
     :carryover => explain_carryover(run, at)
+    :no_blank_before => "It's faint, and no blank runs before it to show that there's no residue."
     :no_standard_before => match flags.standard_before(tray, at, sample.standard) {
       some(other) => "{standard} is {flags.vials_from(tray, other, at)} vials earlier, {limit}."
       none => "{standard} never runs before it."

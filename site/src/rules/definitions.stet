@@ -29,6 +29,10 @@ pub spec fn is_washed_before(tray: Tray, at: Int) -> Bool {
   }
 }
 
+pub spec fn has_blank_before(tray: Tray, at: Int) -> Bool {
+  any other in 0..at { tray.slots[other] == :blank }
+}
+
 pub spec fn is_reached_within(tray: Tray, at: Int, minutes: Int) -> Bool {
   distance(tray, 0, at) * tray.method.minutes_per_vial <= minutes
 }

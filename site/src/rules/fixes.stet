@@ -75,6 +75,7 @@ fn candidates(tray: Tray, flag: Flag) -> List<Insertion> {
       count = blanks_owed(tray, flag.at)
       places[source + 1..flag.at + 1].map(at => Insertion { at, vial: :blank, count })
     }
+    :no_blank_before => places[..flag.at + 1].map(at => Insertion { at, vial: :blank })
     :no_standard_before =>
       standards[..flag.at + 1].filter(it => vials_from(tray, it.at, flag.at) < reach)
     :no_standard_after =>

@@ -16,6 +16,10 @@ test "a fix adds all the blanks that are owed" {
   expect fixed(tray_of("AsofA", reach: 9, blanks_needed: 3)) == ("AsooofA", 1, 0)
 }
 
+test "one blank serves every faint sample that has none, and goes where it raises no flag" {
+  expect fixed(tray_of("AfffA", blanks_needed: 3)) == ("oAfffA", 3, 0)
+}
+
 test "a long stretch is split where one standard covers all of it" {
   expect fixed(tray_of("AmmmmmmA")) == ("AmmmAmmmA", 6, 0)
 }

@@ -1,11 +1,11 @@
 // Finds everything that would spoil a sample's measurement.
 import ./definitions {
-  has_standard_after, has_standard_before, is_reached_within, is_washed_before,
+  has_blank_before, has_standard_after, has_standard_before, is_reached_within, is_washed_before,
 }
 import ./tray { Tray }
 import ./vials { Letter }
 
-pub type Problem = carryover | no_standard_before | no_standard_after | degraded
+pub type Problem = carryover | no_blank_before | no_standard_before | no_standard_after | degraded
 
 // A problem with the sample at a position.
 pub data Flag { at: Int, problem: Problem }
@@ -14,6 +14,9 @@ pub spec fn breaks_rule(tray: Tray, at: Int, problem: Problem) -> Bool {
   sample = tray.sample_at(at) else return false
   match problem {
     :carryover => sample.signal == :faint and not is_washed_before(tray, at)
+    // Carryover already asks for a blank, so it's the only one of the two that's flagged.
+    :no_blank_before =>
+      sample.signal == :faint and not has_blank_before(tray, at) and is_washed_before(tray, at)
     :no_standard_before => not has_standard_before(tray, at, sample.standard)
     :no_standard_after => not has_standard_after(tray, at, sample.standard)
     :degraded => sample.keeps_for is some(limit) and not is_reached_within(tray, at, limit)
@@ -58,6 +61,8 @@ pub fn has_problem(tray: Tray, at: Int, problem: Problem) -> Bool {
   sample = tray.sample_at(at) else return false
   match problem {
     :carryover => sample.signal == :faint and blanks_owed(tray, at) > 0
+    :no_blank_before =>
+      sample.signal == :faint and blank_before(tray, at) is none and blanks_owed(tray, at) == 0
     :no_standard_before => not is_covered_before(tray, at, sample.standard)
     :no_standard_after => not is_covered_after(tray, at, sample.standard)
     :degraded => sample.keeps_for is some(limit) and minutes_until(tray, at) > limit
@@ -86,7 +91,11 @@ pub fn blanks_owed(tray: Tray, at: Int) -> Int {
   max(tray.method.blanks_needed - tray.slots[source..at].count(slot => slot == :blank), 0)
 }
 
-// The nearest one, however far away it is.
+// These find the nearest one, however far away it is.
+pub fn blank_before(tray: Tray, at: Int) -> Int? {
+  tray.slots[..at].find_last_where(slot => slot == :blank)
+}
+
 pub fn standard_before(tray: Tray, at: Int, letter: Letter) -> Int? {
   tray.slots[..at].find_last_where(slot => slot == :standard(letter))
 }

@@ -13,7 +13,17 @@ test "only a blank protects a faint sample from a strong one" {
   expect flagged(tray_of("AsofA")) == ""
   expect flagged(tray_of("AsfA")) == "3 carryover"
   expect flagged(tray_of(each("As.fA", "AsAfA", "AsmfA", "AosfA"))) == "4 carryover"
-  expect flagged(tray_of(each("AfsA", "AsmA"))) == ""
+  expect flagged(tray_of(each("oAfsA", "AsmA"))) == ""
+}
+
+test "a faint sample needs one blank somewhere before it, whatever the lab's number" {
+  expect flagged(tray_of(".AfA")) == "3 no_blank_before"
+  expect flagged(tray_of(each("AfsA", "AfAo"))) == "2 no_blank_before"
+  expect flagged(tray_of(each("oAfA", "AofA", "oAmmmAfA"), blanks_needed: 3)) == ""
+}
+
+test "a faint sample that has carryover isn't also flagged for having no blank" {
+  expect flagged(tray_of("AfsfA")) == "2 no_blank_before, 4 carryover"
 }
 
 test "the lab can ask for several blanks, which count from the latest strong sample" {

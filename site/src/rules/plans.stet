@@ -116,7 +116,7 @@ fn best_order(tray: Tray, take samples: List<Slot>) -> List<Slot> {
   improved(tray, cheaper(tray, cheaper(tray, grouped, urgent), samples))
 }
 
-// Within a group the faint samples come first, where they need no blank.
+// Within a group the faint samples come first, where one blank does for them all.
 fn group_of(tray: Tray, vial: Slot) -> (Int, Int) {
   sample = tray.sample_in(vial) else return (0, 0)
   (Int(sample.standard), Int(sample.signal))

@@ -17,12 +17,17 @@ test "keeping the order keeps even needless blanks and standards, and loads the 
 }
 
 test "reordering saves a blank by running the faint sample first" {
-  expect planned(tray_of("AsofA"), :reorder) == "AfsA"
+  expect planned(tray_of("AsoofA", blanks_needed: 2), :reorder) == "oAfsA"
+}
+
+test "both plans give a faint sample one blank, whatever the lab's number" {
+  tray = tray_of("AffA", reach: 4, blanks_needed: 3)
+  expect planned(tray, :keep_order) == "AoffA" and planned(tray, :reorder) == "oAffA"
 }
 
 test "reordering brings a perishable sample forward" {
   expect planned(tray_of("BtttBApA"), :reorder) == "ApABtttB"
-  expect planned(tray_of("AfffpA", reach: 4), :reorder) == "ApfffA"
+  expect planned(tray_of("AfffpA", reach: 4), :reorder) == "oAfpffA"
 }
 
 test "a sample that can't be reached in time stays on the tray, and stays flagged" {

@@ -47,11 +47,11 @@ test "a perishable sample that the first run reached in time isn't late in the r
 }
 
 test "samples that shared a full tray still fit on it for their rerun" {
-  var tray = tray_of("BgtBAsmA", size: 8, reach: 6)
+  var tray = tray_of("oBgtBAsmA", size: 9, reach: 6, blanks_needed: 2)
   tray.set_sample(3, Sample { name: "Middling", signal: :strong, portions: 2 })
   tray.set_sample(4, Sample { name: "Tempera", signal: :faint, standard: :b, portions: 2 })
   expect flags_of(tray).is_empty()
-  expect rerun_of(tray, readings_of("+  x+  x")) is not none
+  expect rerun_of(tray, readings_of("++  x+  x")) is not none
 }
 
 test "a rerun that keeps the first run's order mends its flags, and drops its duplicates" {
@@ -66,4 +66,9 @@ test "a rerun that keeps the first run's order mends its flags, and drops its du
 
   next = rerun_of(tray, readings_of("+   x+ x")) else panic("it fits")
   expect sketch_of(next.slots) == "BsogBAmA"
+}
+
+test "a faint sample that ran with no blank gets one in its rerun" {
+  next = rerun_of(tray_of("AfA"), readings_of("+ +")) else panic("it fits")
+  expect sketch_of(next.slots) == "oAfA"
 }

@@ -1,6 +1,6 @@
 // Works out which results can be relied on, once the standards and the blanks have been read.
 import ./definitions { distance }
-import ./flags { Problem, breaks_rule, has_problem, standard_after, standard_before }
+import ./flags { Problem, blank_before, breaks_rule, has_problem, standard_after, standard_before }
 import ./tray { Tray }
 import ./vials { Letter }
 
@@ -53,8 +53,7 @@ pub fn verdict_at(tray: Tray, readings: Readings, at: Int) -> Verdict? {
   if culprits(tray, readings, at).first() is not none { return :doubtful }
   before = standard_before(tray, at, sample.standard)
   after = standard_after(tray, at, sample.standard)
-  blank = tray.slots[..at].find_last_where(slot => slot == :blank)
-  is_clean = sample.signal != :faint or blank is none or has_passed(readings, blank)
+  is_clean = sample.signal != :faint or has_passed(readings, blank_before(tray, at))
   if is_clean and has_passed(readings, before) and has_passed(readings, after) {
     :trusted
   } else {

@@ -41,6 +41,6 @@ test "a result waits for the nearest standards and blank, and for no others" {
   expect verdicts("AoofAo", "+ + +") == "trusted"
 }
 
-test "a faint sample that has no blank before it doesn't wait for one" {
-  expect verdicts("AfAo", "+ +") == "trusted"
+test "a faint sample that has no blank before it is in doubt" {
+  expect verdicts("AfAo", each("", "+ +", "+ ++")) == "doubtful"
 }

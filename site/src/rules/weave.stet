@@ -1,6 +1,7 @@
 // Threads blanks and standards through a sequence of vials, wherever its samples need them.
 import ./definitions {
-  distance, has_standard_after, has_standard_before, is_washed_before, only_adds_controls,
+  distance, has_blank_before, has_standard_after, has_standard_before, is_washed_before,
+  only_adds_controls,
 }
 import ./flags { has_every_control }
 import ./tray { Tray }
@@ -41,8 +42,15 @@ pub fn weave(tray: Tray, sequence: [Slot], style: Style) -> List<Slot> {
 
 pub spec fn count_of(vials: [Slot], id: Int) -> Int { vials.count(slot => slot == :sample(id)) }
 
-// Positions for these vials, with two standards for each sample and blanks for each strong one.
-pub spec fn ample_room(tray: Tray, vials: [Slot]) -> Int { vials.sum(vial => room_for(tray, vial)) }
+// Positions for these vials, with two standards for each sample, blanks for each strong one, and
+// one more blank if any is faint.
+pub spec fn ample_room(tray: Tray, vials: [Slot]) -> Int {
+  vials.sum(vial => room_for(tray, vial)) + Int(has_faint(tray, vials))
+}
+
+pub fn has_faint(tray: Tray, vials: [Slot]) -> Bool {
+  vials.any(vial => tray.sample_in(vial)?.signal == :faint)
+}
 
 pub spec fn room_for(tray: Tray, vial: Slot) -> Int {
   sample = tray.sample_in(vial) else return 1
@@ -79,7 +87,11 @@ spec fn are_followed(tray: Tray, vials: [Slot], debts: [Debt]) -> Bool {
 }
 
 spec fn are_washed(tray: Tray, vials: [Slot]) -> Bool {
-  every faint in 0..vials.size {
+  have_a_blank = every faint in 0..vials.size {
+    if tray.sample_in(vials[faint])?.signal == :faint { vials[..faint].has(:blank) }
+  }
+
+  have_a_blank and every faint in 0..vials.size {
     every strong in 0..faint {
       if tray.sample_in(vials[strong])?.signal == :strong
           and tray.sample_in(vials[faint])?.signal == :faint {
@@ -93,7 +105,8 @@ spec fn are_washed(tray: Tray, vials: [Slot]) -> Bool {
 data Debt { letter: Letter, due: Int }
 
 // The debts are in the order that they fall due, and there's always time left to pay them all.
-data Weaver { vials: List<Slot> = [], debts: List<Debt> = [], blanks_owed: Int = 0 }
+// The blanks are owed to the next faint sample, and the first needs one even with no strong one.
+data Weaver { vials: List<Slot> = [], debts: List<Debt> = [], blanks_owed: Int = 1 }
 
 fn Weaver.push(edit self, tray: Tray, vial: Slot) {
   proved require @is_on_course(tray) and @is_ready_for(tray, vial)

@@ -1,5 +1,6 @@
 import test_tabs { css, open_tab }
-import ../steps { flag_titles, order }
+import ../rules/vials { Sample }
+import ../steps { cells, flag_titles, go_to, open_with, order, run_of }
 
 with test_tabs
 
@@ -27,4 +28,16 @@ test "a double click makes one insertion, and not the next flag's too" {
   tab.click("Load S3 Lac, curtain")
   tab.double_click("Insert A before 1")
   expect order(tab) == "A S3"
+}
+
+test "a faint sample with no blank is flagged, on the map too, and the insertion clears that" {
+  glaze = Sample { name: "Glaze", signal: :faint }
+  tab = open_with(run_of([glaze], [:empty, :standard(:a), :sample(1), :standard(:a)]))
+  expect flag_titles(tab) == ["Needs a blank before 3"]
+  go_to(tab, "Loading map")
+  expect tab.is_visible("Not ready to run: 1 flag.")
+  expect cells(tab, 4) == ["", "", "Needs a blank before 3", ""]
+  go_to(tab, "Tray")
+  tab.click("Put a blank in 1")
+  expect order(tab) == "o A S1 A" and flag_titles(tab) == []
 }

@@ -12,12 +12,13 @@ test "clicking along the shelf fills the tray in order" {
   expect tab.texts(css(".totals")) == ["16 of 24 positions · 7 of 8 samples · 5 h 20 min"]
   tab.click("Unload all")
   expect not tab.is_visible("Nothing is flagged")
+  tab.click("Load Blank")
   tab.click("Load Standard A (Alizarin)")
   tab.click("Load S2 Cochineal, lips")
-  expect flag_titles(tab) == ["Needs a standard after 2"]
+  expect flag_titles(tab) == ["Needs a standard after 3"]
   tab.click("Load Standard A (Alizarin)")
-  expect order(tab) == "A S2 A" and tab.is_visible("Nothing is flagged")
-  expect tab.texts(css(".totals")) == ["3 of 24 positions · 1 of 8 samples · 1 h"]
+  expect order(tab) == "o A S2 A" and tab.is_visible("Nothing is flagged")
+  expect tab.texts(css(".totals")) == ["4 of 24 positions · 1 of 8 samples · 1 h 20 min"]
 }
 
 test "a blank in the gap clears the carryover that the gap didn't" {

@@ -46,7 +46,8 @@ view Summary() {
     <p>
       "Each vial takes {words.duration(method.minutes_per_vial)}. "
       "A sample needs its standard within {method.reach.with_noun("vial", "vials")} on each side, "
-      "and a faint one needs {method.blanks_needed.with_noun("blank", "blanks")} after a strong one."
+      "and a faint one needs {method.blanks_needed.with_noun("blank", "blanks")} after a strong one. "
+      "Every faint one needs a blank somewhere before it."
     </p>
     if not left_off.is_empty() {
       <p>"Not on this tray: {words.sample_names(bench.run, left_off)}."</p>

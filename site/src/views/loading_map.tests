@@ -9,7 +9,7 @@ test "the map lists each position, and owns up to its flags and to what's left o
   expect tab.texts(css(".summary p")) == [
     "Not ready to run: 5 flags.",
     "Prepare 8 sample vials, 5 standards, 3 blanks.",
-    "Each vial takes 20 min. A sample needs its standard within 4 vials on each side, and a faint one needs 1 blank after a strong one.",
+    "Each vial takes 20 min. A sample needs its standard within 4 vials on each side, and a faint one needs 1 blank after a strong one. Every faint one needs a blank somewhere before it.",
     "Not on this tray: S8 Brazilwood, cheek.",
     "Leave the tray empty from position 18 on.",
   ]

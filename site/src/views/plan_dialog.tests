@@ -18,7 +18,7 @@ test "reordering clears every flag, can load the rest of the shelf, and is one s
   tab = open_tab("/")
   tab.click("Find a better order")
   tab.click("Also load one portion of the 1 sample still on the shelf")
-  expect tab.texts(css(".reorder .makeup")) == ["9 sample vials, 6 standards, 1 blank"]
+  expect tab.texts(css(".reorder .makeup")) == ["9 sample vials, 6 standards, 2 blanks"]
   tab.click("Use this plan: Reorder")
   expect tab.is_visible("Nothing is flagged")
   expect tab.texts(css(".well .sample")).sorted().join(" ") == "S1 S2 S3 S4 S4 S5 S6 S7 S8"

@@ -1,4 +1,7 @@
 import test_tabs { BrowserTab, css, open_tab }
+import ../rules/run { Run }
+import ../rules/sketches { tray_of }
+import ../steps { open_with }
 
 with test_tabs
 
@@ -28,4 +31,8 @@ test "the lanes show where each rule is kept" {
   expect lane(tab, 4) == "------------#✓✓#"
   expect lane(tab, 5) == "==========----✕-"
   expect tab.texts(css(".clock .cell"))[2..5] == ["0:40", "1:00", "1:20"]
+}
+
+test "no stretch is free of residue until a blank has run" {
+  expect lane(open_with(Run("", tray_of("AfAofA"))), 1) == "-✕-#✓="
 }
