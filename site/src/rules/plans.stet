@@ -69,7 +69,7 @@ pub fn plan_for(tray: Tray, approach: Approach, extra: [Slot] = []) -> Tray? {
 
   proof filter_all(extra, slot => slot is :sample(_))
   proof filter_join(tray.vials(), extra, slot => slot is :sample(_))
-  woven = best_weave(tray, sequence)
+  woven = final_weave(tray, sequence)
   proof adding_controls_moves_no_sample(sequence, woven)
   var plan = copy tray
   plan.refill(woven) catch _ { return none }
@@ -100,6 +100,12 @@ fn best_weave(tray: Tray, sequence: [Slot]) -> List<Slot> {
 
   (tidy, thrifty) = (weave(tray, sequence, :tidy), weave(tray, sequence, :thrifty))
   if cost(tray, thrifty) < cost(tray, tidy) { thrifty } else { tidy }
+}
+
+// This tries one more style than the search does, which would take half as long again with it.
+fn final_weave(tray: Tray, sequence: [Slot]) -> List<Slot> {
+  (usual, opened) = (best_weave(tray, sequence), weave(tray, sequence, :blank_first))
+  if cost(tray, opened) < cost(tray, usual) { opened } else { usual }
 }
 
 fn cost_of_order(tray: Tray, order: [Slot]) -> Cost { cost(tray, best_weave(tray, order)) }

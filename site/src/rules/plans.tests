@@ -25,6 +25,15 @@ test "both plans give a faint sample one blank, whatever the lab's number" {
   expect planned(tray, :keep_order) == "AoffA" and planned(tray, :reorder) == "oAffA"
 }
 
+test "the blank opens the run if it would cost a standard anywhere else" {
+  expect planned(tray_of("AmmfAmA", size: 8), :keep_order) == "oAmmfAmA"
+  expect planned(tray_of("AfA", reach: 1), :keep_order) == "oAfA"
+}
+
+test "but not if that would make a sample late" {
+  expect planned(tray_of("AmmpAfA"), :keep_order) == "AmmpAofA"
+}
+
 test "reordering brings a perishable sample forward" {
   expect planned(tray_of("BtttBApA"), :reorder) == "ApABtttB"
   expect planned(tray_of("AfffpA", reach: 4), :reorder) == "oAfpffA"

@@ -11,7 +11,9 @@ part proofs/weave
 
 // When to run the standard that follows a sample. `tidy` runs it before a sample of another kind,
 // which is easy to read. `thrifty` waits as long as it may, which can save vials.
-pub type Style = tidy | thrifty
+// `blank_first` is thrifty too, but opens with the blank that a faint sample needs, where it parts
+// no sample from its standard.
+pub type Style = tidy | thrifty | blank_first
 
 pub fn weave(tray: Tray, sequence: [Slot], style: Style) -> List<Slot> {
   claim every id: Int { count_of(result, id) == count_of(sequence, id) }
@@ -21,6 +23,7 @@ pub fn weave(tray: Tray, sequence: [Slot], style: Style) -> List<Slot> {
   claim terminates
 
   var weaver = Weaver {}
+  if style == :blank_first and has_faint(tray, sequence) { weaver.push(tray, :blank) }
   for index, vial in sequence {
     // The run so far lacks only what's owed, so paying the last debts completes it.
     invariant weaver.is_on_course(tray) and only_adds_controls(sequence[..index], weaver.vials)
