@@ -44,6 +44,26 @@ test "a sample that can't be reached in time stays on the tray, and stays flagge
   expect sketch_of(plan.slots) == "AppppA" and flags_of(plan).map(flag => flag.at) == [4]
 }
 
+test "reordering doesn't make a sound tray late" {
+  var tray = Tray(24)
+  tray.method.reach = 3
+  tray.set_sample(1, Sample { name: "Lake", keeps_for: 120 })
+  tray.set_sample(2, Sample { name: "Weld", signal: :strong, standard: :c, keeps_for: 120 })
+  tray.set_sample(3, Sample { name: "Smalt", standard: :b })
+  tray.set_sample(4, Sample { name: "Glaze", signal: :faint })
+  tray.set_sample(5, Sample { name: "Indigo", signal: :strong, standard: :b, keeps_for: 60 })
+  tray.set_sample(6, Sample { name: "Wash", signal: :faint })
+  (a, b, c) = (Slot.standard(:a), Slot.standard(:b), Slot.standard(:c))
+  tray.refill([
+    b, a, c, :sample(5), :sample(1), :sample(2), b, a, c, :sample(3), :blank,
+    a, b, :sample(4), :sample(6), a,
+  ])
+
+  expect flags_of(tray) == []
+  plan = plan_for(tray, :reorder) else panic("it fits")
+  expect flags_of(plan) == [] and plan.sample_vials().size == 6
+}
+
 test "there's no plan if the samples can't all fit" {
   expect planned(tray_of("mmmmmm", size: 8), each(Approach.keep_order, Approach.reorder)) is none
 }
