@@ -1,6 +1,6 @@
 // Suggests a layout for the whole tray. The search is a quick one, and may miss a shorter layout.
 import ./definitions { adding_controls_moves_no_sample, only_adds_controls }
-import ./flags { has_every_control }
+import ./flags { breaks_rule, has_every_control }
 import ./tray { Tray, slide }
 import ./vials { Slot, max_positions }
 import ./weave { ample_room, count_of, keeps_its_controls, lacks_no_control, weave }
@@ -75,6 +75,20 @@ pub fn plan_for(tray: Tray, approach: Approach, extra: [Slot] = []) -> Tray? {
   plan.refill(woven) catch _ { return none }
   proof keeps_its_controls(tray, woven, plan)
   plan
+}
+
+// The harm would be for "Reorder" to make things worse than leaving her order alone.
+pub proof fn reordering_is_never_worse(tray: Tray, extra: [Slot]) {
+  require extra.all(vial => vial is :sample(_))
+  claim if plan_for(tray, :keep_order, extra) returns some(kept) {
+    if plan_for(tray, :reorder, extra) returns found {
+      found is some(plan) and late_vials(plan) <= late_vials(kept)
+    }
+  }
+}
+
+spec fn late_vials(tray: Tray) -> Int {
+  range_list(0, tray.slots.size).count(at => breaks_rule(tray, at, :degraded))
 }
 
 // The vials that don't fit, then the samples that are late, and then the length of the run.

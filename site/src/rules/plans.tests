@@ -1,4 +1,4 @@
-import ./flags { flags_of }
+import ./flags { flags_of, minutes_until }
 import ./full_size { drawn_tray }
 import ./sketches { AnyTray, sketch_of, tray_of }
 import ./vials { Sample }
@@ -100,6 +100,24 @@ test "a full-size plan has every sample, lacks no control and needs no more" (se
     expect tray.samples.all((id, _) => plan.loaded(id) == tray.loaded(id))
     expect plan_for(plan, :keep_order) == plan
   }
+}
+
+// A sound tray with no position to spare, whose samples keep only just until they're reached.
+fn tightened(drawn: AnyTray) -> Tray {
+  var tray = plan_for(drawn.build(size: 72), :keep_order) else panic("there's room")
+  tray.resize(max(tray.end(), 8))
+  for id, sample in copy tray.samples {
+    last = tray.slots.find_last_where(slot => slot == :sample(id)) else continue
+    tray.set_sample(id, Sample { ..sample, keeps_for: minutes_until(tray, last) })
+  }
+
+  tray
+}
+
+test "however tight a sound tray is, reordering finds a plan with no flag" (drawn: AnyTray) {
+  tray = tightened(drawn)
+  expect flags_of(tray) == []
+  expect plan_for(tray, :reorder).map(flags_of) == some([])
 }
 
 test "a shelf that's far too large for the tray is turned down without a long search" {
