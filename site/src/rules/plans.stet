@@ -1,6 +1,6 @@
 // Suggests a layout for the whole tray. The search is a quick one, and may miss a shorter layout.
 import ./definitions { adding_controls_moves_no_sample, only_adds_controls }
-import ./flags { breaks_rule, has_every_control }
+import ./flags { breaks_rule, has_every_control, has_problem }
 import ./tray { Tray, slide }
 import ./vials { Slot, max_positions }
 import ./weave { ample_room, count_of, keeps_its_controls, lacks_no_control, weave }
@@ -58,23 +58,37 @@ pub fn plan_for(tray: Tray, approach: Approach, extra: [Slot] = []) -> Tray? {
   claim never panics
 
   if extra.size > tray.slots.size - tray.sample_vials().size { return none }
-  sequence = match approach {
-    :keep_order => tray.vials() + extra
-    :reorder => best_order(tray, tray.sample_vials() + extra)
-  }
-
-  prove every id: Int {
-    count_of(sequence, id) == tray.loaded(id) + count_of(extra, id)
-  }
-
   proof filter_all(extra, slot => slot is :sample(_))
   proof filter_join(tray.vials(), extra, slot => slot is :sample(_))
+  in_her_order = laid_out(tray, tray.vials() + extra)
+  if approach == :keep_order { return in_her_order }
+
+  // The search places blanks and standards afresh, and may not place them as well as she did.
+  less_late(laid_out(tray, best_order(tray, tray.sample_vials() + extra)), in_her_order)
+}
+
+// The tray loaded with just these vials, in this order, and the blanks and standards that they
+// need.
+fn laid_out(tray: Tray, sequence: [Slot]) -> Tray? {
   woven = final_weave(tray, sequence)
   proof adding_controls_moves_no_sample(sequence, woven)
   var plan = copy tray
   plan.refill(woven) catch _ { return none }
   proof keeps_its_controls(tray, woven, plan)
   plan
+}
+
+// A tie goes to the first.
+fn less_late(take first: Tray?, take second: Tray?) -> Tray? {
+  a = first else return second
+  b = second else return first
+  if count_late(b) < count_late(a) { second } else { first }
+}
+
+fn count_late(tray: Tray) -> Int {
+  claim result == late_vials(tray)
+
+  tray.positions().count(at => has_problem(tray, at, :degraded))
 }
 
 // The harm would be for "Reorder" to make things worse than leaving her order alone.

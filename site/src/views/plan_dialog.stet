@@ -30,7 +30,7 @@ pub view PlanDialog(on.close) {
         "Only inserts blanks and standards."
       </Choice>
       <Choice approach={:reorder} extra={@extra} title="Reorder" on.use={on.close()}>
-        "Moves samples, and lays out blanks and standards afresh."
+        "Moves samples, and lays out blanks and standards afresh, unless your order does better."
       </Choice>
     </div>
     <footer><button autofocus on.click={on.close()}>"Cancel"</button></footer>
