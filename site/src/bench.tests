@@ -33,6 +33,16 @@ test "she's told if the saved run can't be read" {
   expect tab.has_text(role(:alert), "The saved run couldn't be read, so this is the example.")
 }
 
+test "she can download the saved run that can't be read, and is told to do that first" {
+  tab = open_tab("/")
+  tab.store(:unsent, "run", "not a run")
+  tab.reload()
+  expect order(tab) == example_order
+  tab.click("Download the saved text")
+  expect tab.downloads().map(file => file.text()) == ["not a run"]
+  expect tab.has_text(role(:alert), "before you change anything")
+}
+
 test "no dialog's answer is applied to a run that she wasn't asked about, and she's told so" {
   set_time_limit(5m)
   (stage, clicks, answer) = each(
