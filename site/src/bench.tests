@@ -43,6 +43,35 @@ test "she can download the saved run that can't be read, and is told to do that 
   expect tab.has_text(role(:alert), "before you change anything")
 }
 
+// What another tab does while the notice is showing.
+type Meanwhile = nothing | damages_it_again | saves_unheard
+
+test "whatever can't be read, the download is that text, byte for byte" (
+  junk: Text,
+  cut: u16,
+  meanwhile: Meanwhile,
+) {
+  set_time_limit(5m)
+  sound = json.encode(example_run())
+  damaged = "{sound.first_bytes(cut % sound.size)}{junk}"
+  if json.try_decode<Run>(damaged) is not none { return }
+  tab = open_tab("/")
+  tab.store(:unsent, "run", if meanwhile == :damages_it_again { "earlier" } else { damaged })
+  tab.reload()
+  match meanwhile {
+    :nothing => {}
+    :damages_it_again => tab.store(:unsent, "run", damaged)
+    :saves_unheard => {
+      // A save sets aside the text that it replaces.
+      tab.store(:unsent, "run.unread", damaged, is_heard: false)
+      tab.store(:unsent, "run", sound, is_heard: false)
+    }
+  }
+
+  tab.click("Download the saved text")
+  expect tab.downloads().map(file => file.body) == [damaged.into_bytes()]
+}
+
 test "no dialog's answer is applied to a run that she wasn't asked about, and she's told so" {
   set_time_limit(5m)
   (stage, clicks, answer) = each(
