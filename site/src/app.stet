@@ -13,6 +13,7 @@ import ./views/masthead { Masthead }
 import ./views/method_form { MethodForm }
 import ./views/review { Review }
 import ./views/sample_table { SampleTable }
+import ./views/unreadable { UnreadableNotice }
 import ./words
 
 // Any other question could be answered after the run that it's about has gone.
@@ -33,11 +34,7 @@ var stage = Stage.tray
 view Page() {
   <div class="page" on.keydown={press_anywhere(event)} on.keydown.escape={hand.cancel()}>
     <Masthead on.open={@stage = if bench.tray.samples.is_empty() { :samples } else { :tray }}/>
-    if bench.is_unreadable {
-      <p class="alert danger" role="alert">
-        "The saved run couldn't be read, so this is the example."
-      </p>
-    }
+    if bench.is_unreadable { <UnreadableNotice/> }
     <tabs.Tabs
       id="stages"
       class="no-print"

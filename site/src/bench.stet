@@ -36,6 +36,12 @@ pub live cursor = min(@next_place, @tray.slots.size - 1)
 
 pub fn select(at: Int) { @chosen = at.floor_mod(@tray.slots.size) }
 
+// The saved text that couldn't be read. If another tab has saved since, the slot has set it aside.
+pub fn unreadable_text() -> Text? {
+  @store.read_again()
+  Storage.get(:unsent, if @is_unreadable { "run" } else { "run.unread" })
+}
+
 // A tab that was frozen hasn't heard what the others saved. This shows her the newer run, if there
 // is one, and refuses what she meant for the older.
 fn catch_up() fails Refusal {

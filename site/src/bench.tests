@@ -41,6 +41,10 @@ test "she can download the saved run that can't be read, and is told to do that 
   tab.click("Download the saved text")
   expect tab.downloads().map(file => file.text()) == ["not a run"]
   expect tab.has_text(role(:alert), "before you change anything")
+  expect tab.stored(:unsent, "run") == "not a run"
+  tab.click("Unload all")
+  expect not tab.is_visible("Download the saved text")
+  expect tab.stored(:unsent, "run.unread") == "not a run"
 }
 
 // What another tab does while the notice is showing.
