@@ -64,3 +64,14 @@ test "nor can the samples or the method, which would change the verdicts" {
   go_to(tab, "Results")
   expect tab.texts(css(".verdict")) == judged
 }
+
+test "a standard can still be renamed" {
+  tab = open_tab("/")
+  go_to(tab, "Results")
+  tab.click("Failed at 2")
+  go_to(tab, "Samples")
+  enter(tab, "Name of standard A", "Purpurin")
+  go_to(tab, "Results")
+  expect cells(tab, 2)[1].ends_with("Standard A (Purpurin)")
+  expect tab.attribute("Failed at 2", "aria-pressed") == "true"
+}

@@ -15,7 +15,7 @@ pub view SecondChance(on.rerun) {
     seen = copy bench.run
     next = rerun_of(seen.tray, seen.readings)
       else return toasts.show("No layout was found that fits all of those samples on one tray.")
-    detail = "It takes the place of this run, so save or print these results first. Each sample keeps its time limit, so check that those still hold."
+    detail = "It takes the place of this run, so save or print these results first. Each time limit starts again, so prepare fresh vials, and don't reuse the old ones."
     if await bench.confirm("Start the rerun?", detail, "Start") {
       bench.open(seen.followed_by("{seen.title}, rerun", next))
       await on.rerun()

@@ -15,6 +15,7 @@ test "once all is read, a rerun loads the doubtful samples that still have a por
     "No portion is left of: S2 Cochineal, lips; S5 Woad, sky; S7 Buckthorn, ribbon.",
   ]
   tab.click("Plan the rerun")
+  expect tab.has_text(css("dialog"), "prepare fresh vials, and don't reuse the old ones.")
   tab.click("Cancel")
   tab.click("Plan the rerun")
   tab.click("Start")
