@@ -3,7 +3,7 @@ import ./definitions { adding_controls_moves_no_sample, only_adds_controls }
 import ./flags { breaks_rule, has_every_control, has_problem }
 import ./tray { Tray, slide }
 import ./vials { Slot, max_positions }
-import ./weave { ample_room, count_of, keeps_its_controls, lacks_no_control, weave }
+import ./weave { ample_room, count_of, has_faint, keeps_its_controls, lacks_no_control, weave }
 
 pub type Approach = keep_order | reorder
 
@@ -60,16 +60,41 @@ pub fn plan_for(tray: Tray, approach: Approach, extra: [Slot] = []) -> Tray? {
   if extra.size > tray.slots.size - tray.sample_vials().size { return none }
   proof filter_all(extra, slot => slot is :sample(_))
   proof filter_join(tray.vials(), extra, slot => slot is :sample(_))
+  prove every id: Int {
+    count_of(tray.vials() + extra, id) == tray.loaded(id) + count_of(extra, id)
+  }
+
   in_her_order = laid_out(tray, tray.vials() + extra)
   if approach == :keep_order { return in_her_order }
 
   // The search places blanks and standards afresh, and may not place them as well as she did.
-  less_late(laid_out(tray, best_order(tray, tray.sample_vials() + extra)), in_her_order)
+  order = best_order(tray, tray.sample_vials() + extra)
+  prove every id: Int { count_of(order, id) == tray.loaded(id) + count_of(extra, id) }
+  prove has_faint(tray, order) == has_faint(tray, tray.sample_vials() + extra)
+  prove ample_room(tray, order) == ample_room(tray, tray.sample_vials() + extra)
+  less_late(laid_out(tray, order), in_her_order)
 }
 
 // The tray loaded with just these vials, in this order, and the blanks and standards that they
 // need.
 fn laid_out(tray: Tray, sequence: [Slot]) -> Tray? {
+  proved require not sequence.has(:empty)
+  claim if result is some(plan) {
+    identical(plan.samples, tray.samples)
+      and plan.method == tray.method
+      and plan.slots.size == tray.slots.size
+      and has_every_control(plan)
+      and only_adds_controls(sequence, plan.vials())
+      and plan.sample_vials() == sequence.filter(slot => slot is :sample(_))
+      and every id: Int { plan.loaded(id) == count_of(sequence, id) }
+  }
+
+  spec has_portions = every id: Int {
+    count_of(sequence, id) <= (tray.samples.get(id)?.portions else 0)
+  }
+
+  claim if has_portions and ample_room(tray, sequence) <= tray.slots.size { result is not none }
+
   woven = final_weave(tray, sequence)
   proof adding_controls_moves_no_sample(sequence, woven)
   var plan = copy tray
@@ -80,6 +105,12 @@ fn laid_out(tray: Tray, sequence: [Slot]) -> Tray? {
 
 // A tie goes to the first.
 fn less_late(take first: Tray?, take second: Tray?) -> Tray? {
+  claim identical(result, old first) or identical(result, old second)
+  claim (result is none) == (old first is none and old second is none)
+  claim if old second is some(other) and result is some(best) {
+    late_vials(best) <= late_vials(other)
+  }
+
   a = first else return second
   b = second else return first
   if count_late(b) < count_late(a) { second } else { first }

@@ -4,7 +4,7 @@ import ./plans { plan_for }
 import ./results { Readings, is_in_doubt, verdict_at }
 import ./tray { Tray }
 import ./vials { Slot }
-import ./weave { ample_room, count_of, room_for }
+import ./weave { ample_room, count_of, has_faint, room_for }
 
 part proofs/rerun
 
@@ -65,6 +65,7 @@ pub fn rerun_of(tray: Tray, readings: Readings) -> Tray? {
   (emptied, extra) = (tray.after_run(), repeats(tray, readings))
   prove emptied.sample_vials().is_empty()
   prove every vial in extra { room_for(emptied, vial) == room_for(tray, vial) }
+  prove has_faint(emptied, extra) == has_faint(tray, extra)
   prove every id: Int { count_of(extra, id) == Int(extra.has(:sample(id))) }
 
   // A new layout is usually shorter, but the search can miss an order as good as the first run's.
@@ -117,11 +118,9 @@ fn in_the_same_places(tray: Tray, vials: [Slot]) -> Tray {
   next.refill(slots) catch _ { panic("each of these samples has a portion left") }
   prove next.slots == slots and only_takes_out_samples(tray.slots, next.slots)
   prove every at in 0..slots.size {
-    every problem: Problem {
-      if breaks_rule(next, at, problem) { breaks_rule(tray, at, problem) }
-    }
+    if is_flagged_at(next, at) { is_flagged_at(tray, at) }
   } by {
-    taking_out_samples_raises_no_flag(tray, next, at)
+    taking_out_samples_flags_no_other(tray, next, at)
   }
 
   next

@@ -23,11 +23,18 @@ pub fn weave(tray: Tray, sequence: [Slot], style: Style) -> List<Slot> {
   claim terminates
 
   var weaver = Weaver {}
-  if style == :blank_first and has_faint(tray, sequence) { weaver.push(tray, :blank) }
+  if style == :blank_first and sequence.any(vial => tray.sample_in(vial)?.signal == :faint) {
+    weaver.push(tray, :blank)
+  }
+
   for index, vial in sequence {
     // The run so far lacks only what's owed, so paying the last debts completes it.
     invariant weaver.is_on_course(tray) and only_adds_controls(sequence[..index], weaver.vials)
-    invariant weaver.room_taken() <= ample_room(tray, sequence[..index])
+    invariant weaver.room_taken() <= own_room(tray, sequence[..index]) + 1
+
+    // With no faint sample, the blanks that are owed are never run.
+    invariant has_faint(tray, sequence)
+      or weaver.room_taken() - weaver.blanks_owed <= own_room(tray, sequence[..index])
 
     weaver.prepare_for(tray, vial, style)
     weaver.push(tray, vial)
@@ -48,10 +55,12 @@ pub spec fn count_of(vials: [Slot], id: Int) -> Int { vials.count(slot => slot =
 // Positions for these vials, with two standards for each sample, blanks for each strong one, and
 // one more blank if any is faint.
 pub spec fn ample_room(tray: Tray, vials: [Slot]) -> Int {
-  vials.sum(vial => room_for(tray, vial)) + Int(has_faint(tray, vials))
+  own_room(tray, vials) + Int(has_faint(tray, vials))
 }
 
-pub fn has_faint(tray: Tray, vials: [Slot]) -> Bool {
+spec fn own_room(tray: Tray, vials: [Slot]) -> Int { vials.sum(vial => room_for(tray, vial)) }
+
+pub spec fn has_faint(tray: Tray, vials: [Slot]) -> Bool {
   vials.any(vial => tray.sample_in(vial)?.signal == :faint)
 }
 
@@ -124,6 +133,7 @@ fn Weaver.push(edit self, tray: Tray, vial: Slot) {
   }
 
   claim @room_taken() + leading_room(tray, vial) <= old @room_taken() + room_for(tray, vial)
+  claim @debts.size <= old @debts.size + leading_room(tray, vial)
 
   if vial == :blank { @blanks_owed = max(@blanks_owed - 1, 0) }
   if vial is :standard(letter) { @debts.retain(debt => debt.letter != letter) }
@@ -163,6 +173,7 @@ fn Weaver.prepare_for(edit self, tray: Tray, vial: Slot, style: Style) {
   claim gains_only_controls(old @vials, @vials)
   claim @is_on_course(tray) and @is_ready_for(tray, vial)
   claim @room_taken() <= old @room_taken() + leading_room(tray, vial)
+  claim tray.sample_in(vial)?.signal == :faint or @blanks_owed == old @blanks_owed
 
   sample = tray.sample_in(vial) else return @make_time_for(tray, [vial])
   while style == :tidy and @debts.first() is some(debt) and debt.letter != sample.standard {

@@ -14,7 +14,7 @@ spec fn Weaver.is_on_course(self, tray: Tray) -> Bool {
 
 // This many more blanks would make a faint sample safe.
 spec fn would_wash(tray: Tray, vials: [Slot], blanks: Int) -> Bool {
-  every strong in 0..vials.size {
+  (vials.has(:blank) or blanks > 0) and every strong in 0..vials.size {
     if tray.sample_in(vials[strong])?.signal == :strong {
       vials[strong..].count(slot => slot == :blank) + blanks >= tray.method.blanks_needed
     }
@@ -87,6 +87,8 @@ pub proof fn keeps_its_controls(tray: Tray, vials: [Slot], plan: Tray) {
   }
 
   prove every at in 0..vials.size {
-    if plan.sample_at(at)?.signal == :faint { is_washed_before(plan, at) }
+    if plan.sample_at(at)?.signal == :faint {
+      is_washed_before(plan, at) and has_blank_before(plan, at)
+    }
   }
 }
