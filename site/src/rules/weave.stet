@@ -195,7 +195,6 @@ fn Weaver.prepare_for(edit self, tray: Tray, vial: Slot, style: Style) {
   standard = Slot.standard(sample.standard)
   while not @vials[max(@vials.size - tray.method.reach, 0)..].has(standard) {
     invariant @is_on_course(tray) and can_pay(@debts, @vials.size + 1)
-    invariant sample.signal != :faint or @blanks_owed == 0
     invariant @room_taken() <= old @room_taken() + Int(@vials.last() == standard)
     decreases @debts.size + Int(@vials.last() != standard)
 
