@@ -28,9 +28,9 @@ pub view Review(on.next_tray) {
         </span>
       </Disc>
       <SecondChance on.rerun={on.next_tray()}/>
-      <RunStatus on.next_tray={on.next_tray()}/>
     </section>
     <section class="stack">
+      <RunStatus on.next_tray={on.next_tray()}/>
       <div class="row">
         <h2>"Readings"</h2>
         <button

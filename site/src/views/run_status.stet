@@ -21,15 +21,17 @@ pub view RunStatus(on.next_tray) {
     }
   }
 
-  <div class="run-status stack no-print" tabindex="-1">
+  <div class="card stack no-print" tabindex="-1">
     if bench.run.has_been_run() {
-      <p class="hint">"The portions on this tray are used up, and it's locked."</p>
+      <p class="hint">
+        "The loaded portions count as used, so this tray can no longer be changed."
+      </p>
       <div class="row">
         <button on.click={start_next_tray()}>"Start the next tray"</button>
         <button class="ghost" on.click={take_back()}>"It wasn't run"</button>
       </div>
     } else {
-      <p class="hint">"Its portions count as used up once you say so here, or enter a reading."</p>
+      <p class="hint">"The loaded portions count as used once you say so, or enter a reading."</p>
       <div class="row">
         <button disabled={bench.tray.end() == 0} on.click={bench.mark_as_run()}>
           "This tray has been run"
