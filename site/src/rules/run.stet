@@ -99,6 +99,8 @@ pub fn Run.unread(self) -> List<Int> {
 }
 
 pub fn Run.name_standard(edit self, letter: Letter, name: Str) {
+  claim identical(self, Run { ..old self, standard_names: @standard_names })
+
   if name.is_empty() {
     _ = @standard_names.swap_remove(letter)
   } else {
