@@ -1,4 +1,4 @@
-// The run that's open, and the position that's selected in it. Every change goes through here, so
+// The job that's open, and the position that's selected in it. Every change goes through here, so
 // that it's saved and can be undone.
 import storage
 import extra/undo
@@ -7,19 +7,22 @@ import widgets/toasts
 import ./example { example_run }
 import ./rules/fixes { Insertion }
 import ./rules/flags { flags_of }
+import ./rules/job { Job }
 import ./rules/results { Reading }
-import ./rules/run { Run }
 import ./rules/tray { Refusal, Tray }
 import ./rules/vials { Slot }
 import ./words
 
-var history = undo.History<Run>.new(max_steps: 200)
+var history = undo.History<Job>.new(max_steps: 200)
 var chosen: Int? = none
 
 // Undo would erase another tab's work, so the history is forgotten when one makes a change.
-live store = storage.slot("run", example_run(), area: :unsent, on.outside_change: @history.clear())
+live store =
+  storage.slot("run", Job(example_run()), area: :unsent, on.outside_change: @history.clear())
 
-pub live run = @store.value
+pub live job = @store.value
+pub live run = @job.current()
+pub live tray_number = @job.runs.size
 pub live is_unreadable = @store.is_unreadable
 pub live tray = @run.tray
 pub live flags = flags_of(@tray)
@@ -42,25 +45,25 @@ pub fn unreadable_text() -> Text? {
   Storage.get(:unsent, if @is_unreadable { "run" } else { "run.unread" })
 }
 
-// A tab that was frozen hasn't heard what the others saved. This shows her the newer run, if there
+// A tab that was frozen hasn't heard what the others saved. This shows her the newer job, if there
 // is one, and refuses what she meant for the older.
 fn catch_up() fails Refusal {
-  shown = copy @run
+  shown = copy @job
   @store.read_again()
-  if @run != shown { fail Refusal.changed_elsewhere }
+  if @job != shown { fail Refusal.changed_elsewhere }
 }
 
 // Makes one step of the history. If the closure fails, nothing changes.
-fn take_step(make: fn(edit Run) fails Refusal) fails Refusal {
+fn take_step(make: fn(edit Job) fails Refusal) fails Refusal {
   catch_up()
-  var next = copy @run
+  var next = copy @job
   make(edit next)
-  if next == @run { return }
-  @history.record(@run)
+  if next == @job { return }
+  @history.record(@job)
   @store.set(next)
 }
 
-pub fn change(make: fn(edit Run)) {
+pub fn change(make: fn(edit Job)) {
   take_step(it => make(edit it)) catch refusal { tell(refusal) }
 }
 
@@ -72,15 +75,15 @@ pub fn change_tray(make: fn(edit Tray) fails Refusal) fails Refusal {
 
 pub fn tell(refusal: Refusal) { toasts.show(words.refusal_reason(refusal)) }
 
-// Asks about the run as it stands, so a yes doesn't count if another tab has changed it meanwhile.
+// Asks about the job as it stands, so a yes doesn't count if another tab has changed it meanwhile.
 pub fn confirm(title: Str, detail: Str, accept: Str, is_destructive: Bool = false) -> Bool {
-  seen = copy @run
+  seen = copy @job
   if not await dialog.confirm(title, detail, accept, is_destructive: is_destructive) {
     return false
   }
 
-  if @run != seen { tell(:changed_elsewhere) }
-  @run == seen
+  if @job != seen { tell(:changed_elsewhere) }
+  @job == seen
 }
 
 pub fn load(vial: Slot, at: Int) {
@@ -115,31 +118,31 @@ pub fn unload() {
   @chosen = none
 }
 
-pub fn record(at: Int, reading: Reading?) { change(it => it.record(at, reading)) }
+pub fn record(at: Int, reading: Reading?) { change(it => it.record(it.last(), at, reading)) }
 
 pub fn pass_the_rest() {
-  change(it => for at in it.unread() { it.record(at, :passed) })
+  change(it => for at in it.current().unread() { it.record(it.last(), at, :passed) })
 }
 
-pub fn clear_readings() { change(it => it.clear_readings()) }
+pub fn clear_readings() { change(it => it.clear_readings(it.last())) }
 
 pub fn mark_as_run() { change(it => it.mark_as_run()) }
 
 pub fn mark_as_not_run() { change(it => it.mark_as_not_run()) }
 
-pub fn open(other: Run) {
+pub fn open(other: Job) {
   take_step(it => it = other) catch refusal { return tell(refusal) }
   @chosen = none
 }
 
 pub fn step_back() {
   catch_up() catch refusal { return tell(refusal) }
-  var shown = copy @run
+  var shown = copy @job
   if @history.undo(edit shown) { @store.set(shown) }
 }
 
 pub fn step_forward() {
   catch_up() catch refusal { return tell(refusal) }
-  var shown = copy @run
+  var shown = copy @job
   if @history.redo(edit shown) { @store.set(shown) }
 }

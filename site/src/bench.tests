@@ -1,5 +1,6 @@
 import json
 import test_tabs { css, open_tab, role, wait }
+import ./rules/run { Run }
 import ./rules/sketches { tray_of }
 import ./steps { example_order, go_to, order }
 
@@ -56,9 +57,9 @@ test "whatever can't be read, the download is that text, byte for byte" (
   meanwhile: Meanwhile,
 ) {
   set_time_limit(5m)
-  sound = json.encode(example_run())
+  sound = json.encode(Job(example_run()))
   damaged = "{sound.first_bytes(cut % sound.size)}{junk}"
-  if json.try_decode<Run>(damaged) is not none { return }
+  if json.try_decode<Job>(damaged) is not none { return }
   tab = open_tab("/")
   tab.store(:unsent, "run", if meanwhile == :damages_it_again { "earlier" } else { damaged })
   tab.reload()
@@ -136,7 +137,8 @@ test "no kind of change is saved over a run that this tab hasn't shown" {
   for label in clicks.split(';') { tab.click(label) }
   tab.store(:unsent, "run", other, is_heard: false)
   tab.click(last)
-  expect tab.stored(:unsent, "run") == other and tab.texts(css("h1")) == ["From another tab"]
+  expect tab.stored(:unsent, "run") == other
+    and tab.texts(css("h1")) == ["From another tab · Tray 1"]
   expect tab.screen().contains("Another tab has changed")
 }
 

@@ -1,9 +1,7 @@
 // Keeps count of the paint that's really left, whatever she presses, and holds the page to it.
-import json
 import test_tabs { BrowserTab, css, role }
-import ./rules/run { Run }
 import ./rules/vials { Sample }
-import ./steps { go_to, open_with, run_of }
+import ./steps { go_to, open_with, run_of, saved_job }
 
 with test_tabs
 
@@ -20,10 +18,6 @@ type Step =
   | reload
 
 type Steps = List<Step> where it.size <= 12
-
-fn saved_run(tab: BrowserTab) -> Run {
-  json.decode<Run>(tab.stored(:unsent, "run") else panic("a run is saved"))
-}
 
 // Returns false if the page doesn't offer it.
 fn press(tab: BrowserTab, stage: Str, label: Str, answer: Str? = none) -> ignorable Bool {
@@ -51,7 +45,8 @@ test "a tray that has been run stays as it is, and the next has only the paint t
   tab = open_with(run_of(samples, [:standard(:a), :sample(1), :sample(2), :standard(:a)]))
   var left = [1, 3], has_run = false
   for step in steps {
-    before = saved_run(tab).tray
+    runs = saved_job(tab).runs
+    before = runs[runs.size - 1].tray
     var is_new_tray = false
     match step {
       :mark_as_run => if press(tab, "Results", "This tray has been run") { has_run = true }
@@ -72,7 +67,9 @@ test "a tray that has been run stays as it is, and the next has only the paint t
       has_run = false
     }
 
-    after = saved_run(tab)
+    job = saved_job(tab)
+    after = job.current()
+    expect job.earlier() == runs[..runs.size - Int(not is_new_tray)]
     expect after.has_been_run() == has_run
     if has_run { expect after.tray == before }
     expect after.tray.samples.values().map(sample => Int(sample.portions)) == left

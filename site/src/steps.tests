@@ -1,9 +1,10 @@
 // Steps and questions that the page tests share. Positions count from 1, as they do on the page.
 import json
 import test_tabs { BrowserTab, css, open_tab, role }
+import ./rules/job { Job }
 import ./rules/run { Run }
 import ./rules/tray { Tray }
-import ./rules/vials { Sample, Slot, TraySize }
+import ./rules/vials { Portions, Sample, Slot, TraySize }
 
 pub const example_order = "o A S1 . S2 S3 A o B S5 S4 S4 o C S6 S7 C"
 
@@ -16,10 +17,42 @@ pub fn run_of(samples: [Sample], slots: [Slot], size: TraySize = 12) -> Run {
   Run("Altarpiece", tray)
 }
 
+// Ordinary samples that have these portions.
+pub fn specks(portions: [Portions]) -> List<Sample> {
+  portions.map(count => Sample { name: "Speck", portions: count })
+}
+
+// Reads a line such as "o A S1 A".
+pub fn slots_of(line: Str) -> List<Slot> {
+  line.split(' ').list().map(word => match word {
+    "o" => Slot.blank
+    "A" => Slot.standard(:a)
+    else => Slot.sample(word.strip_prefix("S")?.to_int() else panic("unknown vial"))
+  })
+}
+
 pub fn open_with(run: Run) -> BrowserTab {
   tab = open_tab("/")
   tab.store(:unsent, "run", json.encode(run))
   tab
+}
+
+pub fn saved_job(tab: BrowserTab) -> Job {
+  json.decode<Job>(tab.stored(:unsent, "run") else panic("a job is saved"))
+}
+
+pub fn open_text(tab: BrowserTab, text: Str) {
+  tab.add_file("run.json", "application/json", text.bytes)
+  tab.type(css("input[type=file]"), "run.json")
+}
+
+pub fn click_each(tab: BrowserTab, stage: Str, labels: [Str]) {
+  go_to(tab, stage)
+  for label in labels { tab.click(label) }
+}
+
+pub fn pass_and_go_on(tab: BrowserTab) {
+  click_each(tab, "Results", ["Mark the rest as passed", "Start the next tray", "Start"])
 }
 
 pub fn well(number: Int) -> Text { css("#well-{number - 1}") }

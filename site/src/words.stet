@@ -6,12 +6,13 @@ import ./rules/tray { Refusal, Tray }
 import ./rules/vials { Letter, Slot }
 
 pub table refusal_reason(refusal: Refusal) -> Str {
-  :tray_full         => "The tray is full. Take a vial out, or use a larger tray."
-  :no_portion_left   => "Every portion of that sample is already loaded."
-  :portions_in_use   => "More portions than that are loaded. Take some out of the tray first."
-  :positions_in_use  => "There are vials beyond that position. Move them or take them out first."
-  :locked            => "This tray has been run, so it's locked. Under Results, choose “Start the next tray”, or “It wasn't run” if that's a mistake."
-  :changed_elsewhere => "Another tab has changed this run, so that wasn't done. Look it over, and start again."
+  :tray_full          => "The tray is full. Take a vial out, or use a larger tray."
+  :no_portion_left    => "Every portion of that sample is already loaded."
+  :portions_in_use    => "More portions than that are loaded. Take some out of the tray first."
+  :positions_in_use   => "There are vials beyond that position. Move them or take them out first."
+  :locked             => "This tray has been run, so it's locked. Under Results, choose “Start the next tray”, or “It wasn't run” if that's a mistake."
+  :on_an_earlier_tray => "That sample is on an earlier tray, so it stays in the job with its results."
+  :changed_elsewhere  => "Another tab has changed this run, so that wasn't done. Look it over, and start again."
 }
 
 pub fn totals(tray: Tray) -> Text {

@@ -9,6 +9,7 @@ pub type Refusal =
   | portions_in_use
   | positions_in_use
   | locked
+  | on_an_earlier_tray
   | changed_elsewhere
 
 // The instrument runs the slots in order, and passes over the empty ones. Positions count from 0

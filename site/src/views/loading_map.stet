@@ -8,7 +8,7 @@ import ./disc { Disc }
 import ./vial { Vial }
 
 fn download_table() {
-  Files.download(File([as_csv(bench.run)], "{bench.run.title}.csv"))
+  Files.download(File([as_csv(bench.run)], "{bench.run.title}, tray {bench.tray_number}.csv"))
 }
 
 // The sheet that she prints and takes to the instrument.
@@ -21,6 +21,7 @@ pub view LoadingMap() {
     <div class="top">
       <Disc tray={bench.tray} shows_residue={false}>
         view well(at) { <Vial tray={bench.tray} slot={bench.tray.slots[at]}/> }
+        <span class="eyebrow">"Tray {bench.tray_number}"</span>
         <strong>"Loading map"</strong>
         <span class="muted">"Clockwise from 1"</span>
       </Disc>

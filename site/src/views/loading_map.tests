@@ -25,7 +25,7 @@ test "a printout has the title and the map, and no buttons" {
   go_to(tab, "Loading map")
   expect tab.is_visible("Print")
   tab.set_printing(true)
-  expect tab.is_visible("Lady in a Blue Gown") and tab.count(css(".tick")) == 16
+  expect tab.is_visible("Lady in a Blue Gown · Tray 1") and tab.count(css(".tick")) == 16
   expect not tab.is_visible("Print") and not tab.is_visible("Undo")
 }
 

@@ -10,3 +10,4 @@ hgroup > * { margin: 0; }
 .eyebrow { width: 100%; }
 h1 { overflow-wrap: anywhere; }
 .buttons { display: flex; gap: 0.2rem; }
+.tray-number { color: var(--muted-foreground); font-weight: 400; }

@@ -7,7 +7,7 @@ pub view Masthead(on.open) {
   <header>
     <hgroup>
       <p class="eyebrow">"Pigment Sample Tray"</p>
-      <h1>{bench.run.title}</h1>
+      <h1>{bench.run.title}<span class="tray-number">" · Tray {bench.tray_number}"</span></h1>
       <p class="totals muted">{words.totals(bench.tray)}</p>
     </hgroup>
     <div class="buttons no-print">

@@ -14,7 +14,7 @@ fn resize(size: TraySize) {
 fn set_title(typed: Str) {
   title = unicode.trim(typed)
   if title.is_empty() { return }
-  bench.change(it => it.title = title)
+  bench.change(it => it.set_title(title))
 }
 
 fn name_standard(letter: Letter, typed: Str) {

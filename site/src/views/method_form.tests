@@ -34,5 +34,6 @@ test "a name is kept even if she goes straight to another stage" {
   tab.type("Name of the run", "Altarpiece")
   tab.type("Name of standard E", "Orpiment")
   go_to(tab, "Tray")
-  expect tab.texts(css("h1")) == ["Altarpiece"] and tab.is_enabled("Load Standard E (Orpiment)")
+  expect tab.texts(css("h1")) == ["Altarpiece · Tray 1"]
+    and tab.is_enabled("Load Standard E (Orpiment)")
 }

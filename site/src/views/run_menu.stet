@@ -6,28 +6,28 @@ import widgets/menus { Menu, MenuItem }
 import widgets/toasts
 import ../bench
 import ../example { example_run }
-import ../rules/run { Run }
+import ../rules/job { Job }
 import ../rules/tray { Tray }
 
-// A new run keeps the lab's tray, method and standards.
-fn empty_run() -> Run {
+// A new job keeps the lab's tray, method and standards.
+fn empty_job() -> Job {
   var tray = Tray(bench.tray.slots.size)
   tray.method = bench.tray.method
-  bench.run.followed_by("Untitled run", tray)
+  Job(bench.run.followed_by("Untitled run", tray))
 }
 
 fn save_file() {
-  Files.download(File([json.encode(bench.run)], "{bench.run.title}.json"))
+  Files.download(File([json.encode(bench.job)], "{bench.run.title}.json"))
 }
 
-// The buttons that start, open and save a run.
+// The buttons that start, open and save a job.
 pub view RunMenu(on.open) {
-  action switch_to(other: Run) {
+  action switch_to(other: Job) {
     skip if running
 
     detail = "It takes the place of “{bench.run.title}”, so save that first if you want to keep it."
-    is_untouched = bench.run == example_run()
-    if is_untouched or await bench.confirm("Open “{other.title}”?", detail, "Replace") {
+    is_untouched = bench.job == Job(example_run())
+    if is_untouched or await bench.confirm("Open “{other.current().title}”?", detail, "Replace") {
       bench.open(other)
       await on.open()
     }
@@ -36,7 +36,7 @@ pub view RunMenu(on.open) {
   action open_file(file: File) {
     queue if running
 
-    if await Files.read_text(file) is some(text) and json.try_decode<Run>(text) is some(opened) {
+    if await Files.read_text(file) is some(text) and json.try_decode<Job>(text) is some(opened) {
       switch_to(opened)
     } else {
       toasts.show("That file isn't a run that this page can open.", kind: :error)
@@ -47,8 +47,8 @@ pub view RunMenu(on.open) {
     view label() {
       <Icon name={icons.file_plus}/><span class="wide-only">"New"</span>
     }
-    <MenuItem on.click={switch_to(empty_run())}>"An empty run"</MenuItem>
-    <MenuItem on.click={switch_to(example_run())}>"The example"</MenuItem>
+    <MenuItem on.click={switch_to(empty_job())}>"An empty run"</MenuItem>
+    <MenuItem on.click={switch_to(Job(example_run()))}>"The example"</MenuItem>
   </Menu>
   <FileButton
     class="ghost"

@@ -1,12 +1,7 @@
-import test_tabs { BrowserTab, css, open_tab }
-import ../steps { example_order, flag_titles, go_to, order }
+import test_tabs { css, open_tab }
+import ../steps { example_order, flag_titles, go_to, open_text, order }
 
 with test_tabs
-
-fn open_text(tab: BrowserTab, text: Str) {
-  tab.add_file("run.json", "application/json", text.bytes)
-  tab.type(css("input[type=file]"), "run.json")
-}
 
 test "a saved file opens again, after asking about the work that it replaces" {
   tab = open_tab("/")

@@ -5,9 +5,9 @@ pub view RunStatus(on.next_tray) {
   action start_next_tray() {
     skip if running
 
-    detail = "It takes the place of this run, so save or print these results first. It starts empty, with the portions that this tray didn't use."
+    detail = "Tray {bench.tray_number} stays in the job, under Results. The next starts empty, with the portions that this one didn't use."
     if await bench.confirm("Start the next tray?", detail, "Start") {
-      bench.open(bench.run.next_tray())
+      bench.open(bench.job.with_next_tray())
       await on.next_tray()
     }
   }

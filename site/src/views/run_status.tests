@@ -28,10 +28,10 @@ test "the next tray has only the portions that weren't loaded, and Undo brings b
   tab.reload()
   go_to(tab, "Results")
   tab.click("Start the next tray")
-  expect tab.has_text(css("dialog"), "save or print these results first")
+  expect tab.has_text(css("dialog"), "Tray 1 stays in the job")
   tab.click("Start")
   expect order(tab) == "" and tab.count(css(".well")) == 12 and tab.count(css(".locked")) == 0
-  expect tab.texts(css("h1")) == ["Altarpiece"]
+  expect tab.texts(css("h1")) == ["Altarpiece · Tray 2"]
   go_to(tab, "Samples")
   expect cells(tab, 4) == ["0 of 0", "0 of 1"]
   go_to(tab, "Tray")

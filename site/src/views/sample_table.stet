@@ -34,6 +34,7 @@ fn row_of(id: Int, sample: Sample) -> SampleRow {
 action remove(row: SampleRow) {
   skip if running
 
+  if bench.job.is_on_an_earlier_tray(row.id) { return bench.tell(:on_an_earlier_tray) }
   vials = row.loaded.with_noun("vial", "vials")
   detail = if row.loaded == 0 { "" } else { "This also takes {vials} out of the tray." }
   if await bench.confirm("Remove {row.name}?", detail, "Remove", is_destructive: true) {

@@ -1,6 +1,6 @@
 import widgets/toasts
 import ../bench
-import ../rules/rerun { rerun_of, unsettled }
+import ../rules/rerun { unsettled }
 import ../words
 
 // Once everything has been read, says which doubtful samples can be measured again.
@@ -12,12 +12,11 @@ pub view SecondChance(on.rerun) {
   action start_rerun() {
     skip if running
 
-    seen = copy bench.run
-    next = rerun_of(seen.tray, seen.readings)
+    next = bench.job.with_rerun()
       else return toasts.show("No layout was found that fits all of those samples on one tray.")
-    detail = "It takes the place of this run, so save or print these results first. Each time limit starts again, so prepare fresh vials, and don't reuse the old ones."
+    detail = "Tray {bench.tray_number} stays in the job, under Results. Each time limit starts again, so prepare fresh vials, and don't reuse the old ones."
     if await bench.confirm("Start the rerun?", detail, "Start") {
-      bench.open(seen.followed_by("{seen.title}, rerun", next))
+      bench.open(next)
       await on.rerun()
     }
   }

@@ -1,0 +1,64 @@
+// One job, across several trays.
+import test_tabs { css, open_tab, wait }
+import ./steps {
+  cells, click_each, enter, go_to, open_text, open_with, order, pass_and_go_on, run_of, saved_job,
+  slots_of, specks,
+}
+
+with test_tabs
+
+test "an earlier tray stays as it ran, keeps its samples, and is saved with the job" {
+  set_time_limit(120s)
+  tab = open_with(run_of(specks([1, 1, 1]), slots_of("A S1 S2 A")))
+  pass_and_go_on(tab)
+  first = saved_job(tab).runs[0]
+  click_each(tab, "Samples", ["Edit S1"])
+  tab.type("Expected signal", "Faint")
+  tab.type("Matching standard", "Standard B")
+  tab.click("Save sample")
+  enter(tab, "A standard within this many vials", "1")
+  enter(tab, "Positions in the tray", "8")
+  tab.click("Remove S1")
+  expect tab.is_visible(
+    "That sample is on an earlier tray, so it stays in the job with its results."
+  )
+  click_each(tab, "Samples", ["Remove S3", "Remove"])
+  expect cells(tab, 2) == ["Faint", "Ordinary"]
+  job = saved_job(tab)
+  expect job.earlier() == [first] and job.current().tray.slots.size == 8
+
+  click_each(tab, "Tray", ["Save", "New", "An empty run", "Replace"])
+  expect tab.texts(css("h1")) == ["Untitled run · Tray 1"]
+  open_text(tab, tab.downloads()[0].text())
+  tab.click("Replace")
+  expect saved_job(tab) == job and tab.texts(css("h1")) == ["Altarpiece · Tray 2"]
+}
+
+// A, S1 and A, whose last standard failed, as the page saved them before it had jobs.
+const older_file = `{"title":"Altarpiece","standard_names":[],"tray":{"slots":[{"standard":"a"},{"sample":1},{"standard":"a"},"empty","empty","empty","empty","empty","empty","empty","empty","empty"],"samples":[[1,{"name":"Lake","color":"#b07a3c","signal":"ordinary","standard":"a","portions":2}]],"method":{"minutes_per_vial":20,"reach":3,"blanks_needed":1}},"readings":[[0,"passed"],[2,"failed"]],"is_marked_as_run":true}`
+
+test "an older file or saved run is tray 1, its rerun is tray 2, and one Undo takes that back" {
+  tab = open_tab("/")
+  if each(true, false) { open_text(tab, older_file) } else { tab.store(:unsent, "run", older_file) }
+  expect tab.texts(css("h1")) == ["Altarpiece · Tray 1"]
+  opened = saved_job(tab)
+  click_each(tab, "Results", ["Plan the rerun"])
+  expect tab.has_text(css("dialog"), "Tray 1 stays in the job")
+  tab.click("Start")
+  expect tab.texts(css("h1")) == ["Altarpiece · Tray 2"] and order(tab) == "A S1 A"
+  click_each(tab, "Loading map", ["Download as CSV"])
+  expect tab.texts(css(".hub > *"))[..2] == ["Tray 2", "Loading map"]
+  expect tab.downloads()[0].name == "Altarpiece, tray 2.csv"
+  tab.click("Undo")
+  expect saved_job(tab) == opened and tab.texts(css("h1")) == ["Altarpiece · Tray 1"]
+}
+
+test "a sample isn't removed if another tab has run it while she was being asked" {
+  first = open_with(run_of(specks([1]), slots_of("A S1 A")))
+  second = open_tab("/")
+  click_each(first, "Samples", ["Remove S1"])
+  pass_and_go_on(second)
+  wait(1s)
+  first.click("Remove")
+  expect cells(first, 4) == ["0 of 0"] and first.texts(css("h1")) == ["Altarpiece · Tray 2"]
+}
