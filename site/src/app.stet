@@ -31,9 +31,15 @@ table Stage | label: Str {
 
 var stage = Stage.tray
 
+// Only Results shows an earlier tray.
+fn go_to_stage(next: Stage) {
+  if next != :results { bench.review_current() }
+  @stage = next
+}
+
 view Page() {
   <div class="page" on.keydown={press_anywhere(event)} on.keydown.escape={hand.cancel()}>
-    <Masthead on.open={@stage = if bench.tray.samples.is_empty() { :samples } else { :tray }}/>
+    <Masthead on.open={go_to_stage(if bench.tray.samples.is_empty() { :samples } else { :tray })}/>
     if bench.is_unreadable { <UnreadableNotice/> }
     <tabs.Tabs
       id="stages"
@@ -41,7 +47,7 @@ view Page() {
       aria-label="Stages"
       items={Stage.all}
       selected={@stage}
-      on.select={@stage = value}
+      on.select={go_to_stage(value)}
     >
       view label(item) { {item.label} }
     </tabs.Tabs>
@@ -54,7 +60,7 @@ view Page() {
           :samples => <div class="setup"><SampleTable/><MethodForm/></div>
           :tray => <Loading/>
           :map => <LoadingMap/>
-          :results => <Review on.next_tray={@stage = :tray}/>
+          :results => <Review on.next_tray={go_to_stage(:tray)}/>
         }
       </tabs.Panel>
     </main>

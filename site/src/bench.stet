@@ -1,5 +1,5 @@
-// The job that's open, and the position that's selected in it. Every change goes through here, so
-// that it's saved and can be undone.
+// The job that's open, and the position and the tray that are selected in it. Every change goes
+// through here, so that it's saved and can be undone.
 import storage
 import extra/undo
 import widgets/dialog
@@ -15,6 +15,7 @@ import ./words
 
 var history = undo.History<Job>.new(max_steps: 200)
 var chosen: Int? = none
+var chosen_tray: Int? = none
 
 // Undo would erase another tab's work, so the history is forgotten when one makes a change.
 live store =
@@ -38,6 +39,15 @@ pub live is_next_place_taken = @tray.slots.get(@next_place) is some(slot) and sl
 pub live cursor = min(@next_place, @tray.slots.size - 1)
 
 pub fn select(at: Int) { @chosen = at.floor_mod(@tray.slots.size) }
+
+// The tray whose results she's looking at. It's the current one, unless she picks an earlier.
+pub live reviewed_index = min(@chosen_tray else @job.last(), @job.last())
+pub live reviewed = @job.runs[@reviewed_index]
+pub live is_reviewing_earlier = @reviewed_index < @job.last()
+
+pub fn review(index: Int) { @chosen_tray = if index < @job.last() { index } else { none } }
+
+pub fn review_current() { @chosen_tray = none }
 
 // The saved text that couldn't be read. If another tab has saved since, the slot has set it aside.
 pub fn unreadable_text() -> Text? {
@@ -118,13 +128,13 @@ pub fn unload() {
   @chosen = none
 }
 
-pub fn record(at: Int, reading: Reading?) { change(it => it.record(it.last(), at, reading)) }
+pub fn record(at: Int, reading: Reading?) { change(it => it.record(@reviewed_index, at, reading)) }
 
 pub fn pass_the_rest() {
-  change(it => for at in it.current().unread() { it.record(it.last(), at, :passed) })
+  change(it => for at in @reviewed.unread() { it.record(@reviewed_index, at, :passed) })
 }
 
-pub fn clear_readings() { change(it => it.clear_readings(it.last())) }
+pub fn clear_readings() { change(it => it.clear_readings(@reviewed_index)) }
 
 pub fn mark_as_run() { change(it => it.mark_as_run()) }
 
@@ -132,7 +142,7 @@ pub fn mark_as_not_run() { change(it => it.mark_as_not_run()) }
 
 pub fn open(other: Job) {
   take_step(it => it = other) catch refusal { return tell(refusal) }
-  @chosen = none
+  (@chosen, @chosen_tray) = (none, none)
 }
 
 pub fn step_back() {

@@ -1,5 +1,5 @@
 // One job, across several trays.
-import test_tabs { css, open_tab, wait }
+import test_tabs { BrowserTab, css, open_tab, wait }
 import ./steps {
   cells, click_each, enter, go_to, open_text, open_with, order, pass_and_go_on, run_of, saved_job,
   slots_of, specks,
@@ -26,6 +26,9 @@ test "an earlier tray stays as it ran, keeps its samples, and is saved with the 
   expect cells(tab, 2) == ["Faint", "Ordinary"]
   job = saved_job(tab)
   expect job.earlier() == [first] and job.current().tray.slots.size == 8
+  go_to(tab, "Results")
+  tab.type("Results of", "Tray 1")
+  expect tab.count(css(".seat")) == 12 and tab.texts(css(".verdict")) == ["Trusted", "Trusted"]
 
   click_each(tab, "Tray", ["Save", "New", "An empty run", "Replace"])
   expect tab.texts(css("h1")) == ["Untitled run · Tray 1"]
@@ -61,4 +64,62 @@ test "a sample isn't removed if another tab has run it while she was being asked
   wait(1s)
   first.click("Remove")
   expect cells(first, 4) == ["0 of 0"] and first.texts(css("h1")) == ["Altarpiece · Tray 2"]
+}
+
+// Tray 1 is A, S1, A, and has been run with no readings. Tray 2 is empty.
+fn open_unread() -> BrowserTab {
+  tab = open_with(run_of(specks([2]), slots_of("A S1 A")))
+  click_each(tab, "Results", ["This tray has been run", "Start the next tray", "Start"])
+  tab
+}
+
+test "an earlier tray takes late readings, and offers nothing else" {
+  tab = open_unread()
+  current = copy saved_job(tab).current()
+  go_to(tab, "Results")
+  expect tab.is_visible("This tray has been run")
+  tab.type("Results of", "Tray 1")
+  expect tab.texts(css("h1")) == ["Altarpiece · Tray 1 of 2"]
+  expect tab.texts(css(".verdict")) == ["Waiting"]
+  tab.click("Failed at 3")
+  tab.click("Mark the rest as passed")
+  expect tab.texts(css(".reasons")) == ["Standard A failed at 3."]
+  for label in [
+    "This tray has been run",
+    "It wasn't run",
+    "Start the next tray",
+    "Plan the rerun",
+  ] {
+    expect not tab.is_visible(label)
+  }
+
+  tab.click("Clear the readings")
+  expect tab.texts(css(".verdict")) == ["Waiting"] and saved_job(tab).runs[0].has_been_run()
+  tab.click("Undo")
+  expect tab.texts(css(".verdict")) == ["In doubt"] and saved_job(tab).current() == current
+  go_to(tab, "Tray")
+  expect tab.texts(css("h1")) == ["Altarpiece · Tray 2"] and tab.count(css(".locked")) == 0
+}
+
+test "the tray that she's looking at may become the current one again, by Undo" {
+  tab = open_unread()
+  go_to(tab, "Results")
+  tab.type("Results of", "Tray 1")
+  tab.click("Undo")
+  expect tab.texts(css("h1")) == ["Altarpiece · Tray 1"] and tab.is_visible("It wasn't run")
+}
+
+test "one tab can read an earlier tray while another loads the current one" {
+  (first, second) = (open_unread(), open_tab("/"))
+  go_to(first, "Results")
+  first.type("Results of", "Tray 1")
+  for label in ["Passed at 1", "Passed at 3"] {
+    first.click(label)
+    wait(1s)
+    second.click("Load Blank")
+    wait(1s)
+  }
+
+  expect first.texts(css(".verdict")) == ["Trusted"] and order(second) == "o o"
+  expect saved_job(second).runs[0].unread() == [] and saved_job(first).current().tray.end() == 2
 }

@@ -4,11 +4,13 @@ import ../words
 import ./run_menu { RunMenu }
 
 pub view Masthead(on.open) {
+  out_of = if bench.is_reviewing_earlier { " of {bench.tray_number}" } else { "" }
+
   <header>
     <hgroup>
       <p class="eyebrow">"Pigment Sample Tray"</p>
-      <h1>{bench.run.title}<span class="tray-number">" · Tray {bench.tray_number}"</span></h1>
-      <p class="totals muted">{words.totals(bench.tray)}</p>
+      <h1>{bench.run.title}<span class="tray-number">" · Tray {bench.reviewed_index + 1}{out_of}"</span></h1>
+      <p class="totals muted">{words.totals(bench.reviewed.tray)}</p>
     </hgroup>
     <div class="buttons no-print">
       <button

@@ -12,6 +12,8 @@
 .doubtful { --mark: "?"; --mark-color: #c62a20; }
 .failed, .doubtful { background: #e0453655; box-shadow: 0 0 1.5cqw 1.2cqw #e0453688; }
 
+.chooser { display: flex; flex-flow: row; align-items: center; gap: 0.6rem; white-space: nowrap; }
+.chooser select { width: auto; margin: 0; }
 .reasons { display: block; margin-top: 0.2rem; }
 .segmented button { min-width: 4.4rem; }
 .mark-passed[aria-pressed="true"] { background: #23794f; color: #fff; }

@@ -7,7 +7,8 @@ import ./run_status { RunStatus }
 import ./second_chance { SecondChance }
 import ./vial { Vial }
 
-live verdicts = bench.tray.positions().map(at => verdict_at(bench.tray, bench.run.readings, at))
+live tray = bench.reviewed.tray
+live verdicts = @tray.positions().map(at => verdict_at(@tray, bench.reviewed.readings, at))
 
 table tone(verdict: Verdict) -> Literal {
   :doubtful => "danger"
@@ -19,7 +20,7 @@ table tone(verdict: Verdict) -> Literal {
 pub view Review(on.next_tray) {
   <div class="review">
     <section class="overview stack" aria-label="Overview">
-      <Disc tray={bench.tray} shows_residue={false}>
+      <Disc tray={@tray} shows_residue={false}>
         view well(at) { <Marked at={at}/> }
         <span class="eyebrow">"Results"</span>
         <strong>"{@verdicts.count(it => it == :doubtful)} in doubt"</strong>
@@ -27,22 +28,30 @@ pub view Review(on.next_tray) {
           "{@verdicts.count(it => it == :trusted)} trusted, {@verdicts.count(it => it == :waiting)} waiting"
         </span>
       </Disc>
-      <SecondChance on.rerun={on.next_tray()}/>
+      if not bench.is_reviewing_earlier { <SecondChance on.rerun={on.next_tray()}/> }
     </section>
     <section class="stack">
-      <RunStatus on.next_tray={on.next_tray()}/>
+      if bench.tray_number > 1 { <TrayChooser/> }
+      if bench.is_reviewing_earlier {
+        <p class="card hint no-print">
+          "This is an earlier tray, so only its readings can change. "
+          "It's judged by the method and the samples that it ran with."
+        </p>
+      } else {
+        <RunStatus on.next_tray={on.next_tray()}/>
+      }
       <div class="row">
         <h2>"Readings"</h2>
         <button
           class="small end no-print"
-          disabled={bench.run.unread().is_empty()}
+          disabled={bench.reviewed.unread().is_empty()}
           on.click={bench.pass_the_rest()}
         >
           "Mark the rest as passed"
         </button>
         <button
           class="ghost small no-print"
-          disabled={bench.run.readings.is_empty()}
+          disabled={bench.reviewed.readings.is_empty()}
           on.click={bench.clear_readings()}
         >
           "Clear the readings"
@@ -56,9 +65,19 @@ pub view Review(on.next_tray) {
   </div>
 }
 
+view TrayChooser() {
+  <label class="chooser no-print">
+    "Results of"
+    <select value={bench.reviewed_index} on.change={bench.review(value)}>
+      for index in 0..bench.job.last() { <option value={index}>"Tray {index + 1}"</option> }
+      <option value={bench.job.last()}>"Tray {bench.tray_number} (current)"</option>
+    </select>
+  </label>
+}
+
 view Marked(at: Int) {
-  slot = bench.tray.slots.get(at) else return
-  (verdict, reading) = (@verdicts[at], bench.run.readings.get(at))
+  slot = @tray.slots.get(at) else return
+  (verdict, reading) = (@verdicts[at], bench.reviewed.readings.get(at))
 
   <span
     class="marked"
@@ -66,7 +85,7 @@ view Marked(at: Int) {
     class.failed={reading == :failed}
     class.doubtful={verdict == :doubtful}
   >
-    <Vial tray={bench.tray} slot={slot}/>
+    <Vial tray={@tray} slot={slot}/>
   </span>
 }
 
@@ -76,7 +95,7 @@ view Readings() {
     column("contents", "Vial", sortable: false, cell_class: "wrap card-top"),
     column("result", "Result", sortable: false, cell_class: "wrap"),
   ]
-  live lines = lines_of(bench.run).filter(line => bench.tray.slots[line.position - 1] != :empty)
+  live lines = lines_of(bench.reviewed).filter(line => @tray.slots[line.position - 1] != :empty)
   live table = data_table.table(@lines, line => "{line.position}", @columns, data_table.Query {
     page_size: 100,
   })
@@ -89,11 +108,11 @@ view Readings() {
     empty="Nothing is loaded yet."
   >
     view cell(line, field) {
-      slot = bench.tray.slots.get(line.position - 1) else return
+      slot = @tray.slots.get(line.position - 1) else return
       match field {
         "position" => "{line.position}"
         "contents" => <span class="named">
-          <Vial tray={bench.tray} slot={slot}/>{line.contents}
+          <Vial tray={@tray} slot={slot}/>{line.contents}
         </span>
         else => <Outcome line={line}/>
       }
@@ -110,8 +129,8 @@ view Outcome(line: Line) {
   } else {
     <div class="segmented">
       for reading in Reading.all {
-        label = reading_label(bench.tray.slots[at], reading)
-        is_chosen = bench.run.readings.get(at) == reading
+        label = reading_label(@tray.slots[at], reading)
+        is_chosen = bench.reviewed.readings.get(at) == reading
         <button
           class="small mark-{reading.name}"
           aria-label="{label} at {line.position}"
