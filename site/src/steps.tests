@@ -70,6 +70,15 @@ pub fn order(tab: BrowserTab) -> Text {
   marks.join(" ")
 }
 
+// Each sample's standing, as the samples' table and the shelf both show it.
+pub fn standings(tab: BrowserTab) -> Text {
+  go_to(tab, "Samples")
+  in_the_table = cells(tab, 6)
+  go_to(tab, "Tray")
+  expect tab.texts(css(".shelf .standing")) == in_the_table
+  in_the_table.join(", ")
+}
+
 pub fn flag_titles(tab: BrowserTab) -> List<Text> { tab.texts(css(".flag h3")) }
 
 pub fn go_to(tab: BrowserTab, stage: Str) { tab.click(role(:tab, stage)) }

@@ -2,7 +2,7 @@
 import test_tabs { BrowserTab, css, open_tab, wait }
 import ./steps {
   cells, click_each, enter, go_to, open_text, open_with, order, pass_and_go_on, run_of, saved_job,
-  slots_of, specks,
+  slots_of, specks, standings,
 }
 
 with test_tabs
@@ -44,6 +44,7 @@ test "an older file or saved run is tray 1, its rerun is tray 2, and one Undo ta
   tab = open_tab("/")
   if each(true, false) { open_text(tab, older_file) } else { tab.store(:unsent, "run", older_file) }
   expect tab.texts(css("h1")) == ["Altarpiece · Tray 1"]
+  expect standings(tab) == "Due"
   opened = saved_job(tab)
   click_each(tab, "Results", ["Plan the rerun"])
   expect tab.has_text(css("dialog"), "Tray 1 stays in the job")
@@ -122,4 +123,19 @@ test "one tab can read an earlier tray while another loads the current one" {
 
   expect first.texts(css(".verdict")) == ["Trusted"] and order(second) == "o o"
   expect saved_job(second).runs[0].unread() == [] and saved_job(first).current().tray.end() == 2
+}
+
+// S4 is on the shelf, and the last standard has failed. Tray 2 is empty.
+fn open_half_failed() -> BrowserTab {
+  tab = open_with(run_of(specks([2, 2, 1, 1]), slots_of("A S1 A S2 S3 A")))
+  click_each(tab, "Results", ["Failed at 6"])
+  pass_and_go_on(tab)
+  tab
+}
+
+test "the next tray shows where each sample stands" {
+  tab = open_half_failed()
+  expect standings(tab) == "Trusted, Due, No portion left, Due"
+  tab.click("Load S4 Speck")
+  expect standings(tab) == "Trusted, Due, No portion left, Loaded"
 }

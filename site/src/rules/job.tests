@@ -1,16 +1,8 @@
 import json
-import ./sketches { readings_of, tray_of }
-
-// The tray has been run with these readings, and the next has been started.
-fn after(sketch: Str, marks: Str) -> Job {
-  var job = Job(Run("Altarpiece", tray_of(sketch, portions: 2)))
-  job.mark_as_run()
-  for at, reading in readings_of(marks) { job.record(0, at, reading) }
-  job.with_next_tray()
-}
+import ./sketches { job_of }
 
 test "a sample can be removed unless it's loaded on an earlier tray" {
-  var job = after("AmA", "+ +")
+  var job = job_of(["AmA|+ +", ""])
   var tray = copy job.current().tray
   tray.remove_sample(4)
   job.set_tray(tray)
@@ -19,7 +11,7 @@ test "a sample can be removed unless it's loaded on an earlier tray" {
 }
 
 test "a job reads back as it was saved, and an older run reads as a job of one tray" {
-  job = after("AmA", "+ x")
+  job = job_of(["AmA|+ x", ""])
   expect json.try_decode<Job>(json.encode(job)) == job
   expect json.try_decode<Job>(json.encode(job.runs[0])) == Job(job.runs[0])
 }
@@ -27,7 +19,7 @@ test "a job reads back as it was saved, and an older run reads as a job of one t
 fn file_of(runs: [Text]) -> Text { "\{\"stet_version\":2,\"runs\":[{runs.join(",")}]}" }
 
 test "a file is refused whole if any of its trays would be" {
-  var runs = after("AmA", "+ x").runs.map(run => json.encode(run))
+  var runs = job_of(["AmA|+ x", ""]).runs.map(run => json.encode(run))
   expect json.try_decode<Job>(file_of(runs)) is not none
   (written, damaged) = each(
     (`"readings":[`, `"readings":[[1,"passed"],`),
@@ -42,7 +34,7 @@ test "a file is refused whole if any of its trays would be" {
 }
 
 test "or if it has no tray, an earlier one that wasn't run, or a result without its sample" {
-  job = after("AmA", "+ x")
+  job = job_of(["AmA|+ x", ""])
   (first, second) = (json.encode(job.runs[0]), json.encode(job.runs[1]))
   expect json.try_decode<Job>(file_of([])) is none
   expect json.try_decode<Job>(file_of([second, second])) is none

@@ -5,7 +5,9 @@
 //     A  standard A, and so on    m  an ordinary sample     g  a faint sample that needs B
 //
 // The samples need standard A unless it says otherwise. A vial takes 10 minutes.
+import ./job { Job }
 import ./results { Readings }
+import ./run { Run }
 import ./tray { Tray }
 import ./vials { BlankCount, Method, Portions, Reach, Sample, Slot, TraySize }
 
@@ -77,4 +79,21 @@ pub fn readings_of(marks: Str) -> Readings {
   }
 
   readings
+}
+
+// Each tray is a sketch, followed by "|" and its readings if it has been run. Every sample starts
+// with three portions.
+pub fn job_of(trays: [Str]) -> Job {
+  var job = Job(Run("Altarpiece", tray_of("", portions: 3)))
+  for index, line in trays {
+    (sketch, marks) = line.cut('|')
+    if index > 0 { job = job.with_next_tray() }
+    var tray = copy job.current().tray
+    tray.refill(tray_of(sketch).slots)
+    job.set_tray(tray)
+    if marks is not none { job.mark_as_run() }
+    for at, reading in readings_of(marks else "") { job.record(index, at, reading) }
+  }
+
+  job
 }

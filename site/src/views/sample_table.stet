@@ -2,9 +2,11 @@ import fields
 import icons { Icon }
 import extra/data_table { actions_column, column }
 import ../bench
+import ../rules/standing { Standing, standing_of }
 import ../rules/vials { Sample, Signal }
 import ../words
 import ./sample_form { SampleForm }
+import ./standing_badge { StandingBadge }
 import ./vial { Vial }
 
 pub data SampleRow {
@@ -15,6 +17,7 @@ pub data SampleRow {
   loaded: Int,
   portions: Int,
   keeps_for: Int?,
+  standing: Standing,
 }
 
 pub SampleRow is fields.Fields
@@ -28,6 +31,7 @@ fn row_of(id: Int, sample: Sample) -> SampleRow {
     loaded: bench.tray.loaded(id),
     portions: sample.portions,
     keeps_for: sample.keeps_for.map(minutes => Int(minutes)),
+    standing: standing_of(bench.job, id),
   }
 }
 
@@ -53,6 +57,7 @@ pub view SampleTable() {
     column("standard", "Checked against"),
     column("loaded", "Portions loaded"),
     column("keeps_for", "Keeps for"),
+    column("standing", "Standing"),
     actions_column("Actions", width: 96),
   ]
   live rows = bench.tray.samples.map((id, sample) => row_of(id, sample))
@@ -82,6 +87,7 @@ pub view SampleTable() {
           } else {
             "Stable"
           }
+          "standing" => <StandingBadge standing={row.standing}/>
           "actions" => <RowButtons
             row={row}
             on.edit={@editing = bench.tray.samples.get(row.id).map(it => (row.id, it))}

@@ -40,3 +40,5 @@
 .control:hover, .sample:enabled:hover { border-color: var(--brass); }
 .sample:disabled { border-color: transparent; background: none; font-weight: 400; opacity: 1; }
 small { display: block; color: var(--muted-foreground); font-size: 0.75rem; font-weight: 400; }
+.details { flex: 1; min-width: 0; }
+.title { display: flex; flex-wrap: wrap; align-items: center; justify-content: space-between; gap: 0 0.4rem; }

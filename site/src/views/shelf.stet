@@ -1,7 +1,9 @@
 import ../bench
+import ../rules/standing { standing_of }
 import ../rules/vials { Slot }
 import ../words
 import ./hand { Grip }
+import ./standing_badge { StandingBadge }
 import ./vial { Vial }
 
 // Everything that can be loaded.
@@ -29,8 +31,8 @@ pub view Shelf() {
       for id, sample in bench.tray.samples key id {
         left = bench.tray.portions_left(id)
         <Source vial={:sample(id)} class="sample" disabled={left == 0}>
-          <span>
-            {sample.name}
+          <span class="details">
+            <span class="title">{sample.name}<StandingBadge standing={standing_of(bench.job, id)}/></span>
             <small>
               "{sample.signal.label} · needs {sample.standard.label} · {left} of {sample.portions} left"
             </small>

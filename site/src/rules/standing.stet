@@ -1,0 +1,109 @@
+// Where each sample stands, over all of a job's trays.
+import ./job { Job }
+import ./results { Verdict, is_in_doubt, verdict_at }
+import ./run { Run }
+import ./vials { Slot }
+
+pub table Standing | label: Str {
+  trusted          | "Trusted"
+  waiting          | "Waiting"
+  loaded           | "Loaded"
+  due              | "Due"
+  spent            | "No portion left"
+}
+
+// What became of one vial of a sample. `index` is its tray's.
+pub data Outcome { index: Int, at: Int, verdict: Verdict }
+
+// Only a tray that has been run gives results.
+pub spec fn is_result(runs: [Run], id: Int, index: Int, at: Int) -> Bool {
+  run = runs.get(index) else return false
+  run.has_been_run() and run.tray.slots.get(at) == Slot.sample(id)
+}
+
+pub spec fn has_result(runs: [Run], id: Int, verdict: Verdict) -> Bool {
+  any index in 0..runs.size {
+    any at in 0..runs[index].tray.slots.size {
+      is_result(runs, id, index, at)
+        and verdict_at(runs[index].tray, runs[index].readings, at) == verdict
+    }
+  }
+}
+
+// These trays give the sample no result that's trusted, or that may yet be.
+pub spec fn has_only_doubt(runs: [Run], id: Int) -> Bool {
+  every index in 0..runs.size {
+    every at in 0..runs[index].tray.slots.size {
+      if is_result(runs, id, index, at) { is_in_doubt(runs[index].tray, runs[index].readings, at) }
+    }
+  }
+}
+
+// Every result that these trays give a sample, in run order.
+pub fn results_of(runs: [Run], id: Int) -> List<Outcome> {
+  claim every it: Outcome {
+    result.has(it)
+      == (is_result(runs, id, it.index, it.at)
+        and verdict_at(runs[it.index].tray, runs[it.index].readings, it.at) == it.verdict)
+  }
+
+  claim every later in 1..result.size {
+    (result[later - 1].index, result[later - 1].at) < (result[later].index, result[later].at)
+  }
+
+  var found = List<Outcome>()
+  for index, run in runs {
+    if not run.has_been_run() { continue }
+    for at, slot in run.tray.slots {
+      if slot is :sample(other) and other == id {
+        verdict = verdict_at(run.tray, run.readings, at) else panic("a sample has a verdict")
+        found.push(Outcome { index, at, verdict })
+      }
+    }
+  }
+
+  found
+}
+
+// What spares a sample's other portions: a result that's trusted, or else one that's waiting.
+pub fn spared_by(runs: [Run], id: Int) -> Standing? {
+  claim result
+    == if has_result(runs, id, :trusted) {
+      some(Standing.trusted)
+    } else if has_result(runs, id, :waiting) {
+      some(Standing.waiting)
+    } else {
+      none
+    }
+
+  claim (result is none) == has_only_doubt(runs, id)
+
+  results = results_of(runs, id)
+  if results.any(it => it.verdict == :trusted) { return :trusted }
+  if results.any(it => it.verdict == :waiting) { return :waiting }
+  none
+}
+
+pub fn standing_of(job: Job, id: Int) -> Standing {
+  spec run = job.current()
+  claim result
+    == if has_result(job.runs, id, :trusted) {
+      Standing.trusted
+    } else if has_result(job.runs, id, :waiting) {
+      Standing.waiting
+    } else if run.tray.slots.has(:sample(id)) and not run.has_been_run() {
+      Standing.loaded
+    } else if run.tray.loaded(id) < (run.tray.samples.get(id)?.portions else 0) {
+      Standing.due
+    } else {
+      Standing.spent
+    }
+
+  // The harm would be to ask for more of a sample that's been measured well, or may have been.
+  claim if result == :due { has_only_doubt(job.runs, id) }
+
+  if spared_by(job.runs, id) is some(standing) { return standing }
+  current = job.current()
+  if current.tray.loaded(id) > 0 and not current.has_been_run() { return :loaded }
+  if current.tray.portions_left(id) > 0 { :due } else { :spent }
+}

@@ -1,0 +1,26 @@
+import ./sketches { job_of }
+
+// The standing of the ordinary sample "m", which starts with three portions.
+fn standing_after(trays: [Str]) -> Standing { standing_of(job_of(trays), 3) }
+
+test "a sample has the first standing that fits" {
+  expect standing_after(["AmA|+ x", "AmA|", "AmA|+ +"]) == :trusted
+  expect standing_after(["AmA|+ +", "AmA|+ x", "AmA"]) == :trusted
+  expect standing_after(["AmA|+ x", "AmA|+", "AmA"]) == :waiting
+  expect standing_after(["AmA|+ x", "AmmA"]) == :loaded
+  expect standing_after(["AmA|+ x", "AmA|x"]) == :due
+  expect standing_after(["AmA|+ x", "AmmA|x"]) == :spent
+}
+
+test "a tray that hasn't been run gives no result, whether it would wait or be in doubt" {
+  expect standing_after([each("AmA", "m")]) == :loaded and standing_after(["AA"]) == :due
+  expect standing_after(["AmA|"]) == :waiting and standing_after(["m|"]) == :due
+}
+
+test "results are in run order" {
+  expect results_of(job_of(["AmAmA|x + +", "AtA|", "oAmA|"]).runs, 3) == [
+    Outcome { index: 0, at: 1, verdict: :doubtful },
+    Outcome { index: 0, at: 3, verdict: :trusted },
+    Outcome { index: 2, at: 2, verdict: :waiting },
+  ]
+}
