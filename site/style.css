@@ -38,7 +38,7 @@ td .named { min-width: 7.5rem; }
 @media print, (width >= 48rem) { td .named { min-width: 12.5rem; } }
 
 .setup { display: grid; gap: 2rem; grid-template-columns: minmax(0, 1fr); align-items: start; }
-@media (width >= 70rem) { .setup { grid-template-columns: minmax(0, 1fr) 24rem; } }
+@media (width >= 80rem) { .setup { grid-template-columns: minmax(0, 1fr) 24rem; } }
 
 .locked { margin-bottom: 1rem; }
 

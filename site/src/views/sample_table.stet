@@ -54,7 +54,7 @@ pub view SampleTable() {
   live columns = [
     column("name", "Sample", cell_class: "wrap"),
     column("signal", "Signal"),
-    column("standard", "Checked against"),
+    column("standard", "Checked against", cell_class: "wrap"),
     column("loaded", "Portions loaded"),
     column("keeps_for", "Keeps for"),
     column("standing", "Standing"),

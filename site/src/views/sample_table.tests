@@ -1,5 +1,5 @@
 import test_tabs { css, open_tab, wait }
-import ../steps { cells, flag_titles, go_to, order }
+import ../steps { cells, click_each, enter, flag_titles, go_to, order }
 
 with test_tabs
 
@@ -94,4 +94,23 @@ test "a form keeps what she typed when another tab removes its sample" {
   for label in ["Remove S8", "Remove"] { second.click(label) }
   wait(1s)
   expect first.is_visible("Save sample") and first.value("Name") == "Sappanwood, cheek"
+}
+
+test "names and headings are shown whole, however wide the screen" {
+  set_time_limit(120s)
+  tab = open_tab("/")
+  click_each(tab, "Samples", ["Edit S8"])
+  tab.type("Name", "Brazilwood, from the highlight on the cheek of the top angel")
+  tab.type("Portions", "0")
+  tab.type("Keeps for, in minutes", "750")
+  tab.click("Save sample")
+  enter(tab, "Name of standard B", "NG1234_x7_".repeat(3))
+  cut_off = [700, 770, 800, 1024, 1120, 1280, 1440, 1920].filter(width => {
+    tab.resize(width, 900)
+
+    // The last heading is only for screen readers.
+    tab.overflows_horizontally(css(".samples :is(div, td, th, th:not(:last-child) *)"))
+  })
+
+  expect cut_off == []
 }
