@@ -133,9 +133,35 @@ fn open_half_failed() -> BrowserTab {
   tab
 }
 
-test "the next tray shows where each sample stands" {
+test "the next tray shows where each sample stands, and a plan takes only those that are due" {
   tab = open_half_failed()
   expect standings(tab) == "Trusted, Due, No portion left, Due"
-  tab.click("Load S4 Speck")
-  expect standings(tab) == "Trusted, Due, No portion left, Loaded"
+  click_each(tab, "Tray", ["Suggest a plan", "Use this plan: Reorder"])
+  expect order(tab) == "A S2 S4 A"
+  expect standings(tab) == "Trusted, Loaded, No portion left, Loaded"
+}
+
+test "no plan loads a waiting sample, and the map names one that she loads by hand" {
+  tab = open_unread()
+  expect standings(tab) == "Waiting"
+  tab.click("Suggest a plan")
+  expect tab.count(css(".plans input, .plans .sample")) == 0
+  tab.click("Cancel")
+  tab.click("Load S1 Speck")
+  go_to(tab, "Loading map")
+  expect tab.texts(css(".repeated")) == ["Still waiting for an earlier tray's readings: S1 Speck."]
+}
+
+test "a trusted sample can be run again by hand, and a failure then calls for no rerun" {
+  tab = open_with(run_of(specks([3]), slots_of("A S1 A")))
+  pass_and_go_on(tab)
+  first = saved_job(tab).runs[0]
+  click_each(tab, "Tray", ["Load S1 Speck", "Suggest a plan", "Use this plan: Reorder"])
+  expect order(tab) == "A S1 A"
+  click_each(tab, "Results", ["Passed at 1", "Failed at 3"])
+  expect tab.texts(css(".verdict")) == ["In doubt"] and tab.count(css(".second-chance")) == 0
+  expect standings(tab) == "Trusted"
+  click_each(tab, "Results", ["It wasn't run", "Unlock"])
+  expect standings(tab) == "Trusted" and tab.count(css(".locked")) == 0
+  expect saved_job(tab).earlier() == [first]
 }

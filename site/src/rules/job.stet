@@ -3,6 +3,7 @@ import json { Json }
 import ./rerun { rerun_of }
 import ./results { Reading }
 import ./run { Run }
+import ./standing { has_only_doubt, repeated_samples }
 import ./tray { Refusal, Tray }
 import ./vials { Letter }
 
@@ -136,6 +137,16 @@ pub fn Job.with_rerun(self) -> Job? {
   require @current().has_been_run()
   claim if result is some(next) { next.goes_on_from(self) }
 
+  // It takes just the tray's samples that have a portion left, and no result to trust or wait for.
+  spec tray = @current().tray
+  claim if result is some(next) {
+    every id: Int {
+      next.current().tray.loaded(id)
+        == Int(tray.loaded(id) > 0 and tray.portions_left(id) > 0 and has_only_doubt(@runs, id))
+    }
+  }
+
   run = @current()
-  Job { runs: @runs + [run.followed_by(run.title, try rerun_of(run.tray, run.readings))] }
+  rerun = try rerun_of(run.tray, run.readings, repeated_samples(self))
+  Job { runs: @runs + [run.followed_by(run.title, rerun)] }
 }

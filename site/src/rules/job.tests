@@ -1,5 +1,5 @@
 import json
-import ./sketches { job_of }
+import ./sketches { job_of, sketch_of }
 
 test "a sample can be removed unless it's loaded on an earlier tray" {
   var job = job_of(["AmA|+ +", ""])
@@ -39,4 +39,10 @@ test "or if it has no tray, an earlier one that wasn't run, or a result without 
   expect json.try_decode<Job>(file_of([])) is none
   expect json.try_decode<Job>(file_of([second, second])) is none
   expect json.try_decode<Job>(file_of([first, json.encode(Run("", Tray(8)))])) is none
+}
+
+test "a rerun leaves out a sample that's trusted or waiting from another tray" {
+  (first, rerun) = each(("AmA|+ +", "AsA"), ("AmA|", "AsA"), ("AmA|+ x", "AmsA"))
+  job = job_of([first, "AmsA|+  x"]).with_rerun() else panic("it fits")
+  expect sketch_of(job.current().tray.slots) == rerun
 }

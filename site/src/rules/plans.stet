@@ -10,25 +10,6 @@ pub type Approach = keep_order | reorder
 // Each round tries every sample in every other place.
 const search_rounds = 3
 
-// One vial of each sample that has a portion, but isn't on the tray.
-pub fn waiting_vials(tray: Tray) -> List<Slot> {
-  claim every vial in result { vial is :sample(_) }
-  claim every id: Int {
-    count_of(result, id) == Int(not tray.slots.has(:sample(id)) and tray.portions_left(id) > 0)
-  }
-
-  waiting = tray.samples.keys().filter(id => tray.loaded(id) == 0 and tray.portions_left(id) > 0)
-  prove every id: Int {
-    waiting.count_of(id) == Int(tray.loaded(id) == 0 and tray.portions_left(id) > 0)
-  }
-
-  prove every id: Int {
-    count_of(waiting.map(it => Slot.sample(it)), id) == waiting.count_of(id)
-  }
-
-  waiting.map(id => Slot.sample(id))
-}
-
 // The tray with every blank and standard that it needs, and with the `extra` vials loaded too. If
 // that won't fit there's no plan, rather than one that leaves a sample out.
 pub fn plan_for(tray: Tray, approach: Approach, extra: [Slot] = []) -> Tray? {

@@ -78,11 +78,6 @@ test "there's no plan that would load a portion that isn't there" {
   expect plan_for(tray, :reorder, [:sample(each(2, 77))]) is none
 }
 
-test "a sample waits only if it has a portion and isn't loaded" {
-  expect sketch_of(waiting_vials(tray_of("sfm"))) == "tpg"
-  expect waiting_vials(tray_of("", portions: 0)).is_empty()
-}
-
 test "given room there's always a plan, and only lateness can be left" (drawn: AnyTray) {
   tray = drawn.build(size: 72)
   for approach in Approach.all {
@@ -124,5 +119,5 @@ test "a shelf that's far too large for the tray is turned down without a long se
   set_time_limit(30s)
   var tray = Tray(24)
   for id in 1..=2000 { tray.set_sample(id, Sample { name: "Speck {id}" }) }
-  expect plan_for(tray, :reorder, waiting_vials(tray)) is none
+  expect plan_for(tray, :reorder, tray.samples.keys().map(id => Slot.sample(id))) is none
 }

@@ -9,21 +9,23 @@ import ./weave { ample_room, count_of, has_faint, room_for }
 part proofs/rerun
 
 // The samples that were run, and whose every result is in doubt. One good duplicate is enough to
-// spare a sample's other portions.
-spec fn is_unsettled(tray: Tray, readings: Readings, id: Int) -> Bool {
-  tray.slots.has(:sample(id)) and every at in 0..tray.slots.size {
+// spare a sample's other portions, and `spared` has those whose good one is on another tray.
+spec fn is_unsettled(tray: Tray, readings: Readings, spared: [Int], id: Int) -> Bool {
+  tray.slots.has(:sample(id)) and not spared.has(id) and every at in 0..tray.slots.size {
     if tray.slots[at] == :sample(id) { is_in_doubt(tray, readings, at) }
   }
 }
 
-pub fn unsettled(tray: Tray, readings: Readings) -> List<Int> {
-  claim every id: Int { result.count_of(id) == Int(is_unsettled(tray, readings, id)) }
+pub fn unsettled(tray: Tray, readings: Readings, spared: [Int] = []) -> List<Int> {
+  claim every id: Int {
+    result.count_of(id) == Int(is_unsettled(tray, readings, spared, id))
+  }
 
-  tray.samples.keys().filter(id => is_all_in_doubt(tray, readings, id))
+  tray.samples.keys().filter(id => not spared.has(id) and is_all_in_doubt(tray, readings, id))
 }
 
 fn is_all_in_doubt(tray: Tray, readings: Readings, id: Int) -> Bool {
-  claim result == is_unsettled(tray, readings, id)
+  claim result == is_unsettled(tray, readings, [], id)
 
   vials = tray.positions().filter(at => tray.slots[at] == :sample(id))
   not vials.is_empty() and vials.all(at => verdict_at(tray, readings, at) == :doubtful)
@@ -40,7 +42,7 @@ spec fn are_safe_on(tray: Tray, vials: [Slot]) -> Bool {
 
 // A fresh tray, with one vial of each unsettled sample that has a portion left. It's none if no
 // layout is found that has them all.
-pub fn rerun_of(tray: Tray, readings: Readings) -> Tray? {
+pub fn rerun_of(tray: Tray, readings: Readings, spared: [Int] = []) -> Tray? {
   // The two runs together use no more paint than there was.
   claim if result is some(next) {
     every id, sample in tray.samples { tray.loaded(id) + next.loaded(id) <= sample.portions }
@@ -49,20 +51,23 @@ pub fn rerun_of(tray: Tray, readings: Readings) -> Tray? {
   // It leaves out no sample that could have a second chance, and spends no other.
   claim if result is some(next) {
     every id: Int {
-      next.loaded(id) == Int(is_unsettled(tray, readings, id) and tray.portions_left(id) > 0)
+      next.loaded(id)
+        == Int(is_unsettled(tray, readings, spared, id) and tray.portions_left(id) > 0)
     }
   }
 
   claim if result is some(next) { next.holds_the_rest_of(tray) and has_every_control(next) }
-  claim if ample_room(tray, repeats(tray, readings)) <= tray.slots.size { result is not none }
+  claim if ample_room(tray, repeats(tray, readings, spared)) <= tray.slots.size {
+    result is not none
+  }
 
   // The harm would be a second chance that's worse than the first. If these samples had no flag
   // then, they have a rerun with none, however tight the room and the time.
-  claim if are_safe_on(tray, repeats(tray, readings)) {
+  claim if are_safe_on(tray, repeats(tray, readings, spared)) {
     result is some(next) and are_safe_on(next, next.slots)
   }
 
-  (emptied, extra) = (tray.after_run(), repeats(tray, readings))
+  (emptied, extra) = (tray.after_run(), repeats(tray, readings, spared))
   prove emptied.sample_vials().is_empty()
   prove every vial in extra { room_for(emptied, vial) == room_for(tray, vial) }
   prove has_faint(emptied, extra) == has_faint(tray, extra)
@@ -126,13 +131,16 @@ fn in_the_same_places(tray: Tray, vials: [Slot]) -> Tray {
   next
 }
 
-fn repeats(tray: Tray, readings: Readings) -> List<Slot> {
+fn repeats(tray: Tray, readings: Readings, spared: [Int]) -> List<Slot> {
   claim every vial in result { vial is :sample(_) }
   claim every id: Int {
-    count_of(result, id) == Int(is_unsettled(tray, readings, id) and tray.portions_left(id) > 0)
+    count_of(result, id)
+      == Int(is_unsettled(tray, readings, spared, id) and tray.portions_left(id) > 0)
   }
 
-  unsettled(tray, readings).filter(id => tray.portions_left(id) > 0).map(id => Slot.sample(id))
+  unsettled(tray, readings, spared)
+    .filter(id => tray.portions_left(id) > 0)
+    .map(id => Slot.sample(id))
 }
 
 spec fn portions_of(tray: Tray, id: Int) -> Int { tray.samples.get(id)?.portions else 0 }

@@ -1,8 +1,10 @@
 // Where each sample stands, over all of a job's trays.
 import ./job { Job }
+import ./plans { Approach, plan_for }
 import ./results { Verdict, is_in_doubt, verdict_at }
 import ./run { Run }
 import ./vials { Slot }
+import ./weave { count_of }
 
 pub table Standing | label: Str {
   trusted          | "Trusted"
@@ -106,4 +108,36 @@ pub fn standing_of(job: Job, id: Int) -> Standing {
   current = job.current()
   if current.tray.loaded(id) > 0 and not current.has_been_run() { return :loaded }
   if current.tray.portions_left(id) > 0 { :due } else { :spent }
+}
+
+// One vial of each Due sample that's on the shelf, by number. It's all that a plan may take there.
+pub fn due_vials(job: Job) -> List<Slot> {
+  claim every vial in result { vial is :sample(_) }
+  claim every id: Int {
+    count_of(result, id) == Int(standing_of(job, id) == :due and job.current().tray.loaded(id) == 0)
+  }
+
+  tray = job.current().tray
+  ids = tray.samples.keys().filter(id => tray.loaded(id) == 0 and standing_of(job, id) == :due)
+  ids.sorted().map(id => Slot.sample(id))
+}
+
+// The harm would be for a plan to spend paint on a sample that's been measured well, or may have.
+pub proof fn a_plan_adds_only_what_is_needed(job: Job, approach: Approach, id: Int) {
+  require not has_only_doubt(job.runs, id)
+
+  spec tray = job.current().tray
+  claim if due_vials(job) returns due {
+    if plan_for(tray, approach, due) returns some(plan) { plan.loaded(id) == tray.loaded(id) }
+  }
+}
+
+// The samples on the current tray that an earlier one has given a trusted or a waiting result.
+pub fn repeated_samples(job: Job) -> List<Int> {
+  claim every id: Int {
+    result.has(id) == (job.current().tray.loaded(id) > 0 and not has_only_doubt(job.earlier(), id))
+  }
+
+  tray = job.current().tray
+  tray.samples.keys().filter(id => tray.loaded(id) > 0 and spared_by(job.earlier(), id) is not none)
 }

@@ -1,4 +1,4 @@
-import ./sketches { job_of }
+import ./sketches { job_of, sketch_of, tray_of }
 
 // The standing of the ordinary sample "m", which starts with three portions.
 fn standing_after(trays: [Str]) -> Standing { standing_of(job_of(trays), 3) }
@@ -23,4 +23,13 @@ test "results are in run order" {
     Outcome { index: 0, at: 3, verdict: :trusted },
     Outcome { index: 2, at: 2, verdict: :waiting },
   ]
+}
+
+test "the shelf offers a sample only if it has a portion and isn't loaded" {
+  expect sketch_of(due_vials(job_of(["sfm"]))) == "tpg"
+  expect due_vials(Job(Run("", tray_of("", portions: 0)))).is_empty()
+}
+
+test "nor does it offer one that's trusted or waiting" {
+  expect sketch_of(due_vials(job_of(["AmABtBoAfA|+ +   x+ +", "p"]))) == "sfg"
 }

@@ -8,6 +8,7 @@
   margin-bottom: 1rem;
 }
 .summary p { margin: 0 0 0.6rem; }
+.repeated { font-weight: 600; }
 .signatures { display: flex; gap: 1rem; margin-top: 3rem; font-size: 0.75rem; }
 .signatures span { flex: 1; border-top: 1px solid; }
 .tick { display: block; width: 1rem; height: 1rem; border: 1.5px solid; border-radius: 2px; }

@@ -3,6 +3,7 @@ import icons { Icon }
 import extra/data_table { column }
 import ../bench
 import ../listing { as_csv, lines_of }
+import ../rules/standing { repeated_samples, spared_by }
 import ../words
 import ./disc { Disc }
 import ./vial { Vial }
@@ -34,6 +35,9 @@ pub view LoadingMap() {
 view Summary() {
   (tray, method) = (bench.tray, bench.tray.method)
   left_off = tray.samples.keys().filter(id => tray.loaded(id) == 0)
+  repeated = repeated_samples(bench.job)
+  trusted = repeated.filter(id => spared_by(bench.job.earlier(), id) == :trusted)
+  waiting = repeated.filter(id => not trusted.has(id))
 
   <div class="summary">
     if not bench.flags.is_empty() {
@@ -42,6 +46,16 @@ view Summary() {
       </p>
     } else if not tray.sample_vials().is_empty() {
       <p class="success"><b>"Nothing is flagged."</b></p>
+    }
+    if not trusted.is_empty() {
+      <p class="repeated">
+        "Already trusted from an earlier tray: {words.sample_names(bench.run, trusted)}."
+      </p>
+    }
+    if not waiting.is_empty() {
+      <p class="repeated">
+        "Still waiting for an earlier tray's readings: {words.sample_names(bench.run, waiting)}."
+      </p>
     }
     <p>"Prepare {words.makeup(tray)}."</p>
     <p>

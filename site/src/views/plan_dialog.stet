@@ -1,7 +1,8 @@
 import widgets/dialog { Dialog }
 import ../bench
 import ../rules/flags { flags_of, minutes_until }
-import ../rules/plans { Approach, plan_for, waiting_vials }
+import ../rules/plans { Approach, plan_for }
+import ../rules/standing { due_vials }
 import ../rules/tray { Tray }
 import ../rules/vials { Slot }
 import ../words
@@ -10,19 +11,19 @@ import ./vial { Vial }
 
 // Shows two ways to mend the whole tray. Nothing changes until one is chosen.
 pub view PlanDialog(on.close) {
-  var loads_waiting = bench.tray.sample_vials().is_empty()
-  live waiting = waiting_vials(bench.tray)
-  live extra: List<Slot> = if @loads_waiting { @waiting } else { [] }
+  var loads_due = bench.tray.sample_vials().is_empty()
+  live due = due_vials(bench.job)
+  live extra: List<Slot> = if @loads_due { @due } else { [] }
 
   <Dialog class="plans" aria-label="Suggested plans" on.close={on.close()}>
     <h2>"Suggested plans"</h2>
     <p class="hint">
       "Now: {words.makeup(bench.tray)}. A plan keeps every sample vial, and closes any gaps."
     </p>
-    if not @waiting.is_empty() {
+    if not @due.is_empty() {
       <label>
-        <input type="checkbox" checked={edit @loads_waiting}/>
-        "Also load one portion of the {@waiting.size.with_noun("sample", "samples")} still on the shelf"
+        <input type="checkbox" checked={edit @loads_due}/>
+        "Also load one portion of the {@due.size.with_noun("Due sample", "Due samples")} still on the shelf"
       </label>
     }
     <div class="choices">

@@ -17,7 +17,7 @@ test "keeping the order mends all but the late sample, as its preview says" {
 test "reordering clears every flag, can load the rest of the shelf, and is one step to undo" {
   tab = open_tab("/")
   tab.click("Find a better order")
-  tab.click("Also load one portion of the 1 sample still on the shelf")
+  tab.click("Also load one portion of the 1 Due sample still on the shelf")
   expect tab.texts(css(".reorder .makeup")) == ["9 sample vials, 6 standards, 2 blanks"]
   tab.click("Use this plan: Reorder")
   expect tab.is_visible("Nothing is flagged")

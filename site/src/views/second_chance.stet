@@ -1,11 +1,12 @@
 import widgets/toasts
 import ../bench
 import ../rules/rerun { unsettled }
+import ../rules/standing { repeated_samples }
 import ../words
 
 // Once everything has been read, says which doubtful samples can be measured again.
 pub view SecondChance(on.rerun) {
-  live ids = unsettled(bench.tray, bench.run.readings)
+  live ids = unsettled(bench.tray, bench.run.readings, repeated_samples(bench.job))
   live repeatable = @ids.filter(id => bench.tray.portions_left(id) > 0)
   live spent = @ids.filter(id => bench.tray.portions_left(id) == 0)
 
