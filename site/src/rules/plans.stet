@@ -56,6 +56,12 @@ pub fn plan_for(tray: Tray, approach: Approach, extra: [Slot] = []) -> Tray? {
   less_late(laid_out(tray, order), in_her_order)
 }
 
+// The tray with one more vial, wherever that costs least. It's much quicker than reordering.
+pub fn plan_with(tray: Tray, vial: Slot) -> Tray? {
+  order = tray.sample_vials() + [vial]
+  laid_out(tray, first_order(tray, with_best_move(tray, order, order.size - 1)))
+}
+
 // The tray loaded with just these vials, in this order, and the blanks and standards that they
 // need.
 fn laid_out(tray: Tray, sequence: [Slot]) -> Tray? {
@@ -150,16 +156,22 @@ fn final_weave(tray: Tray, sequence: [Slot]) -> List<Slot> {
 
 fn cost_of_order(tray: Tray, order: [Slot]) -> Cost { cost(tray, best_weave(tray, order)) }
 
-// Starts from the present order, from groups that share a standard, or from the most perishable
-// samples, whichever is best.
 fn best_order(tray: Tray, take samples: List<Slot>) -> List<Slot> {
   // The time grows as the cube of this number, and a shelf has no limit.
   proved require samples.size <= max_positions
   claim is_permutation(result, old samples)
 
+  improved(tray, first_order(tray, samples))
+}
+
+// The present order, groups that share a standard, or the most perishable samples first, whichever
+// is best.
+fn first_order(tray: Tray, take samples: List<Slot>) -> List<Slot> {
+  claim is_permutation(result, old samples)
+
   grouped = samples.sorted_by(vial => group_of(tray, vial))
   urgent = grouped.sorted_by(vial => deadline(tray, vial))
-  improved(tray, cheaper(tray, cheaper(tray, grouped, urgent), samples))
+  cheaper(tray, cheaper(tray, grouped, urgent), samples)
 }
 
 // Within a group the faint samples come first, where one blank does for them all.
