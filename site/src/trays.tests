@@ -165,3 +165,52 @@ test "a trusted sample can be run again by hand, and a failure then calls for no
   expect standings(tab) == "Trusted" and tab.count(css(".locked")) == 0
   expect saved_job(tab).earlier() == [first]
 }
+
+test "nine samples take two trays of eight, and then nothing is due" {
+  set_time_limit(120s)
+  tab = open_with(run_of(specks(List.filled(9, 2)), [], size: 8))
+  tab.click("Suggest a plan")
+  expect tab.texts(css(".left-out"))
+    == ["Left for a later tray: S6 Speck; S7 Speck; S8 Speck; S9 Speck."]
+  tab.click("Use this plan: Fill the tray")
+  expect order(tab) == "A S1 S2 S3 A S4 S5 A" and tab.is_visible("Nothing is flagged")
+  pass_and_go_on(tab)
+  expect tab.texts(css("h1")) == ["Altarpiece · Tray 2"]
+  expect standings(tab) == "{"Trusted, ".repeat(5)}Due, Due, Due, Due"
+  click_each(tab, "Tray", ["Suggest a plan", "Use this plan: Fill the tray"])
+  expect order(tab) == "A S6 S7 S8 A S9 A"
+  pass_and_go_on(tab)
+  tab.click("Suggest a plan")
+  expect tab.texts(css(".fill .no-plan")) == ["Nothing is due."]
+  expect tab.count(css(".fill button")) == 0
+}
+
+test "a late failure makes a sample due, and correcting it leaves the sample loaded but named" {
+  tab = open_unread()
+  go_to(tab, "Results")
+  tab.type("Results of", "Tray 1")
+  click_each(tab, "Results", ["Passed at 1", "Failed at 3"])
+  expect standings(tab) == "Due"
+  click_each(tab, "Tray", ["Suggest a plan", "Use this plan: Fill the tray"])
+  expect order(tab) == "A S1 A"
+  go_to(tab, "Results")
+  tab.type("Results of", "Tray 1")
+  tab.click("Passed at 3")
+  expect standings(tab) == "Trusted" and order(tab) == "A S1 A" and tab.count(css(".locked")) == 0
+  go_to(tab, "Loading map")
+  expect tab.texts(css(".summary p"))[..2]
+    == ["Nothing is flagged.", "Already trusted from an earlier tray: S1 Speck."]
+}
+
+test "a plan that's being previewed drops a sample that another tab has just found trusted" {
+  (first, second) = (open_unread(), open_tab("/"))
+  go_to(first, "Results")
+  first.type("Results of", "Tray 1")
+  click_each(first, "Results", ["Passed at 1", "Failed at 3"])
+  wait(1s)
+  second.click("Suggest a plan")
+  expect second.count(css(".plans .sample")) == 3
+  first.click("Passed at 3")
+  wait(1s)
+  expect second.count(css(".plans .sample")) == 0 and second.is_visible("Nothing is due.")
+}

@@ -4,7 +4,6 @@ import ./plans { Approach, plan_for }
 import ./results { Verdict, is_in_doubt, verdict_at }
 import ./run { Run }
 import ./vials { Slot }
-import ./weave { count_of }
 
 pub table Standing | label: Str {
   trusted          | "Trusted"
@@ -110,16 +109,16 @@ pub fn standing_of(job: Job, id: Int) -> Standing {
   if current.tray.portions_left(id) > 0 { :due } else { :spent }
 }
 
-// One vial of each Due sample that's on the shelf, by number. It's all that a plan may take there.
-pub fn due_vials(job: Job) -> List<Slot> {
-  claim every vial in result { vial is :sample(_) }
+// The Due samples that are on the shelf, by number. They're all that a plan may take from there.
+pub fn due_samples(job: Job) -> List<Int> {
+  claim every later in 1..result.size { result[later - 1] <= result[later] }
   claim every id: Int {
-    count_of(result, id) == Int(standing_of(job, id) == :due and job.current().tray.loaded(id) == 0)
+    result.count_of(id) == Int(standing_of(job, id) == :due and job.current().tray.loaded(id) == 0)
   }
 
   tray = job.current().tray
   ids = tray.samples.keys().filter(id => tray.loaded(id) == 0 and standing_of(job, id) == :due)
-  ids.sorted().map(id => Slot.sample(id))
+  ids.sorted()
 }
 
 // The harm would be for a plan to spend paint on a sample that's been measured well, or may have.
@@ -127,8 +126,10 @@ pub proof fn a_plan_adds_only_what_is_needed(job: Job, approach: Approach, id: I
   require not has_only_doubt(job.runs, id)
 
   spec tray = job.current().tray
-  claim if due_vials(job) returns due {
-    if plan_for(tray, approach, due) returns some(plan) { plan.loaded(id) == tray.loaded(id) }
+  claim if due_samples(job) returns due {
+    if plan_for(tray, approach, due.map(it => Slot.sample(it))) returns some(plan) {
+      plan.loaded(id) == tray.loaded(id)
+    }
   }
 }
 

@@ -1,4 +1,6 @@
-import ./sketches { job_of, sketch_of, tray_of }
+import ./tray { Tray }
+import ./vials { Sample }
+import ./sketches { job_of, tray_of }
 
 // The standing of the ordinary sample "m", which starts with three portions.
 fn standing_after(trays: [Str]) -> Standing { standing_of(job_of(trays), 3) }
@@ -26,10 +28,16 @@ test "results are in run order" {
 }
 
 test "the shelf offers a sample only if it has a portion and isn't loaded" {
-  expect sketch_of(due_vials(job_of(["sfm"]))) == "tpg"
-  expect due_vials(Job(Run("", tray_of("", portions: 0)))).is_empty()
+  expect due_samples(job_of(["sfm"])) == [4, 5, 6]
+  expect due_samples(Job(Run("", tray_of("", portions: 0)))).is_empty()
 }
 
 test "nor does it offer one that's trusted or waiting" {
-  expect sketch_of(due_vials(job_of(["AmABtBoAfA|+ +   x+ +", "p"]))) == "sfg"
+  expect due_samples(job_of(["AmABtBoAfA|+ +   x+ +", "p"])) == [1, 2, 6]
+}
+
+test "it offers them by number, whatever their order in a file" {
+  var tray = Tray(8)
+  for id in [10, 2, 7] { tray.set_sample(id, Sample { name: "Speck" }) }
+  expect due_samples(Job(Run("", tray))) == [2, 7, 10]
 }

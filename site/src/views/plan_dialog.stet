@@ -1,19 +1,20 @@
 import widgets/dialog { Dialog }
 import ../bench
+import ../rules/fill { fill }
 import ../rules/flags { flags_of, minutes_until }
 import ../rules/plans { Approach, plan_for }
-import ../rules/standing { due_vials }
+import ../rules/standing { due_samples }
 import ../rules/tray { Tray }
 import ../rules/vials { Slot }
 import ../words
 import ./disc { Disc }
 import ./vial { Vial }
 
-// Shows two ways to mend the whole tray. Nothing changes until one is chosen.
+// Shows two ways to mend the whole tray, and one to fill it. Nothing changes until one is chosen.
 pub view PlanDialog(on.close) {
   var loads_due = bench.tray.sample_vials().is_empty()
-  live due = due_vials(bench.job)
-  live extra: List<Slot> = if @loads_due { @due } else { [] }
+  live due = due_samples(bench.job)
+  live extra: List<Slot> = if @loads_due { @due.map(id => Slot.sample(id)) } else { [] }
 
   <Dialog class="plans" aria-label="Suggested plans" on.close={on.close()}>
     <h2>"Suggested plans"</h2>
@@ -33,6 +34,7 @@ pub view PlanDialog(on.close) {
       <Choice approach={:reorder} extra={@extra} title="Reorder" on.use={on.close()}>
         "Moves samples, and lays out blanks and standards afresh, unless your order does better."
       </Choice>
+      <FillChoice due={@due} on.use={on.close()}/>
     </div>
     <footer><button autofocus on.click={on.close()}>"Cancel"</button></footer>
   </Dialog>
@@ -45,25 +47,54 @@ view Choice(approach: Approach, extra: [Slot], title: Str, children: view(), on.
     <h3>{title}</h3>
     <p class="hint">children()</p>
     if @found is some(plan) {
-      <Preview plan={plan}/>
-      <p class="makeup">{words.makeup(plan)}</p>
-      <button
-        class.primary={flags_of(plan).is_empty()}
-        aria-label="Use this plan: {title}"
-        disabled={plan == bench.tray}
-        on.click={
-          bench.adopt(plan)
-          on.use()
-        }
-      >
-        if plan == bench.tray { "This is the tray as it stands" } else { "Use this plan" }
-      </button>
+      <Offer plan={plan} title={title} on.use={on.use()}/>
     } else {
       <p class="no-plan">
-        "No layout was found that fits {bench.tray.slots.size} positions. Use a larger tray, or choose which samples wait for another run."
+        "No layout was found that fits {bench.tray.slots.size} positions. Use a larger tray, or choose “Fill the tray” to leave some samples for a later one."
       </p>
     }
   </article>
+}
+
+view FillChoice(due: [Int], on.use) {
+  <article class="choice fill">
+    <h3>"Fill the tray"</h3>
+    <p class="hint">"Adds the Due samples that fit with no flag, preferring lower numbers."</p>
+    if bench.run.has_been_run() {
+      <p class="no-plan">"This tray has been run. Start the next tray, and fill that."</p>
+    } else if due.is_empty() {
+      <p class="no-plan">"Nothing is due."</p>
+    } else if fill(bench.tray, due) is some(found) {
+      <Offer plan={found.plan} title="Fill the tray" on.use={on.use()}/>
+      <LeftOut ids={found.left_for_later} reason="Left for a later tray"/>
+      <LeftOut ids={found.late_even_alone} reason="Late even alone on a tray"/>
+    } else {
+      <p class="no-plan">
+        "No flag-free layout of the loaded vials was found. Take some samples out, and try again."
+      </p>
+    }
+  </article>
+}
+
+view LeftOut(ids: [Int], reason: Str) {
+  if ids.is_empty() { return }
+  <p class="left-out" tabindex="0"><b>"{reason}:"</b>" {words.sample_names(bench.run, ids)}."</p>
+}
+
+view Offer(plan: Tray, title: Str, on.use) {
+  <Preview plan={plan}/>
+  <p class="makeup">{words.makeup(plan)}</p>
+  <button
+    class.primary={flags_of(plan).is_empty()}
+    aria-label="Use this plan: {title}"
+    disabled={plan == bench.tray}
+    on.click={
+      bench.adopt(plan)
+      on.use()
+    }
+  >
+    if plan == bench.tray { "This is the tray as it stands" } else { "Use this plan" }
+  </button>
 }
 
 view Preview(plan: Tray) {

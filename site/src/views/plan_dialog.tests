@@ -1,5 +1,8 @@
 import test_tabs { css, open_tab }
-import ../steps { example_order, flag_titles, order }
+import ../rules/vials { Minutes, Sample }
+import ../steps {
+  click_each, example_order, flag_titles, open_with, order, run_of, slots_of, specks,
+}
 
 with test_tabs
 
@@ -30,7 +33,9 @@ test "a plan that won't fit isn't offered, and cancelling changes nothing" {
   tab = open_tab("/")
   for _ in 0..7 { tab.click("Load Blank") }
   tab.click("Suggest a plan")
-  expect tab.count(css(".keep_order .no-plan")) == 1 and tab.count(css(".choice button")) == 1
+  expect tab.count(css(".keep_order .no-plan")) == 1
+  expect tab.texts(css(".choice:has(button) h3")) == ["Reorder", "Fill the tray"]
+  expect tab.has_text(css(".keep_order .no-plan"), "choose “Fill the tray”")
   tab.click("Cancel")
   expect order(tab) == "{example_order} o o o o o o o"
 }
@@ -41,4 +46,35 @@ test "the tray that she gets is the one that was previewed" {
   previewed = tab.texts(css(".reorder .seat"))
   tab.click("Use this plan: Reorder")
   expect tab.texts(css(".well")) == previewed and order(tab) != example_order
+}
+
+test "filling names what's left for later, and apart from that what would be late even alone" {
+  limits: List<Minutes?> = [40, 40, 40, 10, none]
+  tab = open_with(run_of(limits.map(keeps_for => Sample { name: "Speck", keeps_for }), []))
+  tab.click("Suggest a plan")
+  expect tab.texts(css(".fill .left")) == ["No flags"]
+  expect tab.texts(css(".left-out"))
+    == ["Left for a later tray: S3 Speck.", "Late even alone on a tray: S4 Speck."]
+  previewed = tab.texts(css(".fill .seat"))
+  tab.click("Use this plan: Fill the tray")
+  expect order(tab) == "A S1 S2 S5 A" and tab.texts(css(".well")) == previewed
+}
+
+test "filling keeps both vials of a loaded sample" {
+  tab = open_with(run_of(specks([1, 1, 1, 1, 1, 1, 2]), slots_of("S7 S7"), size: 8))
+  tab.click("Suggest a plan")
+  expect tab.texts(css(".left-out")) == ["Left for a later tray: S4 Speck; S5 Speck; S6 Speck."]
+  tab.click("Use this plan: Fill the tray")
+  expect order(tab) == "A S7 S7 S1 A S2 S3 A" and flag_titles(tab) == []
+}
+
+test "filling offers nothing if the loaded vials have no layout, or if the tray has been run" {
+  tab = open_with(run_of(specks([1, 1, 1, 1, 1, 1, 2]), slots_of("S1 S2 S3 S4 S5 S6"), size: 8))
+  tab.click("Suggest a plan")
+  expect tab.has_text(css(".fill"), "No flag-free layout of the loaded vials was found.")
+  expect tab.count(css(".choice button")) == 0
+  tab.click("Cancel")
+  click_each(tab, "Results", ["This tray has been run"])
+  click_each(tab, "Tray", ["Suggest a plan"])
+  expect tab.has_text(css(".fill"), "This tray has been run.")
 }

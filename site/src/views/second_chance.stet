@@ -13,8 +13,9 @@ pub view SecondChance(on.rerun) {
   action start_rerun() {
     skip if running
 
-    next = bench.job.with_rerun()
-      else return toasts.show("No layout was found that fits all of those samples on one tray.")
+    next = bench.job.with_rerun() else return toasts.show(
+      "No layout was found that fits all of those samples on one tray. Start the next tray, and choose “Fill the tray” under “Suggest a plan”."
+    )
     detail = "Tray {bench.tray_number} stays in the job, under Results. Each time limit starts again, so prepare fresh vials, and don't reuse the old ones."
     if await bench.confirm("Start the rerun?", detail, "Start") {
       bench.open(next)

@@ -1,6 +1,8 @@
 import test_tabs { BrowserTab, css, open_tab, wait }
 import ../rules/vials { Sample }
-import ../steps { cells, example_order, flag_titles, go_to, open_with, order, run_of }
+import ../steps {
+  cells, example_order, flag_titles, go_to, open_with, order, run_of, slots_of, specks,
+}
 
 with test_tabs
 
@@ -98,4 +100,12 @@ test "a faint sample that's rerun for residue isn't trusted until a blank has be
   expect tab.texts(css(".verdict")) == ["Trusted"]
   tab.click("Residue at 1")
   expect tab.texts(css(".verdict")) == ["In doubt"]
+}
+
+test "a rerun that won't fit points to filling the next tray" {
+  tab = open_with(run_of(specks(List.filled(6, 2)), slots_of("S1 S2 S3 S4 S5 S6"), size: 8))
+  go_to(tab, "Results")
+  tab.click("This tray has been run")
+  tab.click("Plan the rerun")
+  expect tab.has_text(css(".toast"), "Start the next tray, and choose “Fill the tray”")
 }
