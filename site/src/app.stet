@@ -6,6 +6,7 @@ import widgets/tooltips
 import ./bench
 import ./rules/run { Run }
 import ./views/hand
+import ./views/job_report { JobReport }
 import ./views/keys { press_anywhere }
 import ./views/loading { Loading }
 import ./views/loading_map { LoadingMap }
@@ -27,6 +28,7 @@ table Stage | label: Str {
   tray      | "Tray"
   map       | "Loading map"
   results   | "Results"
+  report    | "Report"
 }
 
 var stage = Stage.tray
@@ -61,6 +63,7 @@ view Page() {
           :tray => <Loading/>
           :map => <LoadingMap/>
           :results => <Review on.next_tray={go_to_stage(:tray)}/>
+          :report => <JobReport/>
         }
       </tabs.Panel>
     </main>

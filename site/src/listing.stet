@@ -46,9 +46,11 @@ pub fn as_csv(run: Run) -> Text {
     ])
   }
 
-  // Excel needs this mark to read the file as UTF-8.
-  "\u{feff}{sheet.take_text()}"
+  for_excel(sheet.take_text())
 }
+
+// Excel needs this mark to read the file as UTF-8.
+pub fn for_excel(rows: Str) -> Text { "\u{feff}{rows}" }
 
 pub table reading_label(vial: Slot, reading: Reading) -> Str {
   :blank | :passed => "Clean"
@@ -62,7 +64,7 @@ fn result_at(run: Run, at: Int) -> Text {
   reading_label(run.tray.slots[at], run.readings.get(at) else return "")
 }
 
-fn reasons_for_doubt(run: Run, at: Int) -> List<Text> {
+pub fn reasons_for_doubt(run: Run, at: Int) -> List<Text> {
   failures = culprits(run.tray, run.readings, at).map(other => match run.tray.slots[other] {
     :standard(letter) => "Standard {letter.label} failed at {other + 1}."
     else => "The blank at {other + 1} showed residue."

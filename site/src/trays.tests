@@ -139,6 +139,15 @@ test "the next tray shows where each sample stands, and a plan takes only those 
   click_each(tab, "Tray", ["Suggest a plan", "Use this plan: Reorder"])
   expect order(tab) == "A S2 S4 A"
   expect standings(tab) == "Trusted, Loaded, No portion left, Loaded"
+  click_each(tab, "Report", ["Download as CSV"])
+  expect tab.texts(css(".stats dd")) == ["1", "0", "2", "0", "1"]
+  expect cells(tab, 4)[1] == "Tray 1, position 4: In doubt. Standard A failed at 6."
+  expect tab.downloads()[0].text().lines()[1..] == [
+    "S1,Speck,Trusted,1,1,2,Trusted,",
+    "S2,Speck,Loaded,1,1,4,In doubt,Standard A failed at 6.",
+    "S3,Speck,No portion left,0,1,5,In doubt,Standard A failed at 6.",
+    "S4,Speck,Loaded,1,,,,",
+  ]
 }
 
 test "no plan loads a waiting sample, and the map names one that she loads by hand" {
@@ -161,7 +170,13 @@ test "a trusted sample can be run again by hand, and a failure then calls for no
   click_each(tab, "Results", ["Passed at 1", "Failed at 3"])
   expect tab.texts(css(".verdict")) == ["In doubt"] and tab.count(css(".second-chance")) == 0
   expect standings(tab) == "Trusted"
+  go_to(tab, "Report")
+  expect cells(tab, 3) == ["1"]
+    and tab.texts(css(".finding"))
+      == ["Tray 1, position 2: Trusted.", "Tray 2, position 2: In doubt. Standard A failed at 3."]
   click_each(tab, "Results", ["It wasn't run", "Unlock"])
+  go_to(tab, "Report")
+  expect cells(tab, 3) == ["2"] and tab.texts(css(".finding")) == ["Tray 1, position 2: Trusted."]
   expect standings(tab) == "Trusted" and tab.count(css(".locked")) == 0
   expect saved_job(tab).earlier() == [first]
 }
@@ -179,7 +194,13 @@ test "nine samples take two trays of eight, and then nothing is due" {
   expect standings(tab) == "{"Trusted, ".repeat(5)}Due, Due, Due, Due"
   click_each(tab, "Tray", ["Suggest a plan", "Use this plan: Fill the tray"])
   expect order(tab) == "A S6 S7 S8 A S9 A"
-  pass_and_go_on(tab)
+  click_each(tab, "Results", ["Mark the rest as passed"])
+  go_to(tab, "Report")
+  expect tab.texts(css(".stats dd")) == ["9", "0", "0", "0", "0"]
+  expect cells(tab, 2) == List.filled(9, "Trusted") and cells(tab, 3) == List.filled(9, "1")
+  places = [(1, 2), (1, 3), (1, 4), (1, 6), (1, 7), (2, 2), (2, 3), (2, 4), (2, 6)]
+  expect cells(tab, 4) == places.map(((tray, at)) => "Tray {tray}, position {at}: Trusted.")
+  click_each(tab, "Results", ["Start the next tray", "Start"])
   tab.click("Suggest a plan")
   expect tab.texts(css(".fill .no-plan")) == ["Nothing is due."]
   expect tab.count(css(".fill button")) == 0

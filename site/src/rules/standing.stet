@@ -109,6 +109,15 @@ pub fn standing_of(job: Job, id: Int) -> Standing {
   if current.tray.portions_left(id) > 0 { :due } else { :spent }
 }
 
+// A portion that's loaded is unused until its tray has been run.
+pub fn unused_portions(job: Job, id: Int) -> Int {
+  spec used = job.runs.sum(run => if run.has_been_run() { run.tray.loaded(id) } else { 0 })
+  claim result >= 0 and used + result == job.stock(id)
+
+  current = job.current()
+  current.tray.portions_left(id) + if current.has_been_run() { 0 } else { current.tray.loaded(id) }
+}
+
 // The Due samples that are on the shelf, by number. They're all that a plan may take from there.
 pub fn due_samples(job: Job) -> List<Int> {
   claim every later in 1..result.size { result[later - 1] <= result[later] }
