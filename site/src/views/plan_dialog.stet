@@ -66,8 +66,8 @@ view FillChoice(due: [Int], on.use) {
       <p class="no-plan">"Nothing is due."</p>
     } else if fill(bench.tray, due) is some(found) {
       <Offer plan={found.plan} title="Fill the tray" on.use={on.use()}/>
-      <LeftOut ids={found.left_for_later} reason="Left for a later tray"/>
       <LeftOut ids={found.late_even_alone} reason="Late even alone on a tray"/>
+      <LeftOut ids={found.left_for_later} reason="Left for a later tray"/>
     } else {
       <p class="no-plan">
         "No flag-free layout of the loaded vials was found. Take some samples out, and try again."
@@ -78,7 +78,7 @@ view FillChoice(due: [Int], on.use) {
 
 view LeftOut(ids: [Int], reason: Str) {
   if ids.is_empty() { return }
-  <p class="left-out" tabindex="0"><b>"{reason}:"</b>" {words.sample_names(bench.run, ids)}."</p>
+  <p class="left-out"><b>"{reason}:"</b>" {words.sample_names(bench.run, ids)}."</p>
 }
 
 view Offer(plan: Tray, title: Str, on.use) {

@@ -54,7 +54,7 @@ test "filling names what's left for later, and apart from that what would be lat
   tab.click("Suggest a plan")
   expect tab.texts(css(".fill .left")) == ["No flags"]
   expect tab.texts(css(".left-out"))
-    == ["Left for a later tray: S3 Speck.", "Late even alone on a tray: S4 Speck."]
+    == ["Late even alone on a tray: S4 Speck.", "Left for a later tray: S3 Speck."]
   previewed = tab.texts(css(".fill .seat"))
   tab.click("Use this plan: Fill the tray")
   expect order(tab) == "A S1 S2 S5 A" and tab.texts(css(".well")) == previewed
