@@ -45,7 +45,9 @@ pub live reviewed_index = min(@chosen_tray else @job.last(), @job.last())
 pub live reviewed = @job.runs[@reviewed_index]
 pub live is_reviewing_earlier = @reviewed_index < @job.last()
 
-pub fn review(index: Int) { @chosen_tray = if index < @job.last() { index } else { none } }
+pub fn review(index: Int) {
+  @chosen_tray = if index < @job.last() { index } else { none }
+}
 
 pub fn review_current() { @chosen_tray = none }
 

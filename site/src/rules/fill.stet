@@ -1,25 +1,104 @@
 // Fills a tray with as many of the samples that are due as it can take with no flag.
-import ./flags { blank_before, blanks_owed, flags_of, minutes_until, standard_before, vials_from }
+import ./definitions { distance, has_standard_before }
+import ./flags {
+  Problem, blank_before, blanks_owed, breaks_rule, flags_of, standard_before, vials_from,
+}
+import ./job { Job }
 import ./plans { plan_for, plan_with }
+import ./standing { due_samples, has_only_doubt }
 import ./tray { Tray }
-import ./vials { Sample, Slot }
+import ./vials { Letter, Sample, Slot }
+import ./weave { ample_room, count_of }
+
+part proofs/fill
 
 // Each due sample is on the plan, or else in one of these lists.
 pub data Filling { plan: Tray, left_for_later: List<Int>, late_even_alone: List<Int> }
 
-// The due samples are tried in the order given. This is none if no layout of the loaded vials is
-// found that has no flag.
-pub fn fill(tray: Tray, due: [Int]) -> Filling? {
-  require due.all(id => tray.loaded(id) == 0 and tray.portions_left(id) > 0)
+spec fn is_sound(tray: Tray) -> Bool {
+  every at in 0..tray.slots.size {
+    every problem: Problem { not breaks_rule(tray, at, problem) }
+  }
+}
+
+// The two trays differ only in what's loaded.
+spec fn is_layout_of(plan: Tray, tray: Tray) -> Bool {
+  identical(plan.samples, tray.samples)
+    and plan.method == tray.method
+    and plan.slots.size == tray.slots.size
+}
+
+// `longer` begins with the plan, and has this sample somewhere after that, with no flag.
+spec fn goes_on_to(plan: Tray, longer: Tray, id: Int, at: Int) -> Bool {
+  is_layout_of(longer, plan)
+    and longer.slots[..plan.end()] == plan.slots[..plan.end()]
+    and plan.end() <= at < longer.slots.size
+    and longer.slots[at] == :sample(id)
+    and every problem: Problem { not breaks_rule(longer, at, problem) }
+}
+
+spec fn could_follow(plan: Tray, id: Int) -> Bool {
+  any longer: Tray {
+    any at: Int { goes_on_to(plan, longer, id, at) }
+  }
+}
+
+// The plan has the tray's sample vials, and at most one of each of these that it lacked.
+spec fn adds_only(tray: Tray, plan: Tray, ids: [Int]) -> Bool {
+  is_layout_of(plan, tray) and every id: Int {
+    plan.loaded(id) == tray.loaded(id)
+      or (ids.has(id) and tray.loaded(id) == 0 and plan.loaded(id) == 1)
+  }
+}
+
+// This is none if no layout of the loaded vials is found that has no flag.
+pub fn filling_for(job: Job) -> Filling? {
+  // The harm would be to drop a sample, or to spend paint on one that's been measured well.
+  spec tray = job.current().tray
+  claim if result is some(found) {
+    every id: Int {
+      found.plan.loaded(id) == tray.loaded(id)
+        or (found.plan.loaded(id) == tray.loaded(id) + 1 and has_only_doubt(job.runs, id))
+    }
+  }
+
+  fill(job.current().tray, due_samples(job))
+}
+
+// The due samples are tried in the order given.
+fn fill(tray: Tray, due: [Int]) -> Filling? {
+  proved require every id in due { tray.loaded(id) == 0 and tray.portions_left(id) > 0 }
+  proved require every id: Int { due.count_of(id) <= 1 }
+  claim if result is some(found) { adds_only(tray, found.plan, due) and is_sound(found.plan) }
+  claim if result is some(found) {
+    every id in due {
+      found.plan.loaded(id) == 1 or not could_follow(found.plan, id)
+    }
+  }
+
+  claim if result is some(found) {
+    every id: Int {
+      is_left_out = due.has(id) and found.plan.loaded(id) == 0
+      found.late_even_alone.has(id) == (is_left_out and is_late_even_alone(tray, id))
+        and found.left_for_later.has(id) == (is_left_out and not is_late_even_alone(tray, id))
+    }
+  }
+
+  // There's always a plan for a tray that has no sample yet.
+  claim if tray.sample_vials().is_empty() { result is not none }
 
   late_even_alone = due.filter(id => is_late_even_alone(tray, id))
   wanted = due.filter(id => not is_late_even_alone(tray, id))
-  var plan = topped_up(try if_sound(plan_for(tray, :reorder)), wanted)
+  var plan = topped_up(try reordered(tray, []), wanted)
 
   // Adding them one at a time can miss a layout that has room for them all.
-  if wanted.any(id => plan.loaded(id) == 0) {
-    vials = wanted.map(id => Slot.sample(id))
-    if if_sound(plan_for(tray, :reorder, vials)) is some(whole) { plan = whole }
+  if wanted.any(id => plan.loaded(id) == 0) and reordered(tray, wanted) is some(whole) {
+    plan = whole
+  }
+
+  prove every id in wanted { plan.loaded(id) > 0 or not could_follow(plan, id) }
+  prove every id in late_even_alone { not could_follow(plan, id) } by {
+    what_is_late_alone_cannot_follow(tray, plan, id)
   }
 
   Filling { left_for_later: wanted.filter(id => plan.loaded(id) == 0), late_even_alone, plan }
@@ -32,15 +111,60 @@ fn is_late_even_alone(tray: Tray, id: Int) -> Bool {
   sample.keeps_for is some(limit) and wait > limit
 }
 
+// The harm would be to tell her that a sample can't be measured, when some layout would do.
+pub proof fn no_layout_reaches_it_in_time(tray: Tray, plan: Tray, id: Int, at: Int) {
+  require is_late_even_alone(tray, id) and is_layout_of(plan, tray)
+  require 0 <= at < plan.slots.size and plan.slots[at] == :sample(id)
+  claim any problem: Problem { breaks_rule(plan, at, problem) }
+}
+
+// What "Reorder" gives with these samples too, if that has no flag.
+fn reordered(tray: Tray, ids: [Int]) -> Tray? {
+  claim if result is some(plan) {
+    is_sound(plan)
+      and is_layout_of(plan, tray)
+      and every id: Int { plan.loaded(id) == tray.loaded(id) + ids.count_of(id) }
+  }
+
+  claim if ids.is_empty() and tray.sample_vials().is_empty() { result is not none }
+
+  vials = ids.map(id => Slot.sample(id))
+  prove every id: Int { count_of(vials, id) == ids.count_of(id) }
+  found = plan_for(tray, :reorder, vials)
+  prove if ids.is_empty() and tray.sample_vials().is_empty() {
+    ample_room(tray, tray.sample_vials() + vials) == 0
+  }
+
+  prove if ids.is_empty() and tray.sample_vials().is_empty() {
+    found is some(plan) and every at in 0..plan.slots.size { plan.slots[at] is not :sample(_) }
+  }
+
+  if_sound(found)
+}
+
 fn if_sound(take plan: Tray?) -> Tray? {
+  claim (result is not none) == (old plan is some(tray) and is_sound(tray))
+  claim result is none or identical(result, old plan)
+
   if plan is some(tray) and flags_of(tray).first() is none { plan } else { none }
 }
 
 // A new layout may make room for a sample that was passed over, so this goes round until none fits.
 fn topped_up(take plan: Tray, wanted: [Int]) -> Tray {
+  proved require is_sound(plan)
+  claim is_sound(result) and adds_only(old plan, result, wanted)
+  claim every id in wanted { result.loaded(id) > 0 or not could_follow(result, id) }
+
   loop {
+    invariant is_sound(plan) and adds_only(old plan, plan, wanted)
+
     var has_grown = false, passed_over = List<Sample>()
-    for id in wanted {
+    for index, id in wanted {
+      invariant is_sound(plan) and adds_only(old plan, plan, wanted)
+      invariant has_grown or every tried in wanted[..index] {
+        plan.loaded(tried) > 0 or not could_follow(plan, tried)
+      }
+
       if plan.loaded(id) > 0 { continue }
       plan = squeezed_in(plan, id, edit passed_over) else appended(plan, id) else continue
       has_grown = true
@@ -54,7 +178,7 @@ fn topped_up(take plan: Tray, wanted: [Int]) -> Tray {
 fn squeezed_in(plan: Tray, id: Int, edit passed_over: List<Sample>) -> Tray? {
   sample = try plan.samples.get(id)
   if passed_over.any(other => is_as_easy(other, than: sample)) { return none }
-  found = if_sound(plan_with(plan, :sample(id)))
+  found = if_sound(plan_with(plan, id))
   if found is none { passed_over.push(sample) }
   found
 }
@@ -66,20 +190,48 @@ fn is_as_easy(sample: Sample, than: Sample) -> Bool {
 
 // The plan as it is, and then this sample with the fewest blanks and standards that it needs.
 fn appended(plan: Tray, id: Int) -> Tray? {
+  claim if result is none { not could_follow(plan, id) }
+  claim if result is some(longer) {
+    is_sound(longer) and is_layout_of(longer, plan) and every other: Int {
+      longer.loaded(other) == plan.loaded(other) + Int(other == id)
+    }
+  }
+
+  prove every longer: Tray {
+    every at: Int {
+      if goes_on_to(plan, longer, id, at) {
+        plan.samples.get(id) is some(it) and fits_after(plan, it)
+      }
+    }
+  } by {
+    no_shorter_lead_will_do(plan, longer, id, at)
+  }
+
   sample = try plan.samples.get(id)
-  (end, standard) = (plan.end(), Slot.standard(sample.standard))
-  blanks = blanks_to_follow(plan, sample)
-  leaders = Int(not is_in_reach(plan, sample, blanks))
-  minutes = minutes_until(plan, end) + (blanks + leaders) * plan.method.minutes_per_vial
-  if sample.keeps_for is some(limit) and minutes > limit { return none }
-  if end + blanks + leaders + 2 > plan.slots.size { return none }
-  lead = List.filled(blanks, Slot.blank) + List.filled(leaders, standard)
+  if not fits_after(plan, sample) { return none }
+  standard = Slot.standard(sample.standard)
+  blanks = List.filled(blanks_to_follow(plan, sample), Slot.blank)
+  lead = blanks + List.filled(standards_to_follow(plan, sample), standard)
+  prove every other: Int { count_of(lead, other) == 0 }
+  prove every other: Int { count_of(plan.slots[plan.end()..], other) == 0 }
+  prove every other: Int {
+    count_of(plan.slots[..plan.end()], other) == plan.loaded(other)
+  }
+
   var longer = copy plan
-  longer.refill(plan.slots[..end] + lead + [:sample(id), standard]) catch _ {
+  longer.refill(plan.slots[..plan.end()] + lead + [:sample(id), standard]) catch _ {
     panic("it fits, and has a portion")
   }
 
   if_sound(longer) else panic("it has its blanks and standards, and is in time")
+}
+
+// Whether there's room and time after the last vial for this sample, and room for its standard.
+fn fits_after(plan: Tray, sample: Sample) -> Bool {
+  lead = blanks_to_follow(plan, sample) + standards_to_follow(plan, sample)
+  minutes = (vials_from(plan, 0, plan.end()) + lead) * plan.method.minutes_per_vial
+  is_late = sample.keeps_for is some(limit) and minutes > limit
+  plan.end() + lead + 2 <= plan.slots.size and not is_late
 }
 
 // How many blanks this sample would need after the plan's last vial.
@@ -88,8 +240,8 @@ fn blanks_to_follow(plan: Tray, sample: Sample) -> Int {
   max(blanks_owed(plan, plan.end()), Int(blank_before(plan, plan.end()) is none))
 }
 
-// Whether the plan's last run of this sample's standard would still serve, after those blanks.
-fn is_in_reach(plan: Tray, sample: Sample, blanks: Int) -> Bool {
-  nearest = standard_before(plan, plan.end(), sample.standard) else return false
-  vials_from(plan, nearest, plan.end()) + blanks <= plan.method.reach
+// It needs a standard after those blanks, unless the plan's last one is still within the count.
+fn standards_to_follow(plan: Tray, sample: Sample) -> Int {
+  nearest = standard_before(plan, plan.end(), sample.standard) else return 1
+  Int(vials_from(plan, nearest, plan.end()) + blanks_to_follow(plan, sample) > plan.method.reach)
 }

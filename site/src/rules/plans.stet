@@ -57,8 +57,15 @@ pub fn plan_for(tray: Tray, approach: Approach, extra: [Slot] = []) -> Tray? {
 }
 
 // The tray with one more vial, wherever that costs least. It's much quicker than reordering.
-pub fn plan_with(tray: Tray, vial: Slot) -> Tray? {
-  order = tray.sample_vials() + [vial]
+pub fn plan_with(tray: Tray, id: Int) -> Tray? {
+  claim if result is some(plan) {
+    identical(plan.samples, tray.samples)
+      and plan.method == tray.method
+      and plan.slots.size == tray.slots.size
+      and every other: Int { plan.loaded(other) == tray.loaded(other) + Int(other == id) }
+  }
+
+  order = tray.sample_vials() + [:sample(id)]
   laid_out(tray, first_order(tray, with_best_move(tray, order, order.size - 1)))
 }
 

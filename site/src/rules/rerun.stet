@@ -21,12 +21,13 @@ pub fn unsettled(tray: Tray, readings: Readings, spared: [Int] = []) -> List<Int
     result.count_of(id) == Int(is_unsettled(tray, readings, spared, id))
   }
 
-  tray.samples.keys().filter(id => not spared.has(id) and is_all_in_doubt(tray, readings, id))
+  tray.samples.keys().filter(id => needs_repeating(tray, readings, spared, id))
 }
 
-fn is_all_in_doubt(tray: Tray, readings: Readings, id: Int) -> Bool {
-  claim result == is_unsettled(tray, readings, [], id)
+fn needs_repeating(tray: Tray, readings: Readings, spared: [Int], id: Int) -> Bool {
+  claim result == is_unsettled(tray, readings, spared, id)
 
+  if spared.has(id) { return false }
   vials = tray.positions().filter(at => tray.slots[at] == :sample(id))
   not vials.is_empty() and vials.all(at => verdict_at(tray, readings, at) == :doubtful)
 }

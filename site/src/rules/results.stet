@@ -20,13 +20,7 @@ pub table Verdict | label: Str {
 pub fn verdict_at(tray: Tray, readings: Readings, at: Int) -> Verdict? {
   claim (result is none) == (tray.sample_at(at) is none)
   claim (result == :doubtful) == is_in_doubt(tray, readings, at)
-
-  // Any other result waits for just as long as a vial that it depends on is unread.
-  spec lacks_reading = any other in 0..tray.slots.size {
-    depends_on(tray, at, other) and not readings.has(other)
-  }
-
-  claim (result == :waiting) == (lacks_reading and not is_in_doubt(tray, readings, at))
+  claim if result is some(verdict) { verdict == verdict_on(tray, readings, at) }
 
   // The harm would be to trust a result that no standard vouches for.
   claim if result == :trusted and tray.sample_at(at) is some(sample) {
@@ -92,6 +86,21 @@ pub fn is_culprit(tray: Tray, readings: Readings, other: Int, at: Int) -> Bool {
   }
 
   true
+}
+
+// A result that isn't in doubt waits for just as long as a vial that it depends on is unread.
+pub spec fn verdict_on(tray: Tray, readings: Readings, at: Int) -> Verdict {
+  lacks_reading = any other in 0..tray.slots.size {
+    depends_on(tray, at, other) and not readings.has(other)
+  }
+
+  if is_in_doubt(tray, readings, at) {
+    :doubtful
+  } else if lacks_reading {
+    :waiting
+  } else {
+    :trusted
+  }
 }
 
 // A result is in doubt just when it was flagged, or a failure reaches it.

@@ -1,7 +1,7 @@
 // Where each sample stands, over all of a job's trays.
 import ./job { Job }
 import ./plans { Approach, plan_for }
-import ./results { Verdict, is_in_doubt, verdict_at }
+import ./results { Verdict, is_in_doubt, verdict_at, verdict_on }
 import ./run { Run }
 import ./vials { Slot }
 
@@ -17,17 +17,27 @@ pub table Standing | label: Str {
 pub data Outcome { index: Int, at: Int, verdict: Verdict }
 
 // Only a tray that has been run gives results.
-pub spec fn is_result(runs: [Run], id: Int, index: Int, at: Int) -> Bool {
+spec fn is_result(runs: [Run], id: Int, index: Int, at: Int) -> Bool {
   run = runs.get(index) else return false
   run.has_been_run() and run.tray.slots.get(at) == Slot.sample(id)
 }
 
-pub spec fn has_result(runs: [Run], id: Int, verdict: Verdict) -> Bool {
-  any index in 0..runs.size {
-    any at in 0..runs[index].tray.slots.size {
-      is_result(runs, id, index, at)
-        and verdict_at(runs[index].tray, runs[index].readings, at) == verdict
-    }
+spec fn is_outcome(runs: [Run], id: Int, it: Outcome) -> Bool {
+  is_result(runs, id, it.index, it.at)
+    and verdict_on(runs[it.index].tray, runs[it.index].readings, it.at) == it.verdict
+}
+
+spec fn has_result(runs: [Run], id: Int, verdict: Verdict) -> Bool {
+  any it: Outcome { it.verdict == verdict and is_outcome(runs, id, it) }
+}
+
+spec fn ran_before(it: Outcome, index: Int, at: Int) -> Bool {
+  it.index < index or (it.index == index and it.at < at)
+}
+
+spec fn are_in_run_order(results: [Outcome]) -> Bool {
+  every later in 1..results.size {
+    ran_before(results[later - 1], results[later].index, results[later].at)
   }
 }
 
@@ -42,20 +52,25 @@ pub spec fn has_only_doubt(runs: [Run], id: Int) -> Bool {
 
 // Every result that these trays give a sample, in run order.
 pub fn results_of(runs: [Run], id: Int) -> List<Outcome> {
-  claim every it: Outcome {
-    result.has(it)
-      == (is_result(runs, id, it.index, it.at)
-        and verdict_at(runs[it.index].tray, runs[it.index].readings, it.at) == it.verdict)
-  }
-
-  claim every later in 1..result.size {
-    (result[later - 1].index, result[later - 1].at) < (result[later].index, result[later].at)
-  }
+  claim every it: Outcome { result.has(it) == is_outcome(runs, id, it) }
+  claim are_in_run_order(result)
 
   var found = List<Outcome>()
   for index, run in runs {
+    invariant every it: Outcome {
+      found.has(it) == (it.index < index and is_outcome(runs, id, it))
+    }
+
+    invariant are_in_run_order(found)
+
     if not run.has_been_run() { continue }
     for at, slot in run.tray.slots {
+      invariant every it: Outcome {
+        found.has(it) == (ran_before(it, index, at) and is_outcome(runs, id, it))
+      }
+
+      invariant are_in_run_order(found)
+
       if slot is :sample(other) and other == id {
         verdict = verdict_at(run.tray, run.readings, at) else panic("a sample has a verdict")
         found.push(Outcome { index, at, verdict })
@@ -80,6 +95,18 @@ pub fn spared_by(runs: [Run], id: Int) -> Standing? {
   claim (result is none) == has_only_doubt(runs, id)
 
   results = results_of(runs, id)
+  prove every index in 0..runs.size {
+    every at in 0..runs[index].tray.slots.size {
+      if is_result(runs, id, index, at) {
+        results.has(Outcome {
+          index,
+          at,
+          verdict: verdict_on(runs[index].tray, runs[index].readings, at),
+        })
+      }
+    }
+  }
+
   if results.any(it => it.verdict == :trusted) { return :trusted }
   if results.any(it => it.verdict == :waiting) { return :waiting }
   none

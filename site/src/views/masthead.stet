@@ -9,7 +9,10 @@ pub view Masthead(on.open) {
   <header>
     <hgroup>
       <p class="eyebrow">"Pigment Sample Tray"</p>
-      <h1>{bench.run.title}<span class="tray-number">" · Tray {bench.reviewed_index + 1}{out_of}"</span></h1>
+      <h1>
+        {bench.run.title}
+        <span class="tray-number">" · Tray {bench.reviewed_index + 1}{out_of}"</span>
+      </h1>
       <p class="totals muted">{words.totals(bench.reviewed.tray)}</p>
     </hgroup>
     <div class="buttons no-print">

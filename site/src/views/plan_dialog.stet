@@ -1,6 +1,6 @@
 import widgets/dialog { Dialog }
 import ../bench
-import ../rules/fill { fill }
+import ../rules/fill { filling_for }
 import ../rules/flags { flags_of, minutes_until }
 import ../rules/plans { Approach, plan_for }
 import ../rules/standing { due_samples }
@@ -34,7 +34,7 @@ pub view PlanDialog(on.close) {
       <Choice approach={:reorder} extra={@extra} title="Reorder" on.use={on.close()}>
         "Moves samples, and lays out blanks and standards afresh, unless your order does better."
       </Choice>
-      <FillChoice due={@due} on.use={on.close()}/>
+      <FillChoice is_any_due={not @due.is_empty()} on.use={on.close()}/>
     </div>
     <footer><button autofocus on.click={on.close()}>"Cancel"</button></footer>
   </Dialog>
@@ -56,15 +56,15 @@ view Choice(approach: Approach, extra: [Slot], title: Str, children: view(), on.
   </article>
 }
 
-view FillChoice(due: [Int], on.use) {
+view FillChoice(is_any_due: Bool, on.use) {
   <article class="choice fill">
     <h3>"Fill the tray"</h3>
     <p class="hint">"Adds the Due samples that fit with no flag, preferring lower numbers."</p>
     if bench.run.has_been_run() {
       <p class="no-plan">"This tray has been run. Start the next tray, and fill that."</p>
-    } else if due.is_empty() {
+    } else if not is_any_due {
       <p class="no-plan">"Nothing is due."</p>
-    } else if fill(bench.tray, due) is some(found) {
+    } else if filling_for(bench.job) is some(found) {
       <Offer plan={found.plan} title="Fill the tray" on.use={on.use()}/>
       <LeftOut ids={found.late_even_alone} reason="Late even alone on a tray"/>
       <LeftOut ids={found.left_for_later} reason="Left for a later tray"/>

@@ -32,7 +32,9 @@ pub view Shelf() {
         left = bench.tray.portions_left(id)
         <Source vial={:sample(id)} class="sample" disabled={left == 0}>
           <span class="details">
-            <span class="title">{sample.name}<StandingBadge standing={standing_of(bench.job, id)}/></span>
+            <span class="title">
+              {sample.name}<StandingBadge standing={standing_of(bench.job, id)}/>
+            </span>
             <small>
               "{sample.signal.label} · needs {sample.standard.label} · {left} of {sample.portions} left"
             </small>
