@@ -112,6 +112,12 @@ pub fn spared_by(runs: [Run], id: Int) -> Standing? {
   none
 }
 
+spec fn is_due(job: Job, id: Int) -> Bool {
+  run = job.current()
+  is_about_to_run = run.tray.loaded(id) > 0 and not run.has_been_run()
+  has_only_doubt(job.runs, id) and run.tray.portions_left(id) > 0 and not is_about_to_run
+}
+
 pub fn standing_of(job: Job, id: Int) -> Standing {
   spec run = job.current()
   claim result
@@ -127,8 +133,9 @@ pub fn standing_of(job: Job, id: Int) -> Standing {
       Standing.spent
     }
 
-  // The harm would be to ask for more of a sample that's been measured well, or may have been.
-  claim if result == :due { has_only_doubt(job.runs, id) }
+  // The harm would be to ask for more of a sample that's been measured well, or to overlook one
+  // that hasn't.
+  claim (result == :due) == is_due(job, id)
 
   if spared_by(job.runs, id) is some(standing) { return standing }
   current = job.current()
@@ -149,12 +156,27 @@ pub fn unused_portions(job: Job, id: Int) -> Int {
 pub fn due_samples(job: Job) -> List<Int> {
   claim every later in 1..result.size { result[later - 1] <= result[later] }
   claim every id: Int {
-    result.count_of(id) == Int(standing_of(job, id) == :due and job.current().tray.loaded(id) == 0)
+    result.count_of(id) == Int(job.current().tray.loaded(id) == 0 and is_due(job, id))
   }
 
-  tray = job.current().tray
-  ids = tray.samples.keys().filter(id => tray.loaded(id) == 0 and standing_of(job, id) == :due)
+  all = job.current().tray.samples.keys()
+  prove every id: Int { all.count_of(id) == Int(job.current().tray.samples.has(id)) }
+  ids = all.filter(id => is_due_on_the_shelf(job, id))
+  prove every id: Int {
+    if is_due(job, id) { job.current().tray.samples.has(id) }
+  }
+
+  prove every id: Int {
+    ids.count_of(id) == Int(job.current().tray.loaded(id) == 0 and is_due(job, id))
+  }
+
   ids.sorted()
+}
+
+fn is_due_on_the_shelf(job: Job, id: Int) -> Bool {
+  claim result == (job.current().tray.loaded(id) == 0 and is_due(job, id))
+
+  job.current().tray.loaded(id) == 0 and standing_of(job, id) == :due
 }
 
 // The harm would be for a plan to spend paint on a sample that's been measured well, or may have.
