@@ -156,8 +156,6 @@ fn topped_up(take plan: Tray, wanted: [Int]) -> Tray {
   claim every id in wanted { result.loaded(id) > 0 or not could_follow(result, id) }
 
   loop {
-    invariant is_sound(plan) and adds_only(old plan, plan, wanted)
-
     var has_grown = false, passed_over = List<Sample>()
     for index, id in wanted {
       invariant is_sound(plan) and adds_only(old plan, plan, wanted)
@@ -213,7 +211,6 @@ fn appended(plan: Tray, id: Int) -> Tray? {
   blanks = List.filled(blanks_to_follow(plan, sample), Slot.blank)
   lead = blanks + List.filled(standards_to_follow(plan, sample), standard)
   prove every other: Int { count_of(lead, other) == 0 }
-  prove every other: Int { count_of(plan.slots[plan.end()..], other) == 0 }
   prove every other: Int {
     count_of(plan.slots[..plan.end()], other) == plan.loaded(other)
   }

@@ -4,6 +4,7 @@ import ./plans { Approach, plan_for }
 import ./results { Verdict, is_in_doubt, verdict_at, verdict_on }
 import ./run { Run }
 import ./vials { Slot }
+import ./weave { count_of }
 
 pub table Standing | label: Str {
   trusted          | "Trusted"
@@ -57,6 +58,7 @@ pub fn results_of(runs: [Run], id: Int) -> List<Outcome> {
 
   var found = List<Outcome>()
   for index, run in runs {
+    // What's been found is just the results of the trays so far.
     invariant every it: Outcome {
       found.has(it) == (it.index < index and is_outcome(runs, id, it))
     }
@@ -68,8 +70,6 @@ pub fn results_of(runs: [Run], id: Int) -> List<Outcome> {
       invariant every it: Outcome {
         found.has(it) == (ran_before(it, index, at) and is_outcome(runs, id, it))
       }
-
-      invariant are_in_run_order(found)
 
       if slot is :sample(other) and other == id {
         verdict = verdict_at(run.tray, run.readings, at) else panic("a sample has a verdict")
@@ -159,18 +159,9 @@ pub fn due_samples(job: Job) -> List<Int> {
     result.count_of(id) == Int(job.current().tray.loaded(id) == 0 and is_due(job, id))
   }
 
-  all = job.current().tray.samples.keys()
-  prove every id: Int { all.count_of(id) == Int(job.current().tray.samples.has(id)) }
-  ids = all.filter(id => is_due_on_the_shelf(job, id))
-  prove every id: Int {
-    if is_due(job, id) { job.current().tray.samples.has(id) }
-  }
-
-  prove every id: Int {
-    ids.count_of(id) == Int(job.current().tray.loaded(id) == 0 and is_due(job, id))
-  }
-
-  ids.sorted()
+  ids = job.current().tray.samples.keys()
+  prove every id: Int { ids.count_of(id) == Int(job.current().tray.samples.has(id)) }
+  ids.filter(id => is_due_on_the_shelf(job, id)).sorted()
 }
 
 fn is_due_on_the_shelf(job: Job, id: Int) -> Bool {
@@ -189,6 +180,8 @@ pub proof fn a_plan_adds_only_what_is_needed(job: Job, approach: Approach, id: I
       plan.loaded(id) == tray.loaded(id)
     }
   }
+
+  prove if due_samples(job) returns due { count_of(due.map(it => Slot.sample(it)), id) == 0 }
 }
 
 // The samples on the current tray that an earlier one has given a trusted or a waiting result.

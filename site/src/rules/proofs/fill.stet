@@ -44,12 +44,8 @@ proof fn a_standard_in_reach_is_the_plans(plan: Tray, longer: Tray, letter: Lett
       <= plan.method.reach
 
   end = plan.end()
-  prove every other in 0..end { longer.slots[other] == plan.slots[other] }
-  prove every other in end..at { longer.slots[other] != :standard(letter) }
   nearest = standard_before(plan, end, letter) else return
-  prove every other in nearest + 1..at { longer.slots[other] != :standard(letter) }
   prove distance(longer, nearest, at) <= plan.method.reach
-  prove longer.slots[nearest..end] == plan.slots[nearest..end]
 }
 
 proof fn what_is_late_alone_cannot_follow(tray: Tray, plan: Tray, id: Int) {
