@@ -12,6 +12,7 @@ type Step =
   | clear
   | unload
   | plan
+  | fill
   | rerun
   | next_tray
   | take_back
@@ -28,12 +29,13 @@ fn press(tab: BrowserTab, stage: Str, label: Str, answer: Str? = none) -> ignora
   true
 }
 
-fn plan_with_the_shelf(tab: BrowserTab) {
+fn plan_with_the_shelf(tab: BrowserTab, title: Str) {
   press(tab, "Tray", "Suggest a plan")
   shelf = css(".plans input:not(:checked)")
   if tab.count(shelf) == 1 { tab.click(shelf) }
+  label = "Use this plan: {title}"
   tab.click(
-    if tab.is_enabled("Use this plan: Reorder") { "Use this plan: Reorder" } else { "Cancel" }
+    if tab.count(role(:button, label)) == 1 and tab.is_enabled(label) { label } else { "Cancel" }
   )
 }
 
@@ -54,7 +56,8 @@ test "a tray that has been run stays as it is, and the next has only the paint t
       :toggle_a_failure => if press(tab, "Results", "Failed at 1") { has_run = true }
       :clear => press(tab, "Results", "Clear the readings")
       :unload => press(tab, "Tray", "Unload all")
-      :plan => plan_with_the_shelf(tab)
+      :plan => plan_with_the_shelf(tab, "Reorder")
+      :fill => plan_with_the_shelf(tab, "Fill the tray")
       :rerun => is_new_tray = press(tab, "Results", "Plan the rerun", answer: "Start")
       :next_tray => is_new_tray = press(tab, "Results", "Start the next tray", answer: "Start")
       :take_back => if press(tab, "Results", "It wasn't run", answer: "Unlock") { has_run = false }

@@ -1,4 +1,5 @@
 // One job, across several trays.
+import json
 import test_tabs { BrowserTab, css, open_tab, wait }
 import ./steps {
   cells, click_each, enter, go_to, open_text, open_with, order, pass_and_go_on, run_of, saved_job,
@@ -234,4 +235,17 @@ test "a plan that's being previewed drops a sample that another tab has just fou
   first.click("Passed at 3")
   wait(1s)
   expect second.count(css(".plans .sample")) == 0 and second.is_visible("Nothing is due.")
+}
+
+test "a tab that slept through an earlier tray's readings doesn't load a sample that they trust" {
+  tab = open_unread()
+  var job = saved_job(tab)
+  job.record(0, 0, :passed)
+  job.record(0, 2, :failed)
+  tab.store(:unsent, "run", json.encode(job))
+  tab.click("Suggest a plan")
+  job.record(0, 2, :passed)
+  tab.store(:unsent, "run", json.encode(job), is_heard: false)
+  tab.click("Use this plan: Fill the tray")
+  expect saved_job(tab) == job and tab.screen().contains("Another tab has changed")
 }

@@ -105,7 +105,18 @@ test "forty samples leave none out that could follow the last vial" (seed: u32) 
   expect_the_rules_of_filling(tray, filled(tray))
 }
 
-test "nor does a full-size tray that's partly loaded" (seed: u32) {
+test "and whatever could follow it is put there, if the search should miss it" (seed: u32) {
+  var plan = drawn_shelf(seed, 12, 8 + seed % 17)
+  for id in 1..=12 {
+    longer = appended(plan, id)
+    expect (longer is not none) == could_follow(plan, id)
+    plan = longer else continue
+  }
+}
+
+test "a full-size tray that's partly loaded keeps its vials, and leaves none out either" (
+  seed: u32,
+) {
   set_time_limit(5m)
   tray = drawn_tray(seed)
   match fill(tray, due_on(tray)) {
