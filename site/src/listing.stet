@@ -57,6 +57,7 @@ pub table reading_label(vial: Slot, reading: Reading) -> Str {
   :blank | :failed => "Residue"
   _      | :passed => "Passed"
   _      | :failed => "Failed"
+  _      | :lost   => "Lost"
 }
 
 fn result_at(run: Run, at: Int) -> Text {
@@ -65,10 +66,17 @@ fn result_at(run: Run, at: Int) -> Text {
 }
 
 pub fn reasons_for_doubt(run: Run, at: Int) -> List<Text> {
-  failures = culprits(run.tray, run.readings, at).map(other => match run.tray.slots[other] {
-    :standard(letter) => "Standard {letter.label} failed at {other + 1}."
-    else => "The blank at {other + 1} showed residue."
-  })
+  causes = culprits(run.tray, run.readings, at).map(other => explain_culprit(run, other))
+  causes + flags_at(run.tray, at).map(flag => words.explain(run, flag))
+}
 
-  failures + flags_at(run.tray, at).map(flag => words.explain(run, flag))
+fn explain_culprit(run: Run, at: Int) -> Text {
+  is_lost = run.readings.get(at) == :lost
+  match run.tray.slots[at] {
+    :standard(letter) if is_lost =>
+      "Standard {letter.label}'s reading at {at + 1} was lost, and no other on that side, within the count, can take its place."
+    :standard(letter) => "Standard {letter.label} failed at {at + 1}."
+    _ if is_lost => "The reading of the nearest blank before it, at {at + 1}, was lost."
+    else => "The blank at {at + 1} showed residue."
+  }
 }

@@ -1,11 +1,11 @@
 // Works out which results can be relied on, once the standards and the blanks have been read.
 import ./definitions { distance }
-import ./flags { Problem, blank_before, breaks_rule, has_problem, standard_after, standard_before }
+import ./flags { Problem, blank_before, breaks_rule, has_problem, vials_from }
 import ./tray { Tray }
 import ./vials { Letter }
 
-// A blank passes if it's clean.
-pub type Reading = passed | failed
+// A blank passes if it's clean. A reading is lost if the vial ran, but its data can't be read.
+pub type Reading = passed | failed | lost
 
 // By position. A vial that hasn't been read yet has no entry.
 pub type Readings = Map<Int, Reading>
@@ -45,8 +45,8 @@ pub fn verdict_at(tray: Tray, readings: Readings, at: Int) -> Verdict? {
   sample = try tray.sample_at(at)
   if Problem.all.any(problem => has_problem(tray, at, problem)) { return :doubtful }
   if culprits(tray, readings, at).first() is not none { return :doubtful }
-  before = standard_before(tray, at, sample.standard)
-  after = standard_after(tray, at, sample.standard)
+  before = relied_on_before(tray, readings, at, sample.standard)
+  after = relied_on_after(tray, readings, at, sample.standard)
   is_clean = sample.signal != :faint or has_passed(readings, blank_before(tray, at))
   if is_clean and has_passed(readings, before) and has_passed(readings, after) {
     :trusted
@@ -59,7 +59,24 @@ fn has_passed(readings: Readings, position: Int?) -> Bool {
   position is some(at) and readings.get(at) == :passed
 }
 
-// The positions of the failed standards and blanks that put this result in doubt.
+// These find the nearest run of a standard whose reading isn't lost, however far away it is.
+fn relied_on_before(tray: Tray, readings: Readings, at: Int, letter: Letter) -> Int? {
+  for other in reverse 0..at {
+    if tray.slots[other] == :standard(letter) and readings.get(other) != :lost { return other }
+  }
+
+  none
+}
+
+fn relied_on_after(tray: Tray, readings: Readings, at: Int, letter: Letter) -> Int? {
+  for other in at + 1..tray.slots.size {
+    if tray.slots[other] == :standard(letter) and readings.get(other) != :lost { return other }
+  }
+
+  none
+}
+
+// The positions of the failed or lost standards and blanks that put this result in doubt.
 pub fn culprits(tray: Tray, readings: Readings, at: Int) -> List<Int> {
   claim every other: Int {
     result.has(other) == (0 <= other < tray.slots.size and casts_doubt(tray, readings, other, at))
@@ -71,6 +88,13 @@ pub fn culprits(tray: Tray, readings: Readings, at: Int) -> List<Int> {
 pub fn is_culprit(tray: Tray, readings: Readings, other: Int, at: Int) -> Bool {
   require 0 <= other < tray.slots.size
   claim result == casts_doubt(tray, readings, other, at)
+
+  is_telling_failure(tray, readings, other, at) or is_telling_loss(tray, readings, other, at)
+}
+
+fn is_telling_failure(tray: Tray, readings: Readings, other: Int, at: Int) -> Bool {
+  require 0 <= other < tray.slots.size
+  claim result == failure_reaches(tray, readings, other, at)
 
   sample = tray.sample_at(at) else return false
   vial = tray.slots[other]
@@ -88,10 +112,36 @@ pub fn is_culprit(tray: Tray, readings: Readings, other: Int, at: Int) -> Bool {
   true
 }
 
+fn is_telling_loss(tray: Tray, readings: Readings, other: Int, at: Int) -> Bool {
+  require 0 <= other < tray.slots.size
+  claim result == loss_leaves_unchecked(tray, readings, other, at)
+
+  sample = tray.sample_at(at) else return false
+  if readings.get(other) != :lost { return false }
+  match tray.slots[other] {
+    :blank => sample.signal == :faint and blank_before(tray, at) == other
+    :standard(letter) if letter == sample.standard => {
+      stand_in = if other < at {
+        relied_on_before(tray, readings, at, letter)
+      } else {
+        relied_on_after(tray, readings, at, letter)
+      }
+
+      has_stand_in = stand_in is some(next) and is_within_count(tray, next, at)
+      is_within_count(tray, other, at) and not has_stand_in
+    }
+    else => false
+  }
+}
+
+fn is_within_count(tray: Tray, other: Int, at: Int) -> Bool {
+  vials_from(tray, min(other, at), max(other, at)) <= tray.method.reach
+}
+
 // A result that isn't in doubt waits for just as long as a vial that it depends on is unread.
 pub spec fn verdict_on(tray: Tray, readings: Readings, at: Int) -> Verdict {
   lacks_reading = any other in 0..tray.slots.size {
-    depends_on(tray, at, other) and not readings.has(other)
+    depends_on(tray, readings, at, other) and not readings.has(other)
   }
 
   if is_in_doubt(tray, readings, at) {
@@ -103,15 +153,20 @@ pub spec fn verdict_on(tray: Tray, readings: Readings, at: Int) -> Verdict {
   }
 }
 
-// A result is in doubt just when it was flagged, or a failure reaches it.
+// A result is in doubt just when it was flagged, a failure reaches it, or a lost reading leaves
+// it unchecked.
 pub spec fn is_in_doubt(tray: Tray, readings: Readings, at: Int) -> Bool {
   was_flagged = any problem: Problem { breaks_rule(tray, at, problem) }
   was_flagged or any other in 0..tray.slots.size { casts_doubt(tray, readings, other, at) }
 }
 
+spec fn casts_doubt(tray: Tray, readings: Readings, other: Int, at: Int) -> Bool {
+  failure_reaches(tray, readings, other, at) or loss_leaves_unchecked(tray, readings, other, at)
+}
+
 // Nobody knows when a drift began or ended, so a failed standard's doubt spreads both ways, as far
 // as the same standard's next pass. A dirty blank's spreads forward, and only to faint samples.
-spec fn casts_doubt(tray: Tray, readings: Readings, failure: Int, at: Int) -> Bool {
+spec fn failure_reaches(tray: Tray, readings: Readings, failure: Int, at: Int) -> Bool {
   sample = tray.sample_at(at) else return false
   vial = tray.slots[failure]
   is_dirty_blank = vial == :blank and failure < at and sample.signal == :faint
@@ -126,14 +181,35 @@ spec fn casts_doubt(tray: Tray, readings: Readings, failure: Int, at: Int) -> Bo
     and not is_shielded
 }
 
-// A result depends on the nearest run of its standard on each side. A faint one also depends on the
-// nearest blank before it.
-spec fn depends_on(tray: Tray, at: Int, other: Int) -> Bool {
+// Only another run on the same side, within the count, can stand in for a lost standard. Nothing
+// can for a faint sample's nearest blank, since no other shows what was left just before it.
+spec fn loss_leaves_unchecked(tray: Tray, readings: Readings, loss: Int, at: Int) -> Bool {
+  is_its_blank = tray.slots[loss] == :blank and depends_on(tray, readings, at, loss)
+  has_stand_in = any other in 0..tray.slots.size {
+    (other < at) == (loss < at) and could_vouch(tray, other, at) and readings.get(other) != :lost
+  }
+
+  readings.get(loss) == :lost
+    and (is_its_blank or (could_vouch(tray, loss, at) and not has_stand_in))
+}
+
+// It's a run of the sample's own standard, within the count.
+spec fn could_vouch(tray: Tray, other: Int, at: Int) -> Bool {
+  sample = tray.sample_at(at) else return false
+  apart = if other < at { distance(tray, other, at) } else { distance(tray, at, other) }
+  tray.slots[other] == :standard(sample.standard) and apart <= tray.method.reach
+}
+
+// A result depends on the nearest run of its standard on each side, and on the next if that one's
+// lost. A faint one also depends on the nearest blank before it.
+spec fn depends_on(tray: Tray, readings: Readings, at: Int, other: Int) -> Bool {
   sample = tray.sample_at(at) else return false
   vial = tray.slots[other]
   is_its_blank = vial == :blank and other < at and sample.signal == :faint
   is_nearest = every between in 0..tray.slots.size {
-    if other < between < at or at < between < other { tray.slots[between] != vial }
+    if other < between < at or at < between < other {
+      tray.slots[between] != vial or (vial != :blank and readings.get(between) == :lost)
+    }
   }
 
   (vial == :standard(sample.standard) or is_its_blank) and is_nearest

@@ -44,3 +44,41 @@ test "a result waits for the nearest standards and blank, and for no others" {
 test "a faint sample that has no blank before it is in doubt" {
   expect verdicts("AfAo", each("", "+ +", "+ ++")) == "doubtful"
 }
+
+test "a result that relied on a lost standard turns to the next run on the same side" {
+  expect verdicts("AAmAA", each("+? ?+", "?+ +?", "x+ ?+")) == "trusted"
+  expect verdicts("AAmAA", each(" ? ?+", "+? ? ")) == "waiting"
+  expect verdicts("AAmAA", each("x? ?+", "+? ?x")) == "doubtful"
+  expect verdicts("AmAAA", "+ ??+") == "trusted"
+}
+
+test "it's in doubt if there's no such run, whatever has passed on the other side" {
+  expect verdicts("AAmA", each("++ ?", "   ?")) == "doubtful"
+  expect verdicts("AmAA", each("? ++", "+ ??")) == "doubtful"
+  expect verdicts("AmABB", "+ ?++") == "doubtful"
+}
+
+test "or if that run is beyond the count, in which a lost vial keeps its place" {
+  expect verdicts("AmAoA", "+ ??+") == "trusted" and verdicts("AmA..oA", "+ ?  ?+") == "trusted"
+  expect verdicts("AmAooA", each("+ ???+", "+ ?")) == "doubtful"
+  expect verdicts("AooAmA", each("+??? +", "   ? +")) == "doubtful"
+  expect verdicts("AmmmAmmA", "+   ?  +") == "doubtful doubtful doubtful doubtful doubtful"
+  expect verdicts("AmmAmA", "+  ? +") == "doubtful trusted doubtful"
+}
+
+test "a lost vial doesn't stop a failure's doubt" {
+  expect verdicts("AmAmA", "+ ? x") == "doubtful doubtful"
+  expect culprits(tray_of("ooAfA"), readings_of("x?+ +"), 3) == [0, 1]
+}
+
+test "a faint sample is in doubt if its nearest blank is lost, and no other sample or blank matters" {
+  expect verdicts("ooAfmA", each("+?+  +", " ?+  +")) == "doubtful trusted"
+  expect verdicts("ooAfAo", "?++ +?") == "trusted"
+  expect verdicts("ooAfA", "? + +") == "waiting"
+}
+
+test "a loss is blamed only if it was within the count, and nothing can take its place" {
+  expect culprits(tray_of("AmAA"), readings_of("+ ?x"), 1) == [3]
+  expect culprits(tray_of("AmAAoA"), readings_of("+ ??+?"), 1) == [2, 3]
+  expect culprits(tray_of("AmoooA"), readings_of("+ +++?"), 1) == []
+}
