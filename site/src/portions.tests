@@ -9,6 +9,7 @@ type Step =
   | mark_as_run
   | pass_the_rest
   | toggle_a_failure
+  | toggle_a_loss
   | clear
   | unload
   | plan
@@ -54,6 +55,7 @@ test "a tray that has been run stays as it is, and the next has only the paint t
       :mark_as_run => if press(tab, "Results", "This tray has been run") { has_run = true }
       :pass_the_rest => if press(tab, "Results", "Mark the rest as passed") { has_run = true }
       :toggle_a_failure => if press(tab, "Results", "Failed at 1") { has_run = true }
+      :toggle_a_loss => if press(tab, "Results", "Lost at 1") { has_run = true }
       :clear => press(tab, "Results", "Clear the readings")
       :unload => press(tab, "Tray", "Unload all")
       :plan => plan_with_the_shelf(tab, "Reorder")

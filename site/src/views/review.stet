@@ -58,7 +58,8 @@ pub view Review(on.next_tray) {
         </button>
       </div>
       <p class="hint no-print">
-        "After the run, mark each standard and blank. Press a mark again to take it back."
+        "After the run, mark each standard and blank. Choose “Lost” if its data can't be read. "
+        "Press a mark again to take it back."
       </p>
       <Readings/>
     </section>
@@ -83,6 +84,7 @@ view Marked(at: Int) {
     class="marked"
     class.good={verdict == :trusted or reading == :passed}
     class.failed={reading == :failed}
+    class.lost={reading == :lost}
     class.doubtful={verdict == :doubtful}
   >
     <Vial tray={@tray} slot={slot}/>
