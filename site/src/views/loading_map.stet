@@ -3,7 +3,7 @@ import icons { Icon }
 import extra/data_table { column }
 import ../bench
 import ../listing { as_csv, lines_of }
-import ../rules/standing { repeated_samples, spared_by }
+import ../rules/standing { due_samples, repeated_samples, spared_by }
 import ../words
 import ./disc { Disc }
 import ./vial { Vial }
@@ -34,7 +34,7 @@ pub view LoadingMap() {
 
 view Summary() {
   (tray, method) = (bench.tray, bench.tray.method)
-  left_off = tray.samples.keys().filter(id => tray.loaded(id) == 0)
+  left_off = due_samples(bench.job)
   repeated = repeated_samples(bench.job)
   trusted = repeated.filter(id => spared_by(bench.job.earlier(), id) == :trusted)
   waiting = repeated.filter(id => not trusted.has(id))
