@@ -70,12 +70,14 @@ pub fn order(tab: BrowserTab) -> Text {
   marks.join(" ")
 }
 
-// Each sample's standing, as the samples' table and the shelf both show it.
+// Each sample's standing, as the samples' table shows it. The shelf has to show the same, with the
+// Due and Loaded ones first.
 pub fn standings(tab: BrowserTab) -> Text {
   go_to(tab, "Samples")
   in_the_table = cells(tab, 6)
   go_to(tab, "Tray")
-  expect tab.texts(css(".shelf .standing")) == in_the_table
+  needed = in_the_table.filter(it => it == "Due" or it == "Loaded")
+  expect tab.texts(css(".shelf .standing")) == needed + in_the_table.filter(it => not needed.has(it))
   in_the_table.join(", ")
 }
 

@@ -249,3 +249,13 @@ test "a tab that slept through an earlier tray's readings doesn't load a sample 
   tab.click("Use this plan: Fill the tray")
   expect saved_job(tab) == job and tab.screen().contains("Another tab has changed")
 }
+
+test "the shelf puts the samples that she still needs first, and loading one doesn't move it" {
+  tab = open_with(run_of(specks([1, 1, 1, 1]), slots_of("A S1 A")))
+  pass_and_go_on(tab)
+  expect tab.texts(css(".shelf .samples .vial")) == ["S2", "S3", "S4", "S1"]
+  click_each(tab, "Tray", ["Load Standard A", "Load S3 Speck", "Load Standard A"])
+  expect order(tab) == "A S3 A"
+  expect tab.texts(css(".shelf .samples .vial")) == ["S2", "S3", "S4", "S1"]
+  expect tab.texts(css(".shelf .standing")) == ["Due", "Loaded", "Due", "Trusted"]
+}

@@ -143,6 +143,15 @@ pub fn standing_of(job: Job, id: Int) -> Standing {
   if current.tray.portions_left(id) > 0 { :due } else { :spent }
 }
 
+pub data Shelved { key id: Int, standing: Standing }
+
+// The samples that she still needs come first, by number, and then the rest by number.
+pub fn shelf_of(job: Job) -> List<Shelved> {
+  listed =
+    job.current().tray.samples.keys().map(id => Shelved { id, standing: standing_of(job, id) })
+  listed.sorted_by(it => (it.standing is not :due | :loaded, it.id))
+}
+
 // A portion that's loaded is unused until its tray has been run.
 pub fn unused_portions(job: Job, id: Int) -> Int {
   spec used = job.runs.sum(run => if run.has_been_run() { run.tray.loaded(id) } else { 0 })

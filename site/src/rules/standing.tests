@@ -41,3 +41,18 @@ test "it offers them by number, whatever their order in a file" {
   for id in [10, 2, 7] { tray.set_sample(id, Sample { name: "Speck" }) }
   expect due_samples(Job(Run("", tray))) == [2, 7, 10]
 }
+
+test "the shelf lists the Due and Loaded samples together by number, and then the rest" {
+  shelf = shelf_of(job_of(["AsABtBfff|+ +", "p"]))
+  expect shelf.map(it => "{it.id} {it.standing.name}").join(", ")
+    == "3 due, 5 loaded, 6 due, 1 trusted, 2 spent, 4 waiting"
+}
+
+test "that's so whatever their order in a file" {
+  var tray = Tray(8)
+  for id in [10, 3, 2, 1] {
+    tray.set_sample(id, Sample { name: "Speck", portions: 1 - id % 2 })
+  }
+
+  expect shelf_of(Job(Run("", tray))).map(it => it.id) == [2, 10, 1, 3]
+}

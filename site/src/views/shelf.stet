@@ -1,5 +1,5 @@
 import ../bench
-import ../rules/standing { standing_of }
+import ../rules/standing { shelf_of }
 import ../rules/vials { Slot }
 import ../words
 import ./hand { Grip }
@@ -28,12 +28,13 @@ pub view Shelf() {
       <p class="hint">"Add your paint samples under Samples, and they'll be here."</p>
     }
     <div class="samples">
-      for id, sample in bench.tray.samples key id {
-        left = bench.tray.portions_left(id)
-        <Source vial={:sample(id)} class="sample" disabled={left == 0}>
+      for item in shelf_of(bench.job) {
+        sample = bench.tray.samples.get(item.id) else continue
+        left = bench.tray.portions_left(item.id)
+        <Source vial={:sample(item.id)} class="sample" disabled={left == 0}>
           <span class="details">
             <span class="title">
-              {sample.name}<StandingBadge standing={standing_of(bench.job, id)}/>
+              {sample.name}<StandingBadge standing={item.standing}/>
             </span>
             <small>
               "{sample.signal.label} · needs {sample.standard.label} · {left} of {sample.portions} left"
