@@ -26,21 +26,22 @@ test "two tabs share the last portion, and neither can undo the other's work" {
   expect first.is_disabled("Load S8 Brazilwood, cheek") and first.is_disabled("Undo")
 }
 
-test "she's told if the saved run can't be read" {
+test "she's told if the saved job can't be read" {
   stray_reading = json.encode(example_run()).replace(`"readings":[]`, `"readings":[[99,"failed"]]`)
   tab = open_tab("/")
   tab.store(:unsent, "run", each("nonsense", stray_reading))
   tab.reload()
-  expect tab.has_text(role(:alert), "The saved run couldn't be read, so this is the example.")
+  expect tab.has_text(role(:alert), "The saved job couldn't be read, so this is the example.")
 }
 
-test "she can download the saved run that can't be read, and is told to do that first" {
+test "she can download the saved job that can't be read, and is told to do that first" {
   tab = open_tab("/")
   tab.store(:unsent, "run", "not a run")
   tab.reload()
   expect order(tab) == example_order
   tab.click("Download the saved text")
   expect tab.downloads().map(file => file.text()) == ["not a run"]
+  expect tab.downloads()[0].name == "Unreadable job.json"
   expect tab.has_text(role(:alert), "before you change anything")
   expect tab.stored(:unsent, "run") == "not a run"
   tab.click("Unload all")
@@ -83,7 +84,7 @@ test "no dialog's answer is applied to a run that she wasn't asked about, and sh
     ("Samples", "Edit S2", "Save sample"),
     ("Samples", "Edit S8", "Save sample"),
     ("Samples", "Remove S2", "Remove"),
-    ("Tray", "Unload all;New;An empty run", "Replace"),
+    ("Tray", "Unload all;New;An empty job", "Replace"),
     ("Results", "Mark the rest as passed;Plan the rerun", "Start"),
     ("Results", "Passed at 2;Start the next tray", "Start"),
     ("Results", "Passed at 2;It wasn't run", "Unlock"),
@@ -121,7 +122,7 @@ test "no kind of change is saved over a run that this tab hasn't shown" {
     ("Tray", "Suggest a plan", "Use this plan: Reorder"),
     ("Tray", "Unload all", "Undo"),
     ("Tray", "Unload all;Undo", "Redo"),
-    ("Tray", "New", "An empty run"),
+    ("Tray", "New", "An empty job"),
     ("Samples", "Edit S2", "Save sample"),
     ("Results", "Passed at 2", "Failed at 7"),
     ("Results", "Passed at 2", "Clear the readings"),

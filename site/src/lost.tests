@@ -76,7 +76,7 @@ test "a mark on an earlier tray reaches the report, locks nothing, and is saved 
   click_each(tab, "Tray", ["Load Blank"])
   expect tab.count(css(".locked")) == 0 and order(tab) == "o"
 
-  click_each(tab, "Tray", ["Save", "New", "An empty run", "Replace"])
+  click_each(tab, "Tray", ["Save", "New", "An empty job", "Replace"])
   expect saved_job(tab).runs.size == 1
   open_text(tab, tab.downloads()[0].text())
   tab.click("Replace")

@@ -31,8 +31,8 @@ test "an earlier tray stays as it ran, keeps its samples, and is saved with the 
   tab.type("Results of", "Tray 1")
   expect tab.count(css(".seat")) == 12 and tab.texts(css(".verdict")) == ["Trusted", "Trusted"]
 
-  click_each(tab, "Tray", ["Save", "New", "An empty run", "Replace"])
-  expect tab.texts(css("h1")) == ["Untitled run · Tray 1"]
+  click_each(tab, "Tray", ["Save", "New", "An empty job", "Replace"])
+  expect tab.texts(css("h1")) == ["Untitled job · Tray 1"]
   open_text(tab, tab.downloads()[0].text())
   tab.click("Replace")
   expect saved_job(tab) == job and tab.texts(css("h1")) == ["Altarpiece · Tray 2"]
@@ -247,7 +247,7 @@ test "a tab that slept through an earlier tray's readings doesn't load a sample 
   job.record(0, 2, :passed)
   tab.store(:unsent, "run", json.encode(job), is_heard: false)
   tab.click("Use this plan: Fill the tray")
-  expect saved_job(tab) == job and tab.screen().contains("Another tab has changed")
+  expect saved_job(tab) == job and tab.screen().contains("Another tab has changed this job,")
 }
 
 test "the shelf puts the samples that she still needs first, and loading one doesn't move it" {

@@ -12,7 +12,7 @@ pub table refusal_reason(refusal: Refusal) -> Str {
   :positions_in_use   => "There are vials beyond that position. Move them or take them out first."
   :locked             => "This tray has been run, so it's locked. Under Results, choose “Start the next tray”, or “It wasn't run” if that's a mistake."
   :on_an_earlier_tray => "That sample is on an earlier tray, so it stays in the job with its results."
-  :changed_elsewhere  => "Another tab has changed this run, so that wasn't done. Look it over, and start again."
+  :changed_elsewhere  => "Another tab has changed this job, so that wasn't done. Look it over, and start again."
 }
 
 pub fn totals(tray: Tray) -> Text {

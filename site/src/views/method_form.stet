@@ -29,7 +29,7 @@ pub view MethodForm() {
   <section class="card stack">
     <h2>"Method"</h2>
     <label>
-      "Name of the run" <input maxlength="80" value={bench.run.title} on.change={set_title(value)}/>
+      "Name of the job" <input maxlength="80" value={bench.run.title} on.change={set_title(value)}/>
     </label>
     <label class="count">
       "Positions in the tray"

@@ -31,7 +31,7 @@ test "a tray can grow, but can't shrink past its vials" {
 test "a name is kept even if she goes straight to another stage" {
   tab = open_tab("/")
   go_to(tab, "Samples")
-  tab.type("Name of the run", "Altarpiece")
+  tab.type("Name of the job", "Altarpiece")
   tab.type("Name of standard E", "Orpiment")
   go_to(tab, "Tray")
   expect tab.texts(css("h1")) == ["Altarpiece · Tray 1"]

@@ -13,7 +13,7 @@ import ../rules/tray { Tray }
 fn empty_job() -> Job {
   var tray = Tray(bench.tray.slots.size)
   tray.method = bench.tray.method
-  Job(bench.run.followed_by("Untitled run", tray))
+  Job(bench.run.followed_by("Untitled job", tray))
 }
 
 fn save_file() {
@@ -39,7 +39,7 @@ pub view RunMenu(on.open) {
     if await Files.read_text(file) is some(text) and json.try_decode<Job>(text) is some(opened) {
       switch_to(opened)
     } else {
-      toasts.show("That file isn't a run that this page can open.", kind: :error)
+      toasts.show("That file isn't a job that this page can open.", kind: :error)
     }
   }
 
@@ -47,7 +47,7 @@ pub view RunMenu(on.open) {
     view label() {
       <Icon name={icons.file_plus}/><span class="wide-only">"New"</span>
     }
-    <MenuItem on.click={switch_to(empty_job())}>"An empty run"</MenuItem>
+    <MenuItem on.click={switch_to(empty_job())}>"An empty job"</MenuItem>
     <MenuItem on.click={switch_to(Job(example_run()))}>"The example"</MenuItem>
   </Menu>
   <FileButton

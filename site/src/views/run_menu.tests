@@ -20,7 +20,7 @@ test "a file that loads more portions than exist is refused" {
   tab = open_tab("/")
   tab.click("Save")
   open_text(tab, tab.downloads()[0].text().replace(`"portions":3`, `"portions":1`))
-  expect tab.is_visible("That file isn't a run that this page can open.")
+  expect tab.is_visible("That file isn't a job that this page can open.")
   expect tab.is_disabled("Undo")
 }
 
@@ -28,14 +28,14 @@ test "a file with a reading on a sample is refused, and locks nothing" {
   tab = open_tab("/")
   tab.click("Save")
   open_text(tab, tab.downloads()[0].text().replace(`"readings":[]`, `"readings":[[2,"passed"]]`))
-  expect tab.is_visible("That file isn't a run that this page can open.")
+  expect tab.is_visible("That file isn't a job that this page can open.")
   expect tab.count(css(".locked")) == 0
 }
 
-test "each stage of an empty run says what's missing" {
+test "each stage of an empty job says what's missing" {
   tab = open_tab("/")
   tab.click("New")
-  tab.click("An empty run")
+  tab.click("An empty job")
   expect tab.is_visible("There are no samples yet. Add one to begin.")
   go_to(tab, "Tray")
   expect tab.is_visible("Add your paint samples under Samples, and they'll be here.")
@@ -68,4 +68,10 @@ test "an older file with no readings opens unlocked, and is flagged for its miss
   tab = open_tab("/")
   open_text(tab, older_file("[]"))
   expect flag_titles(tab) == ["Needs a blank before 2"] and tab.count(css(".locked")) == 0
+}
+
+test "a job that an older page called “Untitled run” keeps that title" {
+  tab = open_tab("/")
+  open_text(tab, older_file("[]").replace("Older", "Untitled run"))
+  expect tab.texts(css("h1")) == ["Untitled run · Tray 1"]
 }
