@@ -73,8 +73,7 @@ pub fn reasons_for_doubt(run: Run, at: Int) -> List<Text> {
 fn explain_culprit(run: Run, at: Int) -> Text {
   is_lost = run.readings.get(at) == :lost
   match run.tray.slots[at] {
-    :standard(letter) if is_lost =>
-      "Standard {letter.label}'s reading at {at + 1} was lost, and no other on that side, within the count, can take its place."
+    :standard(letter) if is_lost => "Standard {letter.label}'s reading at {at + 1} was lost, and no other on that side, within the count, can take its place."
     :standard(letter) => "Standard {letter.label} failed at {at + 1}."
     _ if is_lost => "The reading of the nearest blank before it, at {at + 1}, was lost."
     else => "The blank at {at + 1} showed residue."

@@ -77,7 +77,8 @@ pub fn standings(tab: BrowserTab) -> Text {
   in_the_table = cells(tab, 6)
   go_to(tab, "Tray")
   needed = in_the_table.filter(it => it == "Due" or it == "Loaded")
-  expect tab.texts(css(".shelf .standing")) == needed + in_the_table.filter(it => not needed.has(it))
+  expect tab.texts(css(".shelf .standing"))
+    == needed + in_the_table.filter(it => not needed.has(it))
   in_the_table.join(", ")
 }
 

@@ -70,8 +70,8 @@ pub fn AnyTray.build(self, size: TraySize? = none) -> Tray {
   )
 }
 
-// Lines up under a sketch, with "+" for a vial that passed, "x" for one that failed, and "?" for one
-// whose reading is lost.
+// Lines up under a sketch, with "+" for a vial that passed, "x" for one that failed, and "?" for
+// one whose reading is lost.
 pub fn readings_of(marks: Str) -> Readings {
   var readings: Readings = Map()
   for at, mark in marks.bytes {
