@@ -1,6 +1,8 @@
 // Works out which results can be relied on, once the standards and the blanks have been read.
 import ./definitions { distance }
-import ./flags { Problem, blank_before, breaks_rule, has_problem, vials_from }
+import ./flags {
+  Problem, blank_before, breaks_rule, has_problem, standard_after, standard_before, vials_from,
+}
 import ./tray { Tray }
 import ./vials { Letter }
 
@@ -121,14 +123,14 @@ fn is_telling_loss(tray: Tray, readings: Readings, other: Int, at: Int) -> Bool 
   match tray.slots[other] {
     :blank => sample.signal == :faint and blank_before(tray, at) == other
     :standard(letter) if letter == sample.standard => {
-      stand_in = if other < at {
-        relied_on_before(tray, readings, at, letter)
+      (nearest, stand_in) = if other < at {
+        (standard_before(tray, at, letter), relied_on_before(tray, readings, at, letter))
       } else {
-        relied_on_after(tray, readings, at, letter)
+        (standard_after(tray, at, letter), relied_on_after(tray, readings, at, letter))
       }
 
       has_stand_in = stand_in is some(next) and is_within_count(tray, next, at)
-      is_within_count(tray, other, at) and not has_stand_in
+      nearest == other and is_within_count(tray, other, at) and not has_stand_in
     }
     else => false
   }
@@ -184,13 +186,25 @@ spec fn failure_reaches(tray: Tray, readings: Readings, failure: Int, at: Int) -
 // Only another run on the same side, within the count, can stand in for a lost standard. Nothing
 // can for a faint sample's nearest blank, since no other shows what was left just before it.
 spec fn loss_leaves_unchecked(tray: Tray, readings: Readings, loss: Int, at: Int) -> Bool {
-  is_its_blank = tray.slots[loss] == :blank and depends_on(tray, readings, at, loss)
   has_stand_in = any other in 0..tray.slots.size {
     (other < at) == (loss < at) and could_vouch(tray, other, at) and readings.get(other) != :lost
   }
 
   readings.get(loss) == :lost
-    and (is_its_blank or (could_vouch(tray, loss, at) and not has_stand_in))
+    and is_nearest_check(tray, at, loss)
+    and (tray.slots[loss] == :blank or (could_vouch(tray, loss, at) and not has_stand_in))
+}
+
+// It's the nearest run of the sample's standard on one side, or a faint one's nearest blank before.
+spec fn is_nearest_check(tray: Tray, at: Int, other: Int) -> Bool {
+  sample = tray.sample_at(at) else return false
+  vial = tray.slots[other]
+  is_its_blank = vial == :blank and other < at and sample.signal == :faint
+  is_nearest = every between in 0..tray.slots.size {
+    if other < between < at or at < between < other { tray.slots[between] != vial }
+  }
+
+  (vial == :standard(sample.standard) or is_its_blank) and is_nearest
 }
 
 // It's a run of the sample's own standard, within the count.

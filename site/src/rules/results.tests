@@ -77,8 +77,9 @@ test "a faint sample is in doubt if its nearest blank is lost, and no other samp
   expect verdicts("ooAfA", "? + +") == "waiting"
 }
 
-test "a loss is blamed only if it was within the count, and nothing can take its place" {
+test "only the nearest loss is blamed, if it was within the count and nothing can take its place" {
   expect culprits(tray_of("AmAA"), readings_of("+ ?x"), 1) == [3]
-  expect culprits(tray_of("AmAAoA"), readings_of("+ ??+?"), 1) == [2, 3]
+  expect culprits(tray_of("AmAAoA"), readings_of("+ ??+?"), 1) == [2]
+  expect culprits(tray_of("AAmAA"), readings_of("?? ??"), 2) == [1, 3]
   expect culprits(tray_of("AmoooA"), readings_of("+ +++?"), 1) == []
 }
