@@ -94,6 +94,12 @@ pub fn Job.mark_as_not_run(edit self) {
 // A reading of none takes back the one that was there.
 pub fn Job.record(edit self, index: Int, at: Int, reading: Reading?) {
   claim @runs[index].readings.get(at) == reading
+  claim every other: Int {
+    other == at or @runs[index].readings.get(other) == (old @runs)[index].readings.get(other)
+  }
+
+  // The flags depend on the tray alone, so no reading changes one.
+  claim identical(@runs[index].tray, (old @runs)[index].tray)
   claim identical(@runs, (old @runs).with_item_at(index, @runs[index]))
 
   @runs[index].record(at, reading)

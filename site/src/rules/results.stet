@@ -44,6 +44,24 @@ pub fn verdict_at(tray: Tray, readings: Readings, at: Int) -> Verdict? {
     any other in 0..tray.slots.size { tray.has_control_at(other) and not readings.has(other) }
   }
 
+  // Or to keep her waiting for a vial that's lost, or for one too far away to vouch for the result.
+  claim if result == :waiting {
+    any other in 0..tray.slots.size {
+      not readings.has(other)
+        and (could_vouch(tray, other, at)
+          or (tray.slots[other] == :blank and is_nearest_check(tray, at, other)))
+    }
+  }
+
+  // Or to spend paint on a rerun for a lost reading, when nothing failed and its checks have
+  // passed.
+  claim if tray.sample_at(at) is some(sample) and result == :doubtful {
+    (any problem: Problem { breaks_rule(tray, at, problem) })
+      or (any other in 0..tray.slots.size { readings.get(other) == :failed })
+      or not is_vouched_for(tray, readings, at, sample.standard)
+      or (sample.signal == :faint and not follows_a_clean_blank(tray, readings, at))
+  }
+
   sample = try tray.sample_at(at)
   if Problem.all.any(problem => has_problem(tray, at, problem)) { return :doubtful }
   if culprits(tray, readings, at).first() is not none { return :doubtful }
@@ -63,6 +81,16 @@ fn has_passed(readings: Readings, position: Int?) -> Bool {
 
 // These find the nearest run of a standard whose reading isn't lost, however far away it is.
 fn relied_on_before(tray: Tray, readings: Readings, at: Int, letter: Letter) -> Int? {
+  require 0 <= at < tray.slots.size
+  claim if result is some(found) { 0 <= found < at and is_usable(tray, readings, found, letter) }
+  claim every other in 0..at {
+    if is_usable(tray, readings, other, letter) {
+      result is some(found)
+        and other <= found
+        and distance(tray, found, at) <= distance(tray, other, at)
+    }
+  }
+
   for other in reverse 0..at {
     if tray.slots[other] == :standard(letter) and readings.get(other) != :lost { return other }
   }
@@ -71,11 +99,28 @@ fn relied_on_before(tray: Tray, readings: Readings, at: Int, letter: Letter) -> 
 }
 
 fn relied_on_after(tray: Tray, readings: Readings, at: Int, letter: Letter) -> Int? {
+  require 0 <= at < tray.slots.size
+  claim if result is some(found) {
+    at < found < tray.slots.size and is_usable(tray, readings, found, letter)
+  }
+
+  claim every other in at + 1..tray.slots.size {
+    if is_usable(tray, readings, other, letter) {
+      result is some(found)
+        and found <= other
+        and distance(tray, at, found) <= distance(tray, at, other)
+    }
+  }
+
   for other in at + 1..tray.slots.size {
     if tray.slots[other] == :standard(letter) and readings.get(other) != :lost { return other }
   }
 
   none
+}
+
+spec fn is_usable(tray: Tray, readings: Readings, at: Int, letter: Letter) -> Bool {
+  tray.slots[at] == :standard(letter) and readings.get(at) != :lost
 }
 
 // The positions of the failed or lost standards and blanks that put this result in doubt.
@@ -137,6 +182,9 @@ fn is_telling_loss(tray: Tray, readings: Readings, other: Int, at: Int) -> Bool 
 }
 
 fn is_within_count(tray: Tray, other: Int, at: Int) -> Bool {
+  require 0 <= other < tray.slots.size and 0 <= at < tray.slots.size
+  claim result == (apart(tray, other, at) <= tray.method.reach)
+
   vials_from(tray, min(other, at), max(other, at)) <= tray.method.reach
 }
 
@@ -210,8 +258,11 @@ spec fn is_nearest_check(tray: Tray, at: Int, other: Int) -> Bool {
 // It's a run of the sample's own standard, within the count.
 spec fn could_vouch(tray: Tray, other: Int, at: Int) -> Bool {
   sample = tray.sample_at(at) else return false
-  apart = if other < at { distance(tray, other, at) } else { distance(tray, at, other) }
-  tray.slots[other] == :standard(sample.standard) and apart <= tray.method.reach
+  tray.slots[other] == :standard(sample.standard) and apart(tray, other, at) <= tray.method.reach
+}
+
+spec fn apart(tray: Tray, other: Int, at: Int) -> Int {
+  if other < at { distance(tray, other, at) } else { distance(tray, at, other) }
 }
 
 // A result depends on the nearest run of its standard on each side, and on the next if that one's
@@ -227,6 +278,26 @@ spec fn depends_on(tray: Tray, readings: Readings, at: Int, other: Int) -> Bool 
   }
 
   (vial == :standard(sample.standard) or is_its_blank) and is_nearest
+}
+
+// With nothing lost, only flags and failures cast doubt, and a result waits for its nearest checks.
+pub proof fn a_tray_with_no_loss_is_judged_as_before(tray: Tray, readings: Readings, at: Int) {
+  require every other: Int { readings.get(other) != :lost }
+
+  spec was_flagged = any problem: Problem { breaks_rule(tray, at, problem) }
+  claim if verdict_at(tray, readings, at) returns some(verdict) {
+    verdict
+      == if was_flagged
+          or any other in 0..tray.slots.size { failure_reaches(tray, readings, other, at) } {
+            Verdict.doubtful
+          } else if any other in 0..tray.slots.size {
+            is_nearest_check(tray, at, other) and not readings.has(other)
+          } {
+            Verdict.waiting
+          } else {
+            Verdict.trusted
+          }
+  }
 }
 
 spec fn is_shown_clean(tray: Tray, readings: Readings, at: Int) -> Bool {

@@ -145,8 +145,18 @@ pub fn standing_of(job: Job, id: Int) -> Standing {
 
 pub data Shelved { key id: Int, standing: Standing }
 
+spec fn is_shelved_before(first: Shelved, second: Shelved) -> Bool {
+  is_needed = first.standing == :due or first.standing == :loaded
+  is_next_needed = second.standing == :due or second.standing == :loaded
+  if is_needed == is_next_needed { first.id <= second.id } else { is_needed }
+}
+
 // The samples that she still needs come first, by number, and then the rest by number.
 pub fn shelf_of(job: Job) -> List<Shelved> {
+  claim is_permutation(result.map(it => it.id), job.current().tray.samples.keys())
+  claim every it in result { standing_of(job, it.id) == it.standing }
+  claim every later in 1..result.size { is_shelved_before(result[later - 1], result[later]) }
+
   listed =
     job.current().tray.samples.keys().map(id => Shelved { id, standing: standing_of(job, id) })
   listed.sorted_by(it => (it.standing is not :due | :loaded, it.id))
