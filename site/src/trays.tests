@@ -259,3 +259,37 @@ test "the shelf puts the samples that she still needs first, and loading one doe
   expect tab.texts(css(".shelf .samples .vial")) == ["S2", "S3", "S4", "S1"]
   expect tab.texts(css(".shelf .standing")) == ["Due", "Loaded", "Due", "Trusted"]
 }
+
+// The tray is A, S1, A, A. 1 has passed, 4 has failed and 3 is unread.
+fn open_with_a_far_failure() -> BrowserTab {
+  tab = open_with(run_of(specks([2]), slots_of("A S1 A A")))
+  click_each(tab, "Results", ["Passed at 1", "Failed at 4"])
+  tab
+}
+
+test "a result that an unread standard could still clear waits, and its last portion is spared" {
+  tab = open_with_a_far_failure()
+  expect tab.texts(css(".verdict")) == ["Waiting"] and standings(tab) == "Waiting"
+  click_each(tab, "Loading map", ["Download as CSV"])
+  expect tab.downloads()[0].text().lines()[2] == "2,S1 Speck,20,,Waiting,"
+  go_to(tab, "Report")
+  expect cells(tab, 4) == ["Tray 1, position 2: Waiting."]
+  click_each(tab, "Results", ["Start the next tray", "Start", "Suggest a plan"])
+  expect tab.texts(css(".fill .no-plan")) == ["Nothing is due."]
+  expect tab.count(css(".plans .sample")) == 0
+}
+
+test "that standard's reading then settles it" {
+  (mark, verdict, standing) = each(
+    ("Passed at 3", "Trusted", "Trusted"),
+    ("Failed at 3", "In doubt", "Due"),
+    ("Lost at 3", "In doubt", "Due"),
+  )
+
+  tab = open_with_a_far_failure()
+  click_each(tab, "Results", ["Start the next tray", "Start"])
+  go_to(tab, "Results")
+  tab.type("Results of", "Tray 1")
+  tab.click(mark)
+  expect tab.texts(css(".verdict")) == [verdict] and standings(tab) == standing
+}

@@ -1,5 +1,8 @@
 import test_tabs { css, open_tab }
-import ../steps { cells, enter, example_order, go_to, order }
+import ../rules/vials { Sample }
+import ../steps {
+  cells, click_each, enter, example_order, go_to, open_with, order, run_of, slots_of,
+}
 
 with test_tabs
 
@@ -74,4 +77,15 @@ test "a standard can still be renamed" {
   go_to(tab, "Results")
   expect cells(tab, 2)[1].ends_with("Standard A (Purpurin)")
   expect tab.attribute("Failed at 2", "aria-pressed") == "true"
+}
+
+test "a faint result waits for the unread blank and standard that could still clear it" {
+  samples = [Sample { name: "Glaze", signal: :faint }, Sample { name: "Lake" }]
+  tab = open_with(run_of(samples, slots_of("o o A S1 A S2 A")))
+  click_each(tab, "Results", ["Residue at 1", "Passed at 3", "Failed at 7"])
+  expect tab.texts(css(".verdict")) == ["Waiting", "In doubt"]
+  tab.click("Passed at 5")
+  expect tab.texts(css(".verdict")) == ["Waiting", "In doubt"]
+  tab.click("Clean at 2")
+  expect tab.texts(css(".verdict")) == ["Trusted", "In doubt"]
 }
