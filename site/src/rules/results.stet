@@ -300,6 +300,39 @@ pub proof fn a_tray_with_no_loss_is_judged_as_before(tray: Tray, readings: Readi
   }
 }
 
+// `later` has every one of these readings, and may have more.
+pub spec fn is_continued_by(readings: Readings, later: Readings) -> Bool {
+  every at: Int { not readings.has(at) or later.get(at) == readings.get(at) }
+}
+
+// The harm would be to act on a verdict that the unread vials could still overturn.
+pub proof fn only_a_waiting_result_can_change(
+  tray: Tray,
+  readings: Readings,
+  later: Readings,
+  at: Int,
+) {
+  require is_continued_by(readings, later) and tray.sample_at(at) is not none
+  claim if verdict_on(tray, readings, at) != :waiting {
+    verdict_on(tray, later, at) == verdict_on(tray, readings, at)
+  }
+}
+
+// Or to keep her waiting for a result that nothing could save.
+pub proof fn a_waiting_result_is_trusted_if_the_rest_pass(
+  tray: Tray,
+  readings: Readings,
+  later: Readings,
+  at: Int,
+) {
+  require is_continued_by(readings, later) and tray.sample_at(at) is not none
+  require every other in 0..tray.slots.size {
+    if tray.has_control_at(other) and not readings.has(other) { later.get(other) == :passed }
+  }
+
+  claim if verdict_on(tray, readings, at) == :waiting { verdict_on(tray, later, at) == :trusted }
+}
+
 spec fn is_shown_clean(tray: Tray, readings: Readings, at: Int) -> Bool {
   every strong in 0..at {
     if tray.sample_at(strong)?.signal == :strong {

@@ -1,3 +1,4 @@
+import random
 import ./sketches { readings_of, tray_of }
 
 fn verdicts(sketch: Str, marks: Str) -> Text {
@@ -82,4 +83,20 @@ test "only the nearest loss is blamed, if it was within the count and nothing ca
   expect culprits(tray_of("AmAAoA"), readings_of("+ ??+?"), 1) == [2]
   expect culprits(tray_of("AAmAA"), readings_of("?? ??"), 2) == [1, 3]
   expect culprits(tray_of("AmoooA"), readings_of("+ +++?"), 1) == []
+}
+
+// A symbol that's given several times is drawn that much more often.
+fn drawn_line(edit dice: random.Rng, symbols: Str) -> Text {
+  List.filled_by(12, _ => "{Char(symbols[dice.below(symbols.size)])}").join("")
+}
+
+test "a result is in doubt just if it would still be, were every unread vial to pass" (seed: u32) {
+  var dice = random.new(seed)
+  tray = tray_of(drawn_line(edit dice, "AAAAAooBmfst."), reach: 1 + dice.below(6))
+  marks = drawn_line(edit dice, "   ++xx?")
+  for at in tray.positions() {
+    now = verdict_at(tray, readings_of(marks), at)
+    at_best = verdict_at(tray, readings_of(marks.replace(" ", "+")), at)
+    expect at_best == if now == :waiting { some(Verdict.trusted) } else { now }
+  }
 }

@@ -1,7 +1,10 @@
 // Where each sample stands, over all of a job's trays.
 import ./job { Job }
 import ./plans { Approach, plan_for }
-import ./results { Verdict, is_in_doubt, verdict_at, verdict_on }
+import ./results {
+  Readings, Verdict, is_continued_by, is_in_doubt, only_a_waiting_result_can_change, verdict_at,
+  verdict_on,
+}
 import ./run { Run }
 import ./vials { Slot }
 import ./weave { count_of }
@@ -49,6 +52,22 @@ pub spec fn has_only_doubt(runs: [Run], id: Int) -> Bool {
       if is_result(runs, id, index, at) { is_in_doubt(runs[index].tray, runs[index].readings, at) }
     }
   }
+}
+
+// Every suggestion asks for that before it adds a vial. So none spends paint on a sample that the
+// unread vials could still make trusted.
+pub proof fn no_reading_to_come_lifts_the_doubt(
+  runs: [Run],
+  id: Int,
+  index: Int,
+  at: Int,
+  later: Readings,
+) {
+  require has_only_doubt(runs, id) and is_result(runs, id, index, at)
+  require is_continued_by(runs[index].readings, later)
+  claim verdict_on(runs[index].tray, later, at) == :doubtful
+
+  only_a_waiting_result_can_change(runs[index].tray, runs[index].readings, later, at)
 }
 
 // Every result that these trays give a sample, in run order.
