@@ -66,6 +66,7 @@ fn result_at(run: Run, at: Int) -> Text {
 }
 
 pub fn reasons_for_doubt(run: Run, at: Int) -> List<Text> {
+  if verdict_at(run.tray, run.readings, at) != :doubtful { return [] }
   causes = culprits(run.tray, run.readings, at).map(other => explain_culprit(run, other))
   causes + flags_at(run.tray, at).map(flag => words.explain(run, flag))
 }

@@ -64,7 +64,10 @@ pub fn verdict_at(tray: Tray, readings: Readings, at: Int) -> Verdict? {
 
   sample = try tray.sample_at(at)
   if Problem.all.any(problem => has_problem(tray, at, problem)) { return :doubtful }
-  if culprits(tray, readings, at).first() is not none { return :doubtful }
+  if culprits(tray, readings, at).any(other => not could_be_cleared(tray, readings, other, at)) {
+    return :doubtful
+  }
+
   before = relied_on_before(tray, readings, at, sample.standard)
   after = relied_on_after(tray, readings, at, sample.standard)
   is_clean = sample.signal != :faint or has_passed(readings, blank_before(tray, at))
@@ -123,7 +126,7 @@ spec fn is_usable(tray: Tray, readings: Readings, at: Int, letter: Letter) -> Bo
   tray.slots[at] == :standard(letter) and readings.get(at) != :lost
 }
 
-// The positions of the failed or lost standards and blanks that put this result in doubt.
+// The positions of the failed or lost standards and blanks that count against this result so far.
 pub fn culprits(tray: Tray, readings: Readings, at: Int) -> List<Int> {
   claim every other: Int {
     result.has(other) == (0 <= other < tray.slots.size and casts_doubt(tray, readings, other, at))
@@ -157,6 +160,18 @@ fn is_telling_failure(tray: Tray, readings: Readings, other: Int, at: Int) -> Bo
   }
 
   true
+}
+
+fn could_be_cleared(tray: Tray, readings: Readings, other: Int, at: Int) -> Bool {
+  require 0 <= other < tray.slots.size and 0 <= at < tray.slots.size
+  claim result == may_yet_be_shielded(tray, readings, other, at)
+
+  if readings.get(other) != :failed { return false }
+  for between in min(other, at) + 1..max(other, at) {
+    if tray.slots[between] == tray.slots[other] and not readings.has(between) { return true }
+  }
+
+  false
 }
 
 fn is_telling_loss(tray: Tray, readings: Readings, other: Int, at: Int) -> Bool {
@@ -203,11 +218,22 @@ pub spec fn verdict_on(tray: Tray, readings: Readings, at: Int) -> Verdict {
   }
 }
 
-// A result is in doubt just when it was flagged, a failure reaches it, or a lost reading leaves
-// it unchecked.
+// A result is in doubt just when it was flagged, a failure reaches it that no unread vial could
+// stop, or a lost reading leaves it unchecked.
 pub spec fn is_in_doubt(tray: Tray, readings: Readings, at: Int) -> Bool {
   was_flagged = any problem: Problem { breaks_rule(tray, at, problem) }
-  was_flagged or any other in 0..tray.slots.size { casts_doubt(tray, readings, other, at) }
+  was_flagged or any other in 0..tray.slots.size {
+    casts_doubt(tray, readings, other, at) and not may_yet_be_shielded(tray, readings, other, at)
+  }
+}
+
+// An unread run of the vial that failed lies between the two, and its pass would stop the doubt.
+spec fn may_yet_be_shielded(tray: Tray, readings: Readings, failure: Int, at: Int) -> Bool {
+  readings.get(failure) == :failed and any between in 0..tray.slots.size {
+    (failure < between < at or at < between < failure)
+      and tray.slots[between] == tray.slots[failure]
+      and not readings.has(between)
+  }
 }
 
 spec fn casts_doubt(tray: Tray, readings: Readings, other: Int, at: Int) -> Bool {
@@ -287,16 +313,18 @@ pub proof fn a_tray_with_no_loss_is_judged_as_before(tray: Tray, readings: Readi
   spec was_flagged = any problem: Problem { breaks_rule(tray, at, problem) }
   claim if verdict_at(tray, readings, at) returns some(verdict) {
     verdict
-      == if was_flagged
-          or any other in 0..tray.slots.size { failure_reaches(tray, readings, other, at) } {
-            Verdict.doubtful
-          } else if any other in 0..tray.slots.size {
-            is_nearest_check(tray, at, other) and not readings.has(other)
-          } {
-            Verdict.waiting
-          } else {
-            Verdict.trusted
-          }
+      == if was_flagged or any other in 0..tray.slots.size {
+        failure_reaches(tray, readings, other, at)
+          and not may_yet_be_shielded(tray, readings, other, at)
+      } {
+        Verdict.doubtful
+      } else if any other in 0..tray.slots.size {
+        is_nearest_check(tray, at, other) and not readings.has(other)
+      } {
+        Verdict.waiting
+      } else {
+        Verdict.trusted
+      }
   }
 }
 
@@ -316,6 +344,27 @@ pub proof fn only_a_waiting_result_can_change(
   claim if verdict_on(tray, readings, at) != :waiting {
     verdict_on(tray, later, at) == verdict_on(tray, readings, at)
   }
+
+  prove every other in 0..tray.slots.size {
+    if casts_doubt(tray, readings, other, at)
+        and not may_yet_be_shielded(tray, readings, other, at) {
+      casts_doubt(tray, later, other, at) and not may_yet_be_shielded(tray, later, other, at)
+    }
+  }
+
+  prove if is_in_doubt(tray, readings, at) { is_in_doubt(tray, later, at) }
+
+  if verdict_on(tray, readings, at) != :trusted { return }
+
+  // A trusted result's nearest checks have passed, and they shield it from whatever lies beyond.
+  sample = tray.sample_at(at) else return
+  before = relied_on_before(tray, readings, at, sample.standard)
+  after = relied_on_after(tray, readings, at, sample.standard)
+  prove not breaks_rule(tray, at, :no_standard_before)
+    and not breaks_rule(tray, at, :no_standard_after)
+  prove if sample.signal == :faint { has_passed(readings, blank_before(tray, at)) }
+  prove every other in 0..tray.slots.size { not loss_leaves_unchecked(tray, later, other, at) }
+  prove every other in 0..tray.slots.size { not failure_reaches(tray, later, other, at) }
 }
 
 // Or to keep her waiting for a result that nothing could save.

@@ -16,8 +16,19 @@ test "a failed standard casts doubt both ways, as far as the next pass" {
   expect verdicts("AmAmAmAmA", "+ + x + +") == "trusted doubtful doubtful trusted"
 }
 
-test "a standard that hasn't been read doesn't stop the doubt" {
-  expect verdicts("AmAmA", "+   x") == "doubtful doubtful"
+test "a result waits for an unread standard or blank whose pass would stop the doubt" {
+  expect verdicts("AmAmA", "+   x") == "waiting doubtful"
+  expect verdicts("AmAmA", "x   +") == "doubtful waiting"
+  expect verdicts("AmAAA", "+ ? x") == "waiting" and verdicts("ooAfA", "x + +") == "waiting"
+}
+
+test "it doesn't wait if a nearer one has failed, or if the unread one is of another kind" {
+  expect verdicts("AmAAA", "+ x x") == "doubtful" and verdicts("AmBoA", "+   x") == "doubtful"
+}
+
+test "a result that's in doubt anyway still has such a failure among its reasons" {
+  expect verdicts("AmAA", "x  x") == "doubtful"
+  expect culprits(tray_of("AmAA"), readings_of("x  x"), 1) == [0, 3]
 }
 
 test "another kind of standard neither casts doubt nor stops it" {
