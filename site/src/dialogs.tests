@@ -2,6 +2,7 @@
 import json
 import test_tabs { BrowserTab, css, open_tab, wait }
 import ./rules/job { Job }
+import ./rules/sketches { job_of }
 import ./steps {
   click_each, go_to, open_text, open_with, order, run_of, saved_job, slots_of, specks,
 }
@@ -46,4 +47,57 @@ test "nor is a plan used on it" {
   expect saved_job(tab) == other_job() and tab.screen().contains(refusal)
   click_each(tab, "Tray", ["Suggest a plan", "Use this plan: Fill the tray"])
   expect order(tab) == "A S1 S2 S3 A"
+}
+
+// What another tab does. None of it touches anything that a dialog shows.
+type Meanwhile = renames_the_job | reads_an_earlier_tray | changes_it_and_back | saves_unheard
+
+// Returns the job as that leaves it.
+fn interfere(tab: BrowserTab, meanwhile: Meanwhile) -> Job {
+  before = saved_job(tab)
+  var changed = copy before
+  if meanwhile == :reads_an_earlier_tray {
+    changed.record(0, 0, :lost)
+  } else {
+    changed.set_title("Other")
+  }
+
+  tab.store(:unsent, "run", json.encode(changed), is_heard: meanwhile != :saves_unheard)
+  if meanwhile != :changes_it_and_back { return changed }
+  tab.store(:unsent, "run", json.encode(before))
+  before
+}
+
+test "no dialog changes a job that another tab has changed in any way, however often she presses" {
+  set_time_limit(5m)
+  (stage, clicks, answer) = each(
+    ("Samples", "Add a sample", "Save sample"),
+    ("Samples", "Edit S2", "Save sample"),
+    ("Samples", "Remove S2", "Remove"),
+    ("Tray", "Suggest a plan", "Use this plan: Fill the tray"),
+    ("Tray", "New;An empty job", "Replace"),
+    ("Results", "Mark the rest as passed;Plan the rerun", "Start"),
+    ("Results", "Passed at 1;Start the next tray", "Start"),
+    ("Results", "Passed at 1;It wasn't run", "Unlock"),
+  )
+
+  tab = open_tab("/")
+  tab.store(:unsent, "run", json.encode(job_of(["AsA|+ +", "Am"])))
+  click_each(tab, stage, clicks.split(';').list())
+  if answer == "Save sample" { tab.type("Name", "Mine") }
+  left = interfere(tab, Meanwhile.all[each(0..Meanwhile.all.size)])
+  tab.click(answer)
+  if tab.is_visible(answer) { tab.click(answer) }
+  expect saved_job(tab) == left and tab.screen().contains(refusal)
+}
+
+test "a tab that only looks at the job spoils no dialog" {
+  tab = open_with(run_of(specks([2]), []))
+  tab.click("Suggest a plan")
+  second = open_tab("/")
+  go_to(second, "Results")
+  second.reload()
+  wait(1s)
+  tab.click("Use this plan: Fill the tray")
+  expect order(tab) == "A S1 A"
 }
