@@ -16,10 +16,16 @@ import ./words
 var history = undo.History<Job>.new(max_steps: 200)
 var chosen: Int? = none
 var chosen_tray: Int? = none
+var outside_changes = 0
+
+live store =
+  storage.slot("run", Job(example_run()), area: :unsent, on.outside_change: note_outside_change())
 
 // Undo would erase another tab's work, so the history is forgotten when one makes a change.
-live store =
-  storage.slot("run", Job(example_run()), area: :unsent, on.outside_change: @history.clear())
+fn note_outside_change() {
+  @history.clear()
+  @outside_changes += 1
+}
 
 pub live job = @store.value
 pub live run = @job.current()
@@ -65,6 +71,17 @@ fn catch_up() fails Refusal {
   if @job != shown { fail Refusal.changed_elsewhere }
 }
 
+// The job as a dialog found it. The count tells of a change that was then changed back.
+pub type Snapshot { job: Job, outside_changes: Int }
+
+pub fn snapshot() -> Snapshot { Snapshot { job: @job, outside_changes: @outside_changes } }
+
+// Every dialog takes a snapshot as it opens, and calls this before it changes anything.
+pub fn check_unchanged(since: Snapshot) fails Refusal {
+  catch_up()
+  if snapshot() != since { fail Refusal.changed_elsewhere }
+}
+
 // Makes one step of the history. If the closure fails, nothing changes.
 fn take_step(make: fn(edit Job) fails Refusal) fails Refusal {
   catch_up()
@@ -89,13 +106,17 @@ pub fn tell(refusal: Refusal) { toasts.show(words.refusal_reason(refusal)) }
 
 // Asks about the job as it stands, so a yes doesn't count if another tab has changed it meanwhile.
 pub fn confirm(title: Str, detail: Str, accept: Str, is_destructive: Bool = false) -> Bool {
-  seen = copy @job
+  seen = snapshot()
   if not await dialog.confirm(title, detail, accept, is_destructive: is_destructive) {
     return false
   }
 
-  if @job != seen { tell(:changed_elsewhere) }
-  @job == seen
+  check_unchanged(seen) catch refusal {
+    tell(refusal)
+    return false
+  }
+
+  true
 }
 
 pub fn load(vial: Slot, at: Int) {
@@ -120,7 +141,8 @@ pub fn insert(insertion: Insertion) {
   change_tray(it => insertion.apply(edit it)) catch refusal { tell(refusal) }
 }
 
-pub fn adopt(plan: Tray) {
+pub fn adopt(plan: Tray, seen: Snapshot) {
+  check_unchanged(seen) catch refusal { return tell(refusal) }
   take_step(it => it.set_tray(plan)) catch refusal { return tell(refusal) }
   @chosen = none
 }

@@ -1,6 +1,6 @@
 // A dialog that's open while another tab changes the job.
 import json
-import test_tabs { BrowserTab, css, open_tab, wait }
+import test_tabs { BrowserTab, css, open_tab, role, wait }
 import ./rules/job { Job }
 import ./rules/sketches { job_of }
 import ./steps {
@@ -82,13 +82,16 @@ test "no dialog changes a job that another tab has changed in any way, however o
   )
 
   tab = open_tab("/")
-  tab.store(:unsent, "run", json.encode(job_of(["AsA|+ +", "Am"])))
-  click_each(tab, stage, clicks.split(';').list())
-  if answer == "Save sample" { tab.type("Name", "Mine") }
-  left = interfere(tab, Meanwhile.all[each(0..Meanwhile.all.size)])
-  tab.click(answer)
-  if tab.is_visible(answer) { tab.click(answer) }
-  expect saved_job(tab) == left and tab.screen().contains(refusal)
+  for meanwhile in Meanwhile.all {
+    tab.store(:unsent, "run", json.encode(job_of(["AsA|+ +", "Am"])))
+    tab.reload()
+    click_each(tab, stage, clicks.split(';').list())
+    if answer == "Save sample" { tab.type("Name", "Mine") }
+    left = interfere(tab, meanwhile)
+    tab.click(answer)
+    if tab.is_visible(role(:button, answer)) { tab.click(answer) }
+    expect saved_job(tab) == left and tab.screen().contains(refusal)
+  }
 }
 
 test "a tab that only looks at the job spoils no dialog" {

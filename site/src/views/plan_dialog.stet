@@ -12,9 +12,15 @@ import ./vial { Vial }
 
 // Shows two ways to mend the whole tray, and one to fill it. Nothing changes until one is chosen.
 pub view PlanDialog(on.close) {
+  var seen = bench.snapshot()
   var loads_due = bench.tray.sample_vials().is_empty()
   live due = due_samples(bench.job)
   live extra: List<Slot> = if @loads_due { @due.map(id => Slot.sample(id)) } else { [] }
+
+  fn use_plan(plan: Tray) {
+    bench.adopt(plan, @seen)
+    on.close()
+  }
 
   <Dialog class="plans" aria-label="Suggested plans" on.close={on.close()}>
     <h2>"Suggested plans"</h2>
@@ -28,26 +34,26 @@ pub view PlanDialog(on.close) {
       </label>
     }
     <div class="choices">
-      <Choice approach={:keep_order} extra={@extra} title="Keep my order" on.use={on.close()}>
+      <Choice approach={:keep_order} extra={@extra} title="Keep my order" on.use={use_plan(value)}>
         "Only inserts blanks and standards."
       </Choice>
-      <Choice approach={:reorder} extra={@extra} title="Reorder" on.use={on.close()}>
+      <Choice approach={:reorder} extra={@extra} title="Reorder" on.use={use_plan(value)}>
         "Moves samples, and lays out blanks and standards afresh, unless your order does better."
       </Choice>
-      <FillChoice is_any_due={not @due.is_empty()} on.use={on.close()}/>
+      <FillChoice is_any_due={not @due.is_empty()} on.use={use_plan(value)}/>
     </div>
     <footer><button autofocus on.click={on.close()}>"Cancel"</button></footer>
   </Dialog>
 }
 
-view Choice(approach: Approach, extra: [Slot], title: Str, children: view(), on.use) {
+view Choice(approach: Approach, extra: [Slot], title: Str, children: view(), on.use: Tray) {
   live found = plan_for(bench.tray, approach, extra)
 
   <article class="choice {approach.name}">
     <h3>{title}</h3>
     <p class="hint">children()</p>
     if @found is some(plan) {
-      <Offer plan={plan} title={title} on.use={on.use()}/>
+      <Offer plan={plan} title={title} on.use={on.use(value)}/>
     } else {
       <p class="no-plan">
         "No layout was found that fits {bench.tray.slots.size} positions. Use a larger tray, or choose “Fill the tray” to leave some samples for a later one."
@@ -56,7 +62,7 @@ view Choice(approach: Approach, extra: [Slot], title: Str, children: view(), on.
   </article>
 }
 
-view FillChoice(is_any_due: Bool, on.use) {
+view FillChoice(is_any_due: Bool, on.use: Tray) {
   <article class="choice fill">
     <h3>"Fill the tray"</h3>
     <p class="hint">"Adds the Due samples that fit with no flag, preferring lower numbers."</p>
@@ -65,7 +71,7 @@ view FillChoice(is_any_due: Bool, on.use) {
     } else if not is_any_due {
       <p class="no-plan">"Nothing is due."</p>
     } else if filling_for(bench.job) is some(found) {
-      <Offer plan={found.plan} title="Fill the tray" on.use={on.use()}/>
+      <Offer plan={found.plan} title="Fill the tray" on.use={on.use(value)}/>
       <LeftOut ids={found.late_even_alone} reason="Late even alone on a tray"/>
       <LeftOut ids={found.left_for_later} reason="Left for a later tray"/>
     } else {
@@ -81,17 +87,14 @@ view LeftOut(ids: [Int], reason: Str) {
   <p class="left-out"><b>"{reason}:"</b>" {words.sample_names(bench.run, ids)}."</p>
 }
 
-view Offer(plan: Tray, title: Str, on.use) {
+view Offer(plan: Tray, title: Str, on.use: Tray) {
   <Preview plan={plan}/>
   <p class="makeup">{words.makeup(plan)}</p>
   <button
     class.primary={flags_of(plan).is_empty()}
     aria-label="Use this plan: {title}"
     disabled={plan == bench.tray}
-    on.click={
-      bench.adopt(plan)
-      on.use()
-    }
+    on.click={on.use(plan)}
   >
     if plan == bench.tray { "This is the tray as it stands" } else { "Use this plan" }
   </button>

@@ -6,6 +6,7 @@ import ../words
 
 // Edits the sample that has this id, or adds one if it's none.
 pub view SampleForm(id: Int?, sample: Sample, on.close) {
+  var seen = bench.snapshot()
   var name: Text = sample.name
   var color = sample.color
   var signal = sample.signal
@@ -15,10 +16,7 @@ pub view SampleForm(id: Int?, sample: Sample, on.close) {
   var problem = ""
 
   fn save() {
-    if id is some(number) and bench.tray.samples.get(number) != sample {
-      return complain(words.refusal_reason(:changed_elsewhere))
-    }
-
+    bench.check_unchanged(@seen) catch refusal { return complain(words.refusal_reason(refusal)) }
     trimmed = unicode.trim(@name)
     if trimmed.is_empty() { return complain("Give the sample a name.") }
     count = @portions else return complain("Say how many portions there are.")
