@@ -1,7 +1,9 @@
 // Keeps count of the paint that's really left, whatever she presses, and holds the page to it.
 import test_tabs { BrowserTab, css, role }
 import ./rules/vials { Sample }
-import ./steps { go_to, open_with, run_of, saved_job }
+import ./steps {
+  cells, click_each, go_to, open_with, pass_and_go_on, run_of, saved_job, slots_of, specks,
+}
 
 with test_tabs
 
@@ -79,4 +81,37 @@ test "a tray that has been run stays as it is, and the next has only the paint t
     if has_run { expect after.tray == before }
     expect after.tray.samples.values().map(sample => Int(sample.portions)) == left
   }
+}
+
+// The label, the number and any note of the portions in a sample's form.
+fn portions_in_the_form(tab: BrowserTab, id: Int) -> List<Text> {
+  click_each(tab, "Samples", ["Edit S{id}"])
+  label = tab.texts(css("dialog label")).first_where(it => it.starts_with("Portions"))
+    else panic("it has that field")
+  shown = [copy label, tab.value(label)] + tab.texts(css("#portions-used"))
+  tab.click("Cancel")
+  shown
+}
+
+test "a sample's form says that its portions are what's left, once earlier trays have used any" {
+  set_time_limit(120s)
+  tab = open_with(run_of(specks([3, 2]), slots_of("A S1 S1 A")))
+  pass_and_go_on(tab)
+  expect portions_in_the_form(tab, 1) == ["Portions left", "1", "Earlier trays used 2."]
+  expect portions_in_the_form(tab, 2) == ["Portions", "2"]
+  click_each(tab, "Tray", ["Load Standard A", "Load S1 Speck", "Load Standard A"])
+  pass_and_go_on(tab)
+  expect portions_in_the_form(tab, 1) == ["Portions left", "0", "Earlier trays used 3."]
+  tab.click("Edit S1")
+  tab.type("Name", "Lake")
+  tab.click("Save sample")
+  expect cells(tab, 1)[0].ends_with("Lake") and cells(tab, 4) == ["0 of 0", "0 of 2"]
+
+  // She may have found more of it.
+  tab.click("Edit S1")
+  tab.type("Portions left", "2")
+  tab.click("Save sample")
+  expect portions_in_the_form(tab, 1) == ["Portions left", "2", "Earlier trays used 3."]
+  tab.click("Add a sample")
+  expect tab.value("Portions") == "1" and tab.count(css("#portions-used")) == 0
 }
