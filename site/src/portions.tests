@@ -1,6 +1,8 @@
 // Keeps count of the paint that's really left, whatever she presses, and holds the page to it.
-import test_tabs { BrowserTab, css, role }
-import ./rules/vials { Sample }
+import json
+import test_tabs { BrowserTab, css, open_tab, role }
+import ./rules/job { Job }
+import ./rules/vials { Sample, Slot }
 import ./steps {
   cells, click_each, go_to, open_with, pass_and_go_on, run_of, saved_job, slots_of, specks,
 }
@@ -114,4 +116,44 @@ test "a sample's form says that its portions are what's left, once earlier trays
   expect portions_in_the_form(tab, 1) == ["Portions left", "2", "Earlier trays used 3."]
   tab.click("Add a sample")
   expect tab.value("Portions") == "1" and tab.count(css("#portions-used")) == 0
+}
+
+// For each sample, how many of its four portions are on each of three trays. Every mix is here.
+const uses: List<List<Int>> = List.filled_by(12, mix => [mix % 3, mix / 3 % 2, mix / 6])
+
+fn job_after(trays: Int) -> Job {
+  var job = Job(run_of(specks(List.filled(uses.size, 4)), []))
+  for index in 0..trays {
+    if index > 0 {
+      job.mark_as_run()
+      job = job.with_next_tray()
+    }
+
+    var tray = copy job.current().tray
+    for row, counts in uses {
+      for _ in 0..counts[index] { tray.insert(0, Slot.sample(row + 1)) }
+    }
+
+    job.set_tray(tray)
+  }
+
+  job
+}
+
+test "every sample's form accounts for all the paint that it began with, on any tray" {
+  set_time_limit(5m)
+  trays = each(1, 2, 3)
+  var job = job_after(trays)
+  if each(false, true) { job.mark_as_run() }
+  tab = open_tab("/")
+  tab.store(:unsent, "run", json.encode(job))
+  for row, counts in uses {
+    used = counts[..trays - 1].sum()
+    shown = portions_in_the_form(tab, row + 1)
+    if used == 0 {
+      expect shown == ["Portions", "4"]
+    } else {
+      expect shown == ["Portions left", "{4 - used}", "Earlier trays used {used}."]
+    }
+  }
 }
