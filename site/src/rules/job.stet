@@ -117,6 +117,12 @@ pub spec fn Job.stock(self, id: Int) -> Int {
   @earlier().sum(run => run.tray.loaded(id)) + (@current().tray.samples.get(id)?.portions else 0)
 }
 
+pub fn Job.portions_used_earlier(self, id: Int) -> Int {
+  claim result + (@current().tray.samples.get(id)?.portions else 0) == @stock(id)
+
+  @earlier().sum(run => run.tray.loaded(id))
+}
+
 // The harm would be to count on paint that's gone.
 pub proof fn the_trays_together_use_no_more_than_the_stock(job: Job, id: Int) {
   claim job.runs.sum(run => run.tray.loaded(id)) <= job.stock(id)

@@ -2,3 +2,4 @@
 .name { grid-column: 1 / -1; }
 input, select { width: 100%; }
 .hint { margin-top: -0.6rem; }
+.used { grid-column: 2; }

@@ -15,6 +15,9 @@ pub view SampleForm(id: Int?, sample: Sample, on.close) {
   var keeps_for: Minutes? = sample.keeps_for
   var problem = ""
 
+  // Like the fields, this stays as it was when the form opened.
+  var used = if id is some(number) { bench.job.portions_used_earlier(number) } else { 0 }
+
   fn save() {
     bench.check_unchanged(@seen) catch refusal { return complain(words.refusal_reason(refusal)) }
     trimmed = unicode.trim(@name)
@@ -54,7 +57,15 @@ pub view SampleForm(id: Int?, sample: Sample, on.close) {
           />
         </label>
         <label>"Color" <input type="color" value={edit @color}/></label>
-        <label>"Portions" <input inputmode="numeric" value={edit @portions}/></label>
+        <label>
+          if @used > 0 { "Portions left" } else { "Portions" }
+          <input
+            inputmode="numeric"
+            aria-describedby={if @used > 0 { "portions-used" } else { none }}
+            value={edit @portions}
+          />
+        </label>
+        if @used > 0 { <p id="portions-used" class="hint used">"Earlier trays used {@used}."</p> }
         <label>
           "Expected signal"
           <select value={edit @signal}>
