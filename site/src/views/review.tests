@@ -1,7 +1,7 @@
-import test_tabs { css, open_tab }
+import test_tabs { BrowserTab, css, open_tab }
 import ../rules/vials { Sample }
 import ../steps {
-  cells, click_each, enter, example_order, go_to, open_with, order, run_of, slots_of,
+  cells, click_each, enter, example_order, go_to, open_with, order, run_of, slots_of, specks,
 }
 
 with test_tabs
@@ -88,4 +88,40 @@ test "a faint result waits for the unread blank and standard that could still cl
   expect tab.texts(css(".verdict")) == ["Waiting", "In doubt"]
   tab.click("Clean at 2")
   expect tab.texts(css(".verdict")) == ["Trusted", "In doubt"]
+}
+
+fn rows_of_the_map(tab: BrowserTab) -> List<Text> {
+  click_each(tab, "Loading map", ["Download as CSV"])
+  files = tab.downloads()
+  files[files.size - 1].text().lines()[1..].map(row => "{row}")
+}
+
+fn expect_no_verdict(tab: BrowserTab) {
+  go_to(tab, "Results")
+  expect tab.texts(css(".verdict")) == ["Not run yet", "Not run yet"]
+  expect tab.texts(css(".hub > *")) == ["Results", "Not run yet"]
+  expect tab.count(css(".reasons, .marked.doubtful")) == 0
+  expect rows_of_the_map(tab) == [
+    "1,Standard A,0,,,",
+    "2,S1 Speck,20,,,",
+    "3,Standard A,40,,,",
+    "4,S2 Speck,60,Needs a standard after 4,,",
+  ]
+}
+
+test "a tray has verdicts from its first reading, and none before it's run or if it wasn't" {
+  tab = open_with(run_of(specks([2, 2]), slots_of("A S1 A S2")))
+  expect_no_verdict(tab)
+  click_each(tab, "Results", ["Passed at 1"])
+  expect tab.texts(css(".verdict")) == ["Waiting", "In doubt"]
+  expect tab.texts(css(".hub > *")) == ["Results", "1 in doubt", "0 trusted, 1 waiting"]
+  expect tab.texts(css(".marked.doubtful")) == ["S2"]
+  expect rows_of_the_map(tab) == [
+    "1,Standard A,0,,Passed,",
+    "2,S1 Speck,20,,Waiting,",
+    "3,Standard A,40,,,",
+    "4,S2 Speck,60,Needs a standard after 4,In doubt,Standard A never runs after it.",
+  ]
+  click_each(tab, "Results", ["It wasn't run", "Unlock"])
+  expect_no_verdict(tab)
 }
