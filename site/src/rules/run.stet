@@ -1,6 +1,6 @@
 // Everything that the page knows about one run of the instrument.
 import json { Json }
-import ./results { Reading, Readings }
+import ./results { Reading, Readings, Verdict, verdict_on }
 import ./tray { Refusal, Tray }
 import ./vials { Letter }
 
@@ -40,6 +40,14 @@ pub fn Run.has_been_run(self) -> Bool {
   claim if not @readings.is_empty() { result }
 
   @is_marked_as_run or not @readings.is_empty()
+}
+
+// Only a tray that has been run gives a verdict.
+pub fn Run.verdict_at(self, at: Int) -> Verdict? {
+  claim (result is not none) == (@has_been_run() and @tray.sample_at(at) is not none)
+  claim if result is some(verdict) { verdict == verdict_on(@tray, @readings, at) }
+
+  if @has_been_run() { results.verdict_at(@tray, @readings, at) } else { none }
 }
 
 // A tray that has been run is locked. It's the record of which portions are gone, and its readings
