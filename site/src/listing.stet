@@ -2,7 +2,7 @@
 import csv
 import fields
 import ./rules/flags { flags_at, minutes_until }
-import ./rules/results { Reading, culprits, verdict_at }
+import ./rules/results { Reading, culprits }
 import ./rules/run { Run }
 import ./rules/vials { Slot }
 import ./words
@@ -61,12 +61,12 @@ pub table reading_label(vial: Slot, reading: Reading) -> Str {
 }
 
 fn result_at(run: Run, at: Int) -> Text {
-  if verdict_at(run.tray, run.readings, at) is some(verdict) { return verdict.label }
+  if run.verdict_at(at) is some(verdict) { return verdict.label }
   reading_label(run.tray.slots[at], run.readings.get(at) else return "")
 }
 
 pub fn reasons_for_doubt(run: Run, at: Int) -> List<Text> {
-  if verdict_at(run.tray, run.readings, at) != :doubtful { return [] }
+  if run.verdict_at(at) != :doubtful { return [] }
   causes = culprits(run.tray, run.readings, at).map(other => explain_culprit(run, other))
   causes + flags_at(run.tray, at).map(flag => words.explain(run, flag))
 }

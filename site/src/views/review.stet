@@ -1,14 +1,14 @@
 import extra/data_table { column }
 import ../bench
 import ../listing { Line, lines_of, reading_label }
-import ../rules/results { Reading, Verdict, verdict_at }
+import ../rules/results { Reading, Verdict }
 import ./disc { Disc }
 import ./run_status { RunStatus }
 import ./second_chance { SecondChance }
 import ./vial { Vial }
 
 live tray = bench.reviewed.tray
-live verdicts = @tray.positions().map(at => verdict_at(@tray, bench.reviewed.readings, at))
+live verdicts = @tray.positions().map(at => bench.reviewed.verdict_at(at))
 
 table tone(verdict: Verdict) -> Literal {
   :doubtful => "danger"
@@ -23,10 +23,14 @@ pub view Review(on.next_tray) {
       <Disc tray={@tray} shows_residue={false}>
         view well(at) { <Marked at={at}/> }
         <span class="eyebrow">"Results"</span>
-        <strong>"{@verdicts.count(it => it == :doubtful)} in doubt"</strong>
-        <span class="muted">
-          "{@verdicts.count(it => it == :trusted)} trusted, {@verdicts.count(it => it == :waiting)} waiting"
-        </span>
+        if bench.reviewed.has_been_run() {
+          <strong>"{@verdicts.count(it => it == :doubtful)} in doubt"</strong>
+          <span class="muted">
+            "{@verdicts.count(it => it == :trusted)} trusted, {@verdicts.count(it => it == :waiting)} waiting"
+          </span>
+        } else {
+          <strong>"Not run yet"</strong>
+        }
       </Disc>
       if not bench.is_reviewing_earlier { <SecondChance on.rerun={on.next_tray()}/> }
     </section>
@@ -128,6 +132,8 @@ view Outcome(line: Line) {
   if @verdicts[at] is some(verdict) {
     <span class="verdict badge {tone(verdict)}">{line.result}</span>
     if verdict == :doubtful { <small class="reasons">{line.reasons}</small> }
+  } else if @tray.slots[at] is :sample(_) {
+    <span class="verdict badge">"Not run yet"</span>
   } else {
     <div class="segmented">
       for reading in Reading.all {

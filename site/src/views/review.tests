@@ -10,7 +10,7 @@ test "a failed standard puts just its own samples in doubt" {
   tab = open_tab("/")
   tab.click("Suggest a plan")
   tab.click("Use this plan: Keep my order")
-  go_to(tab, "Results")
+  click_each(tab, "Results", ["This tray has been run"])
   expect tab.texts(css(".hub > *"))[1..] == ["1 in doubt", "0 trusted, 7 waiting"]
   tab.click("Failed at 14")
   tab.click("Mark the rest as passed")
@@ -124,4 +124,12 @@ test "a tray has verdicts from its first reading, and none before it's run or if
   ]
   click_each(tab, "Results", ["It wasn't run", "Unlock"])
   expect_no_verdict(tab)
+}
+
+test "nor does its printout have any" {
+  tab = open_tab("/")
+  go_to(tab, "Results")
+  tab.set_printing(true)
+  expect tab.texts(css(".verdict")) == List.filled(8, "Not run yet")
+  expect tab.texts(css(".hub > *")) == ["Results", "Not run yet"]
 }

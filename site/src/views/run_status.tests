@@ -55,7 +55,7 @@ test "saying that it wasn't run asks first, and then clears the readings and unl
   expect tab.stored(:unsent, "run") == measured and tab.texts(css(".verdict")) == ["Trusted"]
   tab.click("It wasn't run")
   tab.click("Unlock")
-  expect tab.texts(css(".verdict")) == ["Waiting"] and tab.is_disabled("Clear the readings")
+  expect tab.texts(css(".verdict")) == ["Not run yet"] and tab.is_disabled("Clear the readings")
   expect not tab.is_visible("Start the next tray") and not tab.is_visible("It wasn't run")
   go_to(tab, "Samples")
   expect cells(tab, 4) == ["1 of 1", "0 of 1"]
