@@ -1,7 +1,7 @@
 import test_tabs { BrowserTab, css, open_tab, wait }
-import ../rules/vials { Sample }
+import ../rules/vials { Minutes, Sample }
 import ../steps {
-  cells, example_order, flag_titles, go_to, open_with, order, run_of, slots_of, specks,
+  cells, click_each, example_order, flag_titles, go_to, open_with, order, run_of, slots_of, specks,
 }
 
 with test_tabs
@@ -108,4 +108,41 @@ test "a rerun that won't fit points to filling the next tray" {
   tab.click("This tray has been run")
   tab.click("Plan the rerun")
   expect tab.has_text(css(".toast"), "Start the next tray, and choose “Fill the tray”")
+}
+
+// S1 keeps for this long, and S2 is stable. Each has two portions.
+fn open_with_a_perishable(keeps_for: Minutes, line: Str) -> BrowserTab {
+  open_with(run_of([Sample { name: "Lake", portions: 2, keeps_for }] + specks([2]), slots_of(line)))
+}
+
+test "a rerun leaves out a sample that's late even alone, which keeps its portion and stays Due" {
+  tab = open_with_a_perishable(10, "A S1 S2 A")
+  click_each(tab, "Results", ["Passed at 1", "Failed at 4"])
+  expect tab.texts(css(".second-chance p"))
+    == ["Can be measured again: S2 Speck.", "Late even alone on a tray: S1 Lake."]
+  click_each(tab, "Results", ["Plan the rerun", "Start"])
+  expect order(tab) == "A S2 A" and flag_titles(tab) == []
+  go_to(tab, "Report")
+  expect cells(tab, 2) == ["Due", "Loaded"] and cells(tab, 3) == ["1", "1"]
+}
+
+test "no rerun can be started for just such a sample" {
+  tab = open_with_a_perishable(10, each("A S1 S2 A", "A S1 A"))
+  click_each(tab, "Results", ["Mark the rest as passed"])
+  expect tab.texts(css(".second-chance p")) == ["Late even alone on a tray: S1 Lake."]
+  expect tab.is_disabled("Plan the rerun")
+}
+
+test "one that has no portion left is named only for that" {
+  tab = open_with_a_perishable(10, "A S1 S1 A")
+  click_each(tab, "Results", ["Mark the rest as passed"])
+  expect tab.texts(css(".second-chance p")) == ["No portion is left of: S1 Lake."]
+}
+
+test "a sample that was late, but is in time alone, has its rerun" {
+  tab = open_with_a_perishable(20, "A S2 S1 A")
+  click_each(tab, "Results", ["Mark the rest as passed"])
+  expect tab.texts(css(".second-chance p")) == ["Can be measured again: S1 Lake."]
+  click_each(tab, "Results", ["Plan the rerun", "Start"])
+  expect order(tab) == "A S1 A" and flag_titles(tab) == []
 }
