@@ -65,7 +65,9 @@ pub view SampleForm(id: Int?, sample: Sample, on.close) {
             value={edit @portions}
           />
         </label>
-        if @used > 0 { <p id="portions-used" class="hint used">"Earlier trays used {@used}."</p> }
+        if @used > 0 {
+          <p id="portions-used" class="hint used">"Earlier trays used {@used}."</p>
+        }
         <label>
           "Expected signal"
           <select value={edit @signal}>
