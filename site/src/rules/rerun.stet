@@ -80,6 +80,32 @@ pub fn rerun_of(tray: Tray, readings: Readings, spared: [Int] = []) -> Tray? {
   less_flagged(plan_for(emptied, :reorder, extra), mended)
 }
 
+// The tray opens with this sample between two runs of its standard, after a blank if it's faint.
+spec fn opens_with(tray: Tray, id: Int, at: Int) -> Bool {
+  sample = tray.samples.get(id) else return false
+  standard = Slot.standard(sample.standard)
+  (if sample.signal == :faint { at == 2 and tray.slots[0] == :blank } else { at == 1 })
+    and tray.slots[at - 1] == standard
+    and tray.slots[at] == :sample(id)
+    and tray.slots[at + 1] == standard
+}
+
+// The harm would be to spend a portion on a sample that can only end in doubt again. So each one
+// that a rerun takes has a layout in which it isn't flagged.
+pub proof fn a_rerun_takes_only_what_could_be_trusted(
+  tray: Tray,
+  readings: Readings,
+  spared: [Int],
+  id: Int,
+  alone: Tray,
+  at: Int,
+) {
+  require alone.holds_the_rest_of(tray) and opens_with(alone, id, at)
+  claim if rerun_of(tray, readings, spared) returns some(next) {
+    next.loaded(id) == 0 or not is_flagged_at(alone, at)
+  }
+}
+
 fn is_flagged(tray: Tray) -> Bool {
   claim result == not are_safe_on(tray, tray.slots)
 
