@@ -1,7 +1,8 @@
 // Fills a tray with as many of the samples that are due as it can take with no flag.
 import ./definitions { distance, has_standard_before }
 import ./flags {
-  Problem, blank_before, blanks_owed, breaks_rule, flags_of, standard_before, vials_from,
+  Problem, blank_before, blanks_owed, breaks_rule, flags_of, is_late_even_alone, standard_before,
+  vials_from,
 }
 import ./job { Job }
 import ./plans { plan_for, plan_with }
@@ -102,13 +103,6 @@ fn fill(tray: Tray, due: [Int]) -> Filling? {
   }
 
   Filling { left_for_later: wanted.filter(id => plan.loaded(id) == 0), late_even_alone, plan }
-}
-
-// Even the first sample on a tray waits for its standard, and a faint one for a blank too.
-fn is_late_even_alone(tray: Tray, id: Int) -> Bool {
-  sample = tray.samples.get(id) else return false
-  wait = (1 + Int(sample.signal == :faint)) * tray.method.minutes_per_vial
-  sample.keeps_for is some(limit) and wait > limit
 }
 
 // The harm would be to tell her that a sample can't be measured, when some layout would do.

@@ -78,6 +78,13 @@ pub fn minutes_until(tray: Tray, at: Int) -> Int {
   vials_from(tray, 0, at) * tray.method.minutes_per_vial
 }
 
+// Even the first sample on a tray waits for its standard, and a faint one for a blank too.
+pub fn is_late_even_alone(tray: Tray, id: Int) -> Bool {
+  sample = tray.samples.get(id) else return false
+  wait = (1 + Int(sample.signal == :faint)) * tray.method.minutes_per_vial
+  sample.keeps_for is some(limit) and wait > limit
+}
+
 pub fn last_strong_before(tray: Tray, at: Int) -> Int? {
   tray.slots[..at].find_last_where(slot => tray.sample_in(slot)?.signal == :strong)
 }

@@ -1,5 +1,6 @@
 // One job, which may take several trays.
 import json { Json }
+import ./flags { is_late_even_alone }
 import ./rerun { rerun_of }
 import ./results { Reading }
 import ./run { Run }
@@ -149,12 +150,13 @@ pub fn Job.with_rerun(self) -> Job? {
   require @current().has_been_run()
   claim if result is some(next) { next.goes_on_from(self) }
 
-  // It takes just the tray's samples that have a portion left, and no result to trust or wait for.
+  // It takes just the tray's samples that have a portion left, and no result to trust or wait for,
+  // unless they're late even alone.
   spec tray = @current().tray
   claim if result is some(next) {
     every id: Int {
-      next.current().tray.loaded(id)
-        == Int(tray.loaded(id) > 0 and tray.portions_left(id) > 0 and has_only_doubt(@runs, id))
+      is_wanted = tray.loaded(id) > 0 and tray.portions_left(id) > 0 and has_only_doubt(@runs, id)
+      next.current().tray.loaded(id) == Int(is_wanted and not is_late_even_alone(tray, id))
     }
   }
 

@@ -1,5 +1,5 @@
 // Plans a second run, for the samples that the first left without a result to trust.
-import ./flags { Problem, breaks_rule, flags_of, has_every_control }
+import ./flags { Problem, breaks_rule, flags_of, has_every_control, is_late_even_alone }
 import ./plans { plan_for }
 import ./results { Readings, is_in_doubt, verdict_at }
 import ./tray { Tray }
@@ -32,6 +32,10 @@ fn needs_repeating(tray: Tray, readings: Readings, spared: [Int], id: Int) -> Bo
   not vials.is_empty() and vials.all(at => verdict_at(tray, readings, at) == :doubtful)
 }
 
+pub fn can_be_measured_again(tray: Tray, id: Int) -> Bool {
+  tray.portions_left(id) > 0 and not is_late_even_alone(tray, id)
+}
+
 // None of these vials breaks a rule, wherever the tray has one.
 spec fn are_safe_on(tray: Tray, vials: [Slot]) -> Bool {
   every at in 0..tray.slots.size {
@@ -41,7 +45,7 @@ spec fn are_safe_on(tray: Tray, vials: [Slot]) -> Bool {
   }
 }
 
-// A fresh tray, with one vial of each unsettled sample that has a portion left. It's none if no
+// A fresh tray, with one vial of each unsettled sample that can be measured again. It's none if no
 // layout is found that has them all.
 pub fn rerun_of(tray: Tray, readings: Readings, spared: [Int] = []) -> Tray? {
   // The two runs together use no more paint than there was.
@@ -53,7 +57,7 @@ pub fn rerun_of(tray: Tray, readings: Readings, spared: [Int] = []) -> Tray? {
   claim if result is some(next) {
     every id: Int {
       next.loaded(id)
-        == Int(is_unsettled(tray, readings, spared, id) and tray.portions_left(id) > 0)
+        == Int(is_unsettled(tray, readings, spared, id) and can_be_measured_again(tray, id))
     }
   }
 
@@ -162,11 +166,11 @@ fn repeats(tray: Tray, readings: Readings, spared: [Int]) -> List<Slot> {
   claim every vial in result { vial is :sample(_) }
   claim every id: Int {
     count_of(result, id)
-      == Int(is_unsettled(tray, readings, spared, id) and tray.portions_left(id) > 0)
+      == Int(is_unsettled(tray, readings, spared, id) and can_be_measured_again(tray, id))
   }
 
   unsettled(tray, readings, spared)
-    .filter(id => tray.portions_left(id) > 0)
+    .filter(id => can_be_measured_again(tray, id))
     .map(id => Slot.sample(id))
 }
 

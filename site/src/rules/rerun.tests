@@ -1,6 +1,6 @@
 import ./flags { flags_of }
 import ./sketches { readings_of, sketch_of, tray_of }
-import ./vials { Sample }
+import ./vials { Sample, Signal }
 
 test "a rerun repeats what's in doubt, out of the portions that are left" {
   tray = tray_of("AmffABtB", portions: 2)
@@ -71,4 +71,18 @@ test "a rerun that keeps the first run's order mends its flags, and drops its du
 test "a faint sample that ran with no blank gets one in its rerun" {
   next = rerun_of(tray_of("AfA"), readings_of("+ +")) else panic("it fits")
   expect sketch_of(next.slots) == "oAfA"
+}
+
+test "a sample is rerun if it keeps just long enough alone, and a faint one waits for a blank too" {
+  (signal, minutes, rerun) = each(
+    (Signal.ordinary, 9, ""),
+    (Signal.ordinary, 10, "ApA"),
+    (Signal.faint, 19, ""),
+    (Signal.faint, 20, "oApA"),
+  )
+
+  var tray = tray_of("ooApA")
+  tray.set_sample(5, Sample { name: "Perishable", signal, portions: 2, keeps_for: minutes })
+  next = rerun_of(tray, readings_of("+++ +")) else panic("it fits")
+  expect sketch_of(next.slots) == rerun and flags_of(next).is_empty()
 }

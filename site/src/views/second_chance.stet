@@ -1,14 +1,15 @@
 import widgets/toasts
 import ../bench
-import ../rules/rerun { unsettled }
+import ../rules/rerun { can_be_measured_again, unsettled }
 import ../rules/standing { repeated_samples }
 import ../words
 
 // Once everything has been read, says which doubtful samples can be measured again.
 pub view SecondChance(on.rerun) {
   live ids = unsettled(bench.tray, bench.run.readings, repeated_samples(bench.job))
-  live repeatable = @ids.filter(id => bench.tray.portions_left(id) > 0)
+  live repeatable = @ids.filter(id => can_be_measured_again(bench.tray, id))
   live spent = @ids.filter(id => bench.tray.portions_left(id) == 0)
+  live late = @ids.filter(id => not @repeatable.has(id) and not @spent.has(id))
 
   action start_rerun() {
     skip if running
@@ -28,6 +29,9 @@ pub view SecondChance(on.rerun) {
     <h2>"A second chance"</h2>
     if not @repeatable.is_empty() {
       <p>"Can be measured again: {words.sample_names(bench.run, @repeatable)}."</p>
+    }
+    if not @late.is_empty() {
+      <p class="danger">"Late even alone on a tray: {words.sample_names(bench.run, @late)}."</p>
     }
     if not @spent.is_empty() {
       <p class="danger">"No portion is left of: {words.sample_names(bench.run, @spent)}."</p>
