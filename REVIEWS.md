@@ -1,5 +1,7 @@
 # Reviews
 
+The bugs below have been fixed, and the owner has settled the questions. README.md says what holds today.
+
 ## 2027-01-08, at ac07bc0
 
 I found one small bug. I saw no wrong flag or verdict, lost reading or portion used twice.
