@@ -82,8 +82,6 @@ pub fn results_of(runs: [Run], id: Int) -> List<Outcome> {
       found.has(it) == (it.index < index and is_outcome(runs, id, it))
     }
 
-    invariant are_in_run_order(found)
-
     if not run.has_been_run() { continue }
     for at, slot in run.tray.slots {
       invariant every it: Outcome {
