@@ -1,6 +1,7 @@
 // One job, across several trays.
 import json
 import test_tabs { BrowserTab, css, open_tab, wait }
+import ./rules/vials { Sample }
 import ./steps {
   cells, click_each, enter, go_to, open_text, open_with, order, pass_and_go_on, run_of, saved_job,
   slots_of, specks, standings,
@@ -292,4 +293,35 @@ test "that standard's reading then settles it" {
   tab.type("Results of", "Tray 1")
   tab.click(mark)
   expect tab.texts(css(".verdict")) == [verdict] and standings(tab) == standing
+}
+
+test "a strong sample's residue doesn't count against a faint one on the next tray" {
+  madder = Sample { name: "Madder", signal: :strong, portions: 2 }
+  glaze = Sample { name: "Glaze", signal: :faint, portions: 2 }
+  tab = open_with(run_of([madder, glaze], slots_of("A S1 A")))
+  go_to(tab, "Samples")
+  enter(tab, "Blanks between strong and faint", "2")
+  pass_and_go_on(tab)
+  click_each(tab, "Tray", ["Suggest a plan", "Use this plan: Fill the tray"])
+  expect order(tab) == "o A S2 A" and tab.is_visible("Nothing is flagged")
+  click_each(tab, "Results", ["Mark the rest as passed"])
+  expect standings(tab) == "Trusted, Trusted"
+}
+
+test "an earlier tray keeps the names that it ran with, and the report has the present ones" {
+  tab = open_with(run_of([Sample { name: "Lake", portions: 2 }], slots_of("A S1 A")))
+  go_to(tab, "Samples")
+  enter(tab, "Name of standard A", "Alizarin")
+  pass_and_go_on(tab)
+  click_each(tab, "Samples", ["Edit S1"])
+  tab.type("Name", "Madder")
+  tab.click("Save sample")
+  enter(tab, "Name of standard A", "Purpurin")
+  go_to(tab, "Results")
+  tab.type("Results of", "Tray 1")
+  expect cells(tab, 2)[0].ends_with("Standard A (Alizarin)")
+  expect cells(tab, 2)[1].ends_with("S1 Lake")
+  go_to(tab, "Report")
+  expect cells(tab, 1)[0].ends_with("S1 Madder")
+  expect cells(tab, 2) == ["Trusted"] and cells(tab, 3) == ["1"]
 }

@@ -78,3 +78,26 @@ test "filling offers nothing if the loaded vials have no layout, or if the tray 
   click_each(tab, "Tray", ["Suggest a plan"])
   expect tab.has_text(css(".fill"), "This tray has been run.")
 }
+
+test "“Keep my order” and “Reorder” load a sample that's late even alone, and filling names it" {
+  (title, choice, layout, preview) = each(
+    ("Keep my order", ".keep_order", "A S1 S2 A", "Reached too late at 2"),
+    ("Reorder", ".reorder", "A S1 S2 A", "Reached too late at 2"),
+    ("Fill the tray", ".fill", "A S2 A", "No flags"),
+  )
+
+  tab = open_with(run_of([Sample { name: "Lake", portions: 2, keeps_for: 10 }] + specks([2]), []))
+  tab.click("Suggest a plan")
+  expect tab.texts(css("{choice} .left")) == [preview]
+  expect tab.texts(css(".fill .left-out")) == ["Late even alone on a tray: S1 Lake."]
+  tab.click("Use this plan: {title}")
+  expect order(tab) == layout
+}
+
+test "filling lays out her own blanks and standards afresh, and one Undo brings them back" {
+  tab = open_with(run_of(specks([2, 2]), slots_of("o o A S1 A A")))
+  click_each(tab, "Tray", ["Suggest a plan", "Use this plan: Fill the tray"])
+  expect order(tab) == "A S1 S2 A"
+  tab.click("Undo")
+  expect order(tab) == "o o A S1 A A"
+}

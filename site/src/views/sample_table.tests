@@ -1,5 +1,5 @@
 import test_tabs { css, open_tab, wait }
-import ../steps { cells, click_each, enter, flag_titles, go_to, order }
+import ../steps { cells, click_each, enter, flag_titles, go_to, open_with, order, run_of, specks }
 
 with test_tabs
 
@@ -113,4 +113,13 @@ test "names and headings are shown whole, however wide the screen" {
   })
 
   expect cut_off == []
+}
+
+test "a new sample takes the number after the highest, even if a removed sample had it" {
+  (removed, numbers) = each(("S3", "S1 S2 S3"), ("S2", "S1 S3 S4"))
+  tab = open_with(run_of(specks([2, 2, 2]), []))
+  click_each(tab, "Samples", ["Remove {removed}", "Remove", "Add a sample"])
+  tab.type("Name", "Woad")
+  tab.click("Save sample")
+  expect tab.texts(css("tbody .vial")).join(" ") == numbers and cells(tab, 1)[2].ends_with("Woad")
 }

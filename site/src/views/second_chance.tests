@@ -146,3 +146,24 @@ test "a sample that was late, but is in time alone, has its rerun" {
   click_each(tab, "Results", ["Plan the rerun", "Start"])
   expect order(tab) == "A S1 A" and flag_titles(tab) == []
 }
+
+test "two samples that are each in time alone share a rerun, which flags the one that's late" {
+  lake = Sample { name: "Lake", portions: 2, keeps_for: 20 }
+  tab = open_with(run_of([lake, lake], slots_of("A S1 S2 A")))
+  click_each(tab, "Results", ["Passed at 1", "Failed at 4"])
+  expect tab.texts(css(".second-chance p")) == ["Can be measured again: S1 Lake; S2 Lake."]
+  click_each(tab, "Results", ["Plan the rerun", "Start"])
+  expect order(tab) == "A S1 S2 A" and flag_titles(tab) == ["Reached too late at 3"]
+}
+
+test "a sample that's waiting on an earlier tray has no second chance until that result fails" {
+  tab = open_with(run_of(specks([3, 2]), slots_of("A S1 A")))
+  click_each(tab, "Results", ["This tray has been run", "Start the next tray", "Start"])
+  click_each(tab, "Tray", ["Load Standard A", "Load S1 Speck", "Load S2 Speck", "Load Standard A"])
+  click_each(tab, "Results", ["Passed at 1", "Failed at 4"])
+  expect tab.texts(css(".second-chance p")) == ["Can be measured again: S2 Speck."]
+  tab.type("Results of", "Tray 1")
+  tab.click("Failed at 1")
+  tab.type("Results of", "Tray 2 (current)")
+  expect tab.texts(css(".second-chance p")) == ["Can be measured again: S1 Speck; S2 Speck."]
+}
