@@ -4,10 +4,8 @@ import widgets/tabs
 import widgets/toasts
 import widgets/tooltips
 import ./bench
-import ./rules/rerun
 import ./rules/results
 import ./rules/run { Run }
-import ./rules/standing
 import ./views/hand
 import ./views/job_report { JobReport }
 import ./views/keys { press_anywhere }
@@ -26,9 +24,9 @@ claim never uses dialog.confirm except [bench.confirm]
 // Paint that was measured never counts as unmeasured unless she has said yes.
 claim before Run.mark_as_not_run(_) { bench.confirm returned true }
 
-// A verdict reaches the screen, a printout or a file only by way of these two, which give none for
-// a tray that hasn't been run. `unsettled` only picks the samples for a rerun.
-claim never uses results.verdict_at except [Run.verdict_at, standing.results_of, rerun.unsettled]
+// A verdict reaches the screen, a printout or a file only by way of `Run.verdict_at`, which gives
+// none for a tray that hasn't been run.
+claim never uses results.verdict_at except [Run.verdict_at]
 
 table Stage | label: Str {
   samples   | "Samples"

@@ -1,10 +1,8 @@
 // One job, which may take several trays.
 import json { Json }
-import ./flags { is_late_even_alone }
-import ./rerun { rerun_of }
+import ./rerun { is_repeatable, rerun_of }
 import ./results { Reading }
 import ./run { Run }
-import ./standing { has_only_doubt, repeated_samples }
 import ./tray { Refusal, Tray }
 import ./vials { Letter }
 
@@ -149,18 +147,13 @@ pub fn Job.with_next_tray(self) -> Job {
 pub fn Job.with_rerun(self) -> Job? {
   require @current().has_been_run()
   claim if result is some(next) { next.goes_on_from(self) }
-
-  // It takes just the tray's samples that have a portion left, and no result to trust or wait for,
-  // unless they're late even alone.
-  spec tray = @current().tray
   claim if result is some(next) {
     every id: Int {
-      is_wanted = tray.loaded(id) > 0 and tray.portions_left(id) > 0 and has_only_doubt(@runs, id)
-      next.current().tray.loaded(id) == Int(is_wanted and not is_late_even_alone(tray, id))
+      next.current().tray.loaded(id) == Int(is_repeatable(self, id))
     }
   }
 
   run = @current()
-  rerun = try rerun_of(run.tray, run.readings, repeated_samples(self))
+  rerun = try rerun_of(self)
   Job { runs: @runs + [run.followed_by(run.title, rerun)] }
 }

@@ -1,39 +1,61 @@
 // Plans a second run, for the samples that the first left without a result to trust.
 import ./flags { Problem, breaks_rule, flags_of, has_every_control, is_late_even_alone }
+import ./job { Job }
 import ./plans { plan_for }
-import ./results { Readings, is_in_doubt, verdict_at }
+import ./standing { has_only_doubt, spared_by }
 import ./tray { Tray }
 import ./vials { Slot }
 import ./weave { ample_room, count_of, has_faint, room_for }
 
 part proofs/rerun
 
-// The samples that were run, and whose every result is in doubt. One good duplicate is enough to
-// spare a sample's other portions, and `spared` has those whose good one is on another tray.
-spec fn is_unsettled(tray: Tray, readings: Readings, spared: [Int], id: Int) -> Bool {
-  tray.slots.has(:sample(id)) and not spared.has(id) and every at in 0..tray.slots.size {
-    if tray.slots[at] == :sample(id) { is_in_doubt(tray, readings, at) }
-  }
+// The sample was on the tray that has just been run, and its every result in the job is in doubt.
+spec fn is_unsettled(job: Job, id: Int) -> Bool {
+  run = job.current()
+  run.has_been_run() and run.tray.loaded(id) > 0 and has_only_doubt(job.runs, id)
 }
 
-pub fn unsettled(tray: Tray, readings: Readings, spared: [Int] = []) -> List<Int> {
+pub spec fn is_repeatable(job: Job, id: Int) -> Bool {
+  tray = job.current().tray
+  is_unsettled(job, id) and tray.portions_left(id) > 0 and not is_late_even_alone(tray, id)
+}
+
+// Each unsettled sample is in one of these lists. A rerun takes the first.
+pub data Unsettled { repeatable: List<Int>, late_even_alone: List<Int>, spent: List<Int> }
+
+pub fn unsettled_samples(job: Job) -> Unsettled {
   claim every id: Int {
-    result.count_of(id) == Int(is_unsettled(tray, readings, spared, id))
+    result.repeatable.count_of(id) == Int(is_repeatable(job, id))
   }
 
-  tray.samples.keys().filter(id => needs_repeating(tray, readings, spared, id))
+  claim every id: Int {
+    has_portion = job.current().tray.portions_left(id) > 0
+    is_late = has_portion and is_late_even_alone(job.current().tray, id)
+    result.late_even_alone.count_of(id) == Int(is_unsettled(job, id) and is_late)
+      and result.spent.count_of(id) == Int(is_unsettled(job, id) and not has_portion)
+  }
+
+  tray = job.current().tray
+  prove every id: Int {
+    tray.samples.keys().count_of(id) == Int(tray.samples.has(id))
+  }
+
+  prove every id: Int { tray.loaded(id) == 0 or tray.samples.has(id) }
+  ids = tray.samples.keys().filter(id => needs_repeating(job, id))
+  prove every id: Int { ids.count_of(id) == Int(is_unsettled(job, id)) }
+  in_stock = ids.filter(id => tray.portions_left(id) > 0)
+  Unsettled {
+    repeatable: in_stock.filter(id => not is_late_even_alone(tray, id)),
+    late_even_alone: in_stock.filter(id => is_late_even_alone(tray, id)),
+    spent: ids.filter(id => tray.portions_left(id) == 0),
+  }
 }
 
-fn needs_repeating(tray: Tray, readings: Readings, spared: [Int], id: Int) -> Bool {
-  claim result == is_unsettled(tray, readings, spared, id)
+fn needs_repeating(job: Job, id: Int) -> Bool {
+  claim result == is_unsettled(job, id)
 
-  if spared.has(id) { return false }
-  vials = tray.positions().filter(at => tray.slots[at] == :sample(id))
-  not vials.is_empty() and vials.all(at => verdict_at(tray, readings, at) == :doubtful)
-}
-
-pub fn can_be_measured_again(tray: Tray, id: Int) -> Bool {
-  tray.portions_left(id) > 0 and not is_late_even_alone(tray, id)
+  run = job.current()
+  run.has_been_run() and run.tray.loaded(id) > 0 and spared_by(job.runs, id) is none
 }
 
 // None of these vials breaks a rule, wherever the tray has one.
@@ -45,9 +67,11 @@ spec fn are_safe_on(tray: Tray, vials: [Slot]) -> Bool {
   }
 }
 
-// A fresh tray, with one vial of each unsettled sample that can be measured again. It's none if no
-// layout is found that has them all.
-pub fn rerun_of(tray: Tray, readings: Readings, spared: [Int] = []) -> Tray? {
+// A fresh tray, with one vial of each repeatable sample. It's none if no layout is found that has
+// them all.
+pub fn rerun_of(job: Job) -> Tray? {
+  spec tray = job.current().tray
+
   // The two runs together use no more paint than there was.
   claim if result is some(next) {
     every id, sample in tray.samples { tray.loaded(id) + next.loaded(id) <= sample.portions }
@@ -55,31 +79,26 @@ pub fn rerun_of(tray: Tray, readings: Readings, spared: [Int] = []) -> Tray? {
 
   // It leaves out no sample that could have a second chance, and spends no other.
   claim if result is some(next) {
-    every id: Int {
-      next.loaded(id)
-        == Int(is_unsettled(tray, readings, spared, id) and can_be_measured_again(tray, id))
-    }
+    every id: Int { next.loaded(id) == Int(is_repeatable(job, id)) }
   }
 
   claim if result is some(next) { next.holds_the_rest_of(tray) and has_every_control(next) }
-  claim if ample_room(tray, repeats(tray, readings, spared)) <= tray.slots.size {
-    result is not none
-  }
+  claim if ample_room(tray, repeats(job)) <= tray.slots.size { result is not none }
 
   // The harm would be a second chance that's worse than the first. If these samples had no flag
   // then, they have a rerun with none, however tight the room and the time.
-  claim if are_safe_on(tray, repeats(tray, readings, spared)) {
+  claim if are_safe_on(tray, repeats(job)) {
     result is some(next) and are_safe_on(next, next.slots)
   }
 
-  (emptied, extra) = (tray.after_run(), repeats(tray, readings, spared))
+  (emptied, extra) = (job.current().tray.after_run(), repeats(job))
   prove emptied.sample_vials().is_empty()
   prove every vial in extra { room_for(emptied, vial) == room_for(tray, vial) }
   prove has_faint(emptied, extra) == has_faint(tray, extra)
   prove every id: Int { count_of(extra, id) == Int(extra.has(:sample(id))) }
 
   // A new layout is usually shorter, but the search can miss an order as good as the first run's.
-  kept = in_the_same_places(tray, extra)
+  kept = in_the_same_places(job.current().tray, extra)
   mended = if is_flagged(kept) { plan_for(kept, :keep_order) } else { some(kept) }
   less_flagged(plan_for(emptied, :reorder, extra), mended)
 }
@@ -96,18 +115,9 @@ spec fn opens_with(tray: Tray, id: Int, at: Int) -> Bool {
 
 // The harm would be to spend a portion on a sample that can only end in doubt again. So each one
 // that a rerun takes has a layout in which it isn't flagged.
-pub proof fn a_rerun_takes_only_what_could_be_trusted(
-  tray: Tray,
-  readings: Readings,
-  spared: [Int],
-  id: Int,
-  alone: Tray,
-  at: Int,
-) {
-  require alone.holds_the_rest_of(tray) and opens_with(alone, id, at)
-  claim if rerun_of(tray, readings, spared) returns some(next) {
-    next.loaded(id) == 0 or not is_flagged_at(alone, at)
-  }
+pub proof fn a_rerun_takes_only_what_could_be_trusted(job: Job, id: Int, alone: Tray, at: Int) {
+  require alone.holds_the_rest_of(job.current().tray) and opens_with(alone, id, at)
+  claim if rerun_of(job) returns some(next) { next.loaded(id) == 0 or not is_flagged_at(alone, at) }
 }
 
 fn is_flagged(tray: Tray) -> Bool {
@@ -162,16 +172,11 @@ fn in_the_same_places(tray: Tray, vials: [Slot]) -> Tray {
   next
 }
 
-fn repeats(tray: Tray, readings: Readings, spared: [Int]) -> List<Slot> {
+fn repeats(job: Job) -> List<Slot> {
   claim every vial in result { vial is :sample(_) }
-  claim every id: Int {
-    count_of(result, id)
-      == Int(is_unsettled(tray, readings, spared, id) and can_be_measured_again(tray, id))
-  }
+  claim every id: Int { count_of(result, id) == Int(is_repeatable(job, id)) }
 
-  unsettled(tray, readings, spared)
-    .filter(id => can_be_measured_again(tray, id))
-    .map(id => Slot.sample(id))
+  unsettled_samples(job).repeatable.map(id => Slot.sample(id))
 }
 
 spec fn portions_of(tray: Tray, id: Int) -> Int { tray.samples.get(id)?.portions else 0 }

@@ -2,8 +2,7 @@
 import ./job { Job }
 import ./plans { Approach, plan_for }
 import ./results {
-  Readings, Verdict, is_continued_by, is_in_doubt, only_a_waiting_result_can_change, verdict_at,
-  verdict_on,
+  Readings, Verdict, is_continued_by, is_in_doubt, only_a_waiting_result_can_change, verdict_on,
 }
 import ./run { Run }
 import ./vials { Slot }
@@ -89,7 +88,7 @@ pub fn results_of(runs: [Run], id: Int) -> List<Outcome> {
       }
 
       if slot is :sample(other) and other == id {
-        verdict = verdict_at(run.tray, run.readings, at) else panic("a sample has a verdict")
+        verdict = run.verdict_at(at) else panic("a sample has a verdict")
         found.push(Outcome { index, at, verdict })
       }
     }

@@ -1,15 +1,11 @@
 import widgets/toasts
 import ../bench
-import ../rules/rerun { can_be_measured_again, unsettled }
-import ../rules/standing { repeated_samples }
+import ../rules/rerun { unsettled_samples }
 import ../words
 
 // Once everything has been read, says which doubtful samples can be measured again.
 pub view SecondChance(on.rerun) {
-  live ids = unsettled(bench.tray, bench.run.readings, repeated_samples(bench.job))
-  live repeatable = @ids.filter(id => can_be_measured_again(bench.tray, id))
-  live spent = @ids.filter(id => bench.tray.portions_left(id) == 0)
-  live late = @ids.filter(id => not @repeatable.has(id) and not @spent.has(id))
+  live unsettled = unsettled_samples(bench.job)
 
   action start_rerun() {
     skip if running
@@ -24,19 +20,22 @@ pub view SecondChance(on.rerun) {
     }
   }
 
-  if @ids.is_empty() or not bench.run.has_been_run() or not bench.run.unread().is_empty() { return }
+  (repeatable, late, spent) = (@unsettled.repeatable, @unsettled.late_even_alone, @unsettled.spent)
+  is_all_settled = repeatable.is_empty() and late.is_empty() and spent.is_empty()
+
+  if is_all_settled or not bench.run.unread().is_empty() { return }
   <div class="second-chance card stack">
     <h2>"A second chance"</h2>
-    if not @repeatable.is_empty() {
-      <p>"Can be measured again: {words.sample_names(bench.run, @repeatable)}."</p>
+    if not repeatable.is_empty() {
+      <p>"Can be measured again: {words.sample_names(bench.run, repeatable)}."</p>
     }
-    if not @late.is_empty() {
-      <p class="danger">"Late even alone on a tray: {words.sample_names(bench.run, @late)}."</p>
+    if not late.is_empty() {
+      <p class="danger">"Late even alone on a tray: {words.sample_names(bench.run, late)}."</p>
     }
-    if not @spent.is_empty() {
-      <p class="danger">"No portion is left of: {words.sample_names(bench.run, @spent)}."</p>
+    if not spent.is_empty() {
+      <p class="danger">"No portion is left of: {words.sample_names(bench.run, spent)}."</p>
     }
-    <button class="primary no-print" disabled={@repeatable.is_empty()} on.click={start_rerun()}>
+    <button class="primary no-print" disabled={repeatable.is_empty()} on.click={start_rerun()}>
       "Plan the rerun"
     </button>
   </div>
