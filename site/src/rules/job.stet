@@ -53,6 +53,11 @@ pub fn Job.set_tray(edit self, take tray: Tray) {
   claim identical(@earlier(), (old self).earlier())
   claim if succeeds { identical(@current().tray, old tray) }
 
+  // However she edits a tray, a sample's stock grows only if she raises its portions.
+  claim every id: Int {
+    @stock(id) - (old self).stock(id) == @portions(id) - (old self).portions(id)
+  }
+
   spec drops_a_used_sample = any id: Int {
     (old self).is_on_an_earlier_tray(id) and not (old tray).samples.has(id)
   }
@@ -111,13 +116,16 @@ pub fn Job.clear_readings(edit self, index: Int) {
   @runs[index].clear_readings()
 }
 
-// The portions of a sample that the earlier trays used, and those that the current one began with.
+// The portions of a sample that the current tray began with.
+spec fn Job.portions(self, id: Int) -> Int { @current().tray.samples.get(id)?.portions else 0 }
+
+// Those, and the ones that the earlier trays used.
 pub spec fn Job.stock(self, id: Int) -> Int {
-  @earlier().sum(run => run.tray.loaded(id)) + (@current().tray.samples.get(id)?.portions else 0)
+  @earlier().sum(run => run.tray.loaded(id)) + @portions(id)
 }
 
 pub fn Job.portions_used_earlier(self, id: Int) -> Int {
-  claim result + (@current().tray.samples.get(id)?.portions else 0) == @stock(id)
+  claim result + @portions(id) == @stock(id)
 
   @earlier().sum(run => run.tray.loaded(id))
 }

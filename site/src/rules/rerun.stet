@@ -178,18 +178,3 @@ fn repeats(job: Job) -> List<Slot> {
 
   unsettled_samples(job).repeatable.map(id => Slot.sample(id))
 }
-
-spec fn portions_of(tray: Tray, id: Int) -> Int { tray.samples.get(id)?.portions else 0 }
-
-pub proof fn a_rerun_starts_from_what_is_left(earlier: Tray, next: Tray, id: Int) {
-  require next.holds_the_rest_of(earlier)
-  claim portions_of(next, id) == earlier.portions_left(id)
-}
-
-// The harm would be to count on paint that's gone. However she goes on to edit a rerun, and then a
-// second, the three runs use no more of a sample than there was, unless she raises its portions.
-pub proof fn no_portion_is_used_twice(first: Tray, second: Tray, third: Tray, id: Int) {
-  require portions_of(second, id) <= first.portions_left(id)
-  require portions_of(third, id) <= second.portions_left(id)
-  claim first.loaded(id) + second.loaded(id) + third.loaded(id) <= portions_of(first, id)
-}
