@@ -1,6 +1,7 @@
 // Everything that the page knows about one run of the instrument.
 import json { Json }
-import ./results { Reading, Readings, Verdict, verdict_on }
+import ./result_definitions { verdict_on }
+import ./results { Reading, Readings, Verdict }
 import ./tray { Refusal, Tray }
 import ./vials { Letter }
 

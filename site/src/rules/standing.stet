@@ -1,9 +1,8 @@
 // Where each sample stands, over all of a job's trays.
 import ./job { Job }
 import ./plans { Approach, plan_for }
-import ./results {
-  Readings, Verdict, is_continued_by, is_in_doubt, only_a_waiting_result_can_change, verdict_on,
-}
+import ./result_definitions { is_continued_by, is_in_doubt, verdict_on }
+import ./results { Readings, Verdict, only_a_waiting_result_can_change }
 import ./run { Run }
 import ./vials { Slot }
 import ./weave { count_of }

@@ -1,0 +1,80 @@
+// What follows from the rules on results, as more readings come in or when none is lost. None of
+// this is built.
+part of results
+
+// With nothing lost, only flags and failures cast doubt, and a result waits for its nearest checks.
+pub proof fn a_tray_with_no_loss_is_judged_as_before(tray: Tray, readings: Readings, at: Int) {
+  require every other: Int { readings.get(other) != :lost }
+
+  spec was_flagged = any problem: Problem { breaks_rule(tray, at, problem) }
+  claim if verdict_at(tray, readings, at) returns some(verdict) {
+    verdict
+      == if was_flagged or any other in 0..tray.slots.size {
+        defined.failure_reaches(tray, readings, other, at)
+          and not defined.may_yet_be_shielded(tray, readings, other, at)
+      } {
+        Verdict.doubtful
+      } else if any other in 0..tray.slots.size {
+        defined.is_nearest_check(tray, at, other) and not readings.has(other)
+      } {
+        Verdict.waiting
+      } else {
+        Verdict.trusted
+      }
+  }
+}
+
+// The harm would be to act on a verdict that the unread vials could still overturn.
+pub proof fn only_a_waiting_result_can_change(
+  tray: Tray,
+  readings: Readings,
+  later: Readings,
+  at: Int,
+) {
+  require defined.is_continued_by(readings, later) and tray.sample_at(at) is not none
+  claim if defined.verdict_on(tray, readings, at) != :waiting {
+    defined.verdict_on(tray, later, at) == defined.verdict_on(tray, readings, at)
+  }
+
+  prove every other in 0..tray.slots.size {
+    if defined.casts_doubt(tray, readings, other, at)
+        and not defined.may_yet_be_shielded(tray, readings, other, at) {
+      defined.casts_doubt(tray, later, other, at)
+        and not defined.may_yet_be_shielded(tray, later, other, at)
+    }
+  }
+
+  prove if defined.is_in_doubt(tray, readings, at) { defined.is_in_doubt(tray, later, at) }
+
+  if defined.verdict_on(tray, readings, at) != :trusted { return }
+
+  // A trusted result's nearest checks have passed, and they shield it from whatever lies beyond.
+  sample = tray.sample_at(at) else return
+  before = relied_on_before(tray, readings, at, sample.standard)
+  after = relied_on_after(tray, readings, at, sample.standard)
+  prove not breaks_rule(tray, at, :no_standard_before)
+    and not breaks_rule(tray, at, :no_standard_after)
+  prove if sample.signal == :faint { has_passed(readings, blank_before(tray, at)) }
+  prove every other in 0..tray.slots.size {
+    not defined.loss_leaves_unchecked(tray, later, other, at)
+  }
+
+  prove every other in 0..tray.slots.size { not defined.failure_reaches(tray, later, other, at) }
+}
+
+// Or to keep her waiting for a result that nothing could save.
+pub proof fn a_waiting_result_is_trusted_if_the_rest_pass(
+  tray: Tray,
+  readings: Readings,
+  later: Readings,
+  at: Int,
+) {
+  require defined.is_continued_by(readings, later) and tray.sample_at(at) is not none
+  require every other in 0..tray.slots.size {
+    if tray.has_control_at(other) and not readings.has(other) { later.get(other) == :passed }
+  }
+
+  claim if defined.verdict_on(tray, readings, at) == :waiting {
+    defined.verdict_on(tray, later, at) == :trusted
+  }
+}
