@@ -26,7 +26,7 @@ claim before Run.mark_as_not_run(_) { bench.confirm returned true }
 
 // A verdict reaches the screen, a printout or a file only by way of `Run.verdict_at`, which gives
 // none for a tray that hasn't been run.
-claim never uses results.verdict_at except [Run.verdict_at]
+claim never uses results.verdict_if_run except [Run.verdict_at]
 
 table Stage | label: Str {
   samples   | "Samples"

@@ -2,7 +2,7 @@
 import csv
 import fields
 import ./rules/flags { flags_at, minutes_until }
-import ./rules/results { Reading, culprits }
+import ./rules/results { Reading, readings_against }
 import ./rules/run { Run }
 import ./rules/vials { Slot }
 import ./words
@@ -67,11 +67,11 @@ fn result_at(run: Run, at: Int) -> Text {
 
 pub fn reasons_for_doubt(run: Run, at: Int) -> List<Text> {
   if run.verdict_at(at) != :doubtful { return [] }
-  causes = culprits(run.tray, run.readings, at).map(other => explain_culprit(run, other))
+  causes = readings_against(run.tray, run.readings, at).map(other => explain_reading(run, other))
   causes + flags_at(run.tray, at).map(flag => words.explain(run, flag))
 }
 
-fn explain_culprit(run: Run, at: Int) -> Text {
+fn explain_reading(run: Run, at: Int) -> Text {
   is_lost = run.readings.get(at) == :lost
   match run.tray.slots[at] {
     :standard(letter) if is_lost => "Standard {letter.label}'s reading at {at + 1} was lost, and no other on that side, within the count, can take its place."

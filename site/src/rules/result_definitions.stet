@@ -1,5 +1,6 @@
 // The rules on results, in the plainest words that the prover can read. None of this is built.
-// results.stet does the work, and is proved to agree with it.
+// results.stet does the work, and each function there is proved to agree with its namesake here.
+// `at` is a sample's position, and `other` is that of a vial which may bear on its result.
 import ./definitions { distance }
 import ./flags { Problem, breaks_rule }
 import ./results { Readings, Verdict }
@@ -9,7 +10,7 @@ import ./vials { Letter }
 // A result that isn't in doubt waits for just as long as a vial that it depends on is unread.
 pub spec fn verdict_on(tray: Tray, readings: Readings, at: Int) -> Verdict {
   lacks_reading = any other in 0..tray.slots.size {
-    depends_on(tray, readings, at, other) and not readings.has(other)
+    depends_on(tray, readings, other, at) and not readings.has(other)
   }
 
   if is_in_doubt(tray, readings, at) {
@@ -21,102 +22,98 @@ pub spec fn verdict_on(tray: Tray, readings: Readings, at: Int) -> Verdict {
   }
 }
 
-// A result is in doubt just when it was flagged, a failure reaches it that no unread vial could
-// stop, or a lost reading leaves it unchecked.
 pub spec fn is_in_doubt(tray: Tray, readings: Readings, at: Int) -> Bool {
   was_flagged = any problem: Problem { breaks_rule(tray, at, problem) }
-  was_flagged or any other in 0..tray.slots.size {
-    casts_doubt(tray, readings, other, at) and not may_yet_be_shielded(tray, readings, other, at)
-  }
+  was_flagged or any other in 0..tray.slots.size { casts_doubt(tray, readings, other, at) }
 }
 
-// An unread run of the vial that failed lies between the two, and its pass would stop the doubt.
-pub spec fn may_yet_be_shielded(tray: Tray, readings: Readings, failure: Int, at: Int) -> Bool {
-  readings.get(failure) == :failed and any between in 0..tray.slots.size {
-    (failure < between < at or at < between < failure)
-      and tray.slots[between] == tray.slots[failure]
-      and not readings.has(between)
-  }
-}
-
+// This reading puts the result in doubt, however the unread vials turn out.
 pub spec fn casts_doubt(tray: Tray, readings: Readings, other: Int, at: Int) -> Bool {
-  failure_reaches(tray, readings, other, at) or loss_leaves_unchecked(tray, readings, other, at)
+  failure_must_reach(tray, readings, other, at) or loss_leaves_unchecked(tray, readings, other, at)
 }
 
-// Nobody knows when a drift began or ended, so a failed standard's doubt spreads both ways, as far
-// as the same standard's next pass. A dirty blank's spreads forward, and only to faint samples.
-pub spec fn failure_reaches(tray: Tray, readings: Readings, failure: Int, at: Int) -> Bool {
-  sample = tray.sample_at(at) else return false
-  vial = tray.slots[failure]
-  is_dirty_blank = vial == :blank and failure < at and sample.signal == :faint
+// This reading counts against the result so far, though an unread vial may yet clear it.
+pub spec fn counts_against(tray: Tray, readings: Readings, other: Int, at: Int) -> Bool {
+  failure_may_reach(tray, readings, other, at) or loss_leaves_unchecked(tray, readings, other, at)
+}
+
+// Nobody knows when a drift or a residue began or ended, so a failure's doubt spreads as far as the
+// same vial's next pass.
+pub spec fn failure_may_reach(tray: Tray, readings: Readings, other: Int, at: Int) -> Bool {
   is_shielded = any between in 0..tray.slots.size {
-    (failure < between < at or at < between < failure)
-      and tray.slots[between] == vial
-      and readings.get(between) == :passed
+    is_nearer_run(tray, between, other, at) and readings.get(between) == :passed
   }
 
-  readings.get(failure) == :failed
-    and (vial == :standard(sample.standard) or is_dirty_blank)
-    and not is_shielded
+  readings.get(other) == :failed and is_check(tray, other, at) and not is_shielded
+}
+
+// No run of the same vial between the two has passed, and none is left to read.
+pub spec fn failure_must_reach(tray: Tray, readings: Readings, other: Int, at: Int) -> Bool {
+  failure_may_reach(tray, readings, other, at) and every between in 0..tray.slots.size {
+    if is_nearer_run(tray, between, other, at) { readings.has(between) }
+  }
 }
 
 // Only another run on the same side, within the count, can stand in for a lost standard. Nothing
 // can for a faint sample's nearest blank, since no other shows what was left just before it.
-pub spec fn loss_leaves_unchecked(tray: Tray, readings: Readings, loss: Int, at: Int) -> Bool {
-  has_stand_in = any other in 0..tray.slots.size {
-    (other < at) == (loss < at) and could_vouch(tray, other, at) and readings.get(other) != :lost
+pub spec fn loss_leaves_unchecked(tray: Tray, readings: Readings, other: Int, at: Int) -> Bool {
+  has_stand_in = any next in 0..tray.slots.size {
+    (next < at) == (other < at) and could_vouch(tray, next, at) and readings.get(next) != :lost
   }
 
-  readings.get(loss) == :lost
-    and is_nearest_check(tray, at, loss)
-    and (tray.slots[loss] == :blank or (could_vouch(tray, loss, at) and not has_stand_in))
+  readings.get(other) == :lost
+    and is_nearest_check(tray, other, at)
+    and (tray.slots[other] == :blank or (could_vouch(tray, other, at) and not has_stand_in))
 }
 
-// It's the nearest run of the sample's standard on one side, or a faint one's nearest blank before.
-pub spec fn is_nearest_check(tray: Tray, at: Int, other: Int) -> Bool {
+// It's a run of the sample's standard on either side, or a blank before a faint sample.
+spec fn is_check(tray: Tray, other: Int, at: Int) -> Bool {
   sample = tray.sample_at(at) else return false
-  vial = tray.slots[other]
-  is_its_blank = vial == :blank and other < at and sample.signal == :faint
-  is_nearest = every between in 0..tray.slots.size {
-    if other < between < at or at < between < other { tray.slots[between] != vial }
+  is_its_blank = tray.slots[other] == :blank and other < at and sample.signal == :faint
+  tray.slots[other] == :standard(sample.standard) or is_its_blank
+}
+
+// The vial at `other` runs again at `between`, which is on the way to the sample.
+spec fn is_nearer_run(tray: Tray, between: Int, other: Int, at: Int) -> Bool {
+  (other < between < at or at < between < other) and tray.slots[between] == tray.slots[other]
+}
+
+pub spec fn is_nearest_check(tray: Tray, other: Int, at: Int) -> Bool {
+  is_check(tray, other, at)
+    and every between in 0..tray.slots.size { not is_nearer_run(tray, between, other, at) }
+}
+
+// A result depends on its nearest checks, and on a standard that stands in for lost ones.
+spec fn depends_on(tray: Tray, readings: Readings, other: Int, at: Int) -> Bool {
+  stands_in = tray.slots[other] != :blank and every between in 0..tray.slots.size {
+    if is_nearer_run(tray, between, other, at) { readings.get(between) == :lost }
   }
 
-  (vial == :standard(sample.standard) or is_its_blank) and is_nearest
+  is_nearest_check(tray, other, at) or (is_check(tray, other, at) and stands_in)
 }
 
 // It's a run of the sample's own standard, within the count.
 pub spec fn could_vouch(tray: Tray, other: Int, at: Int) -> Bool {
   sample = tray.sample_at(at) else return false
-  tray.slots[other] == :standard(sample.standard) and apart(tray, other, at) <= tray.method.reach
+  tray.slots[other] == :standard(sample.standard) and is_within_count(tray, other, at)
 }
 
-pub spec fn apart(tray: Tray, other: Int, at: Int) -> Int {
-  if other < at { distance(tray, other, at) } else { distance(tray, at, other) }
+pub spec fn is_within_count(tray: Tray, other: Int, at: Int) -> Bool {
+  apart = if other < at { distance(tray, other, at) } else { distance(tray, at, other) }
+  apart <= tray.method.reach
 }
 
-// A result depends on the nearest run of its standard on each side, and on the next if that one's
-// lost. A faint one also depends on the nearest blank before it.
-pub spec fn depends_on(tray: Tray, readings: Readings, at: Int, other: Int) -> Bool {
-  sample = tray.sample_at(at) else return false
-  vial = tray.slots[other]
-  is_its_blank = vial == :blank and other < at and sample.signal == :faint
-  is_nearest = every between in 0..tray.slots.size {
-    if other < between < at or at < between < other {
-      tray.slots[between] != vial or (vial != :blank and readings.get(between) == :lost)
-    }
-  }
-
-  (vial == :standard(sample.standard) or is_its_blank) and is_nearest
-}
-
-pub spec fn is_usable(tray: Tray, readings: Readings, at: Int, letter: Letter) -> Bool {
-  tray.slots[at] == :standard(letter) and readings.get(at) != :lost
+pub spec fn is_usable(tray: Tray, readings: Readings, other: Int, letter: Letter) -> Bool {
+  tray.slots[other] == :standard(letter) and readings.get(other) != :lost
 }
 
 // `later` has every one of these readings, and may have more.
 pub spec fn is_continued_by(readings: Readings, later: Readings) -> Bool {
   every at: Int { not readings.has(at) or later.get(at) == readings.get(at) }
 }
+
+// The rest say what a trusted result needs, for the claims about harm. They use none of the above,
+// so that a slip there can't hide in them too.
 
 pub spec fn is_shown_clean(tray: Tray, readings: Readings, at: Int) -> Bool {
   every strong in 0..at {

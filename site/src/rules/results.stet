@@ -1,4 +1,5 @@
 // Works out which results can be relied on, once the standards and the blanks have been read.
+// result_definitions.stet has the rules that this is proved to follow.
 import ./definitions { distance }
 import ./flags {
   Problem, blank_before, breaks_rule, has_problem, standard_after, standard_before, vials_from,
@@ -21,8 +22,9 @@ pub table Verdict | label: Str {
   trusted         | "Trusted"
 }
 
-// This is none for a position that has no sample.
-pub fn verdict_at(tray: Tray, readings: Readings, at: Int) -> Verdict? {
+// This is none for a position that has no sample. It can't tell whether the tray has been run, so
+// what's shown has to come from `Run.verdict_at`.
+pub fn verdict_if_run(tray: Tray, readings: Readings, at: Int) -> Verdict? {
   claim (result is none) == (tray.sample_at(at) is none)
   claim (result == :doubtful) == defined.is_in_doubt(tray, readings, at)
   claim if result is some(verdict) { verdict == defined.verdict_on(tray, readings, at) }
@@ -42,17 +44,12 @@ pub fn verdict_at(tray: Tray, readings: Readings, at: Int) -> Verdict? {
     defined.follows_a_clean_blank(tray, readings, at)
   }
 
-  // Or to keep her waiting when there's nothing left to read.
-  claim if result == :waiting {
-    any other in 0..tray.slots.size { tray.has_control_at(other) and not readings.has(other) }
-  }
-
-  // Or to keep her waiting for a vial that's lost, or for one too far away to vouch for the result.
+  // Or to keep her waiting when nothing is left to read that could vouch for the result.
   claim if result == :waiting {
     any other in 0..tray.slots.size {
       not readings.has(other)
         and (defined.could_vouch(tray, other, at)
-          or (tray.slots[other] == :blank and defined.is_nearest_check(tray, at, other)))
+          or (tray.slots[other] == :blank and defined.is_nearest_check(tray, other, at)))
     }
   }
 
@@ -67,9 +64,7 @@ pub fn verdict_at(tray: Tray, readings: Readings, at: Int) -> Verdict? {
 
   sample = try tray.sample_at(at)
   if Problem.all.any(problem => has_problem(tray, at, problem)) { return :doubtful }
-  if culprits(tray, readings, at).any(other => not could_be_cleared(tray, readings, other, at)) {
-    return :doubtful
-  }
+  if tray.positions().any(other => casts_doubt(tray, readings, other, at)) { return :doubtful }
 
   before = relied_on_before(tray, readings, at, sample.standard)
   after = relied_on_after(tray, readings, at, sample.standard)
@@ -128,26 +123,34 @@ fn relied_on_after(tray: Tray, readings: Readings, at: Int, letter: Letter) -> I
   none
 }
 
-// The positions of the failed or lost standards and blanks that count against this result so far.
-pub fn culprits(tray: Tray, readings: Readings, at: Int) -> List<Int> {
-  claim every other: Int {
-    result.has(other)
-      == (0 <= other < tray.slots.size and defined.casts_doubt(tray, readings, other, at))
-  }
-
-  tray.positions().filter(other => is_culprit(tray, readings, other, at))
-}
-
-pub fn is_culprit(tray: Tray, readings: Readings, other: Int, at: Int) -> Bool {
+fn casts_doubt(tray: Tray, readings: Readings, other: Int, at: Int) -> Bool {
   require 0 <= other < tray.slots.size
   claim result == defined.casts_doubt(tray, readings, other, at)
 
-  is_telling_failure(tray, readings, other, at) or is_telling_loss(tray, readings, other, at)
+  failure_must_reach(tray, readings, other, at) or loss_leaves_unchecked(tray, readings, other, at)
 }
 
-fn is_telling_failure(tray: Tray, readings: Readings, other: Int, at: Int) -> Bool {
+// The positions of the readings that count against this result. It may still be only Waiting, but
+// if it's in doubt, these are all among its reasons.
+pub fn readings_against(tray: Tray, readings: Readings, at: Int) -> List<Int> {
+  claim every other: Int {
+    result.has(other)
+      == (0 <= other < tray.slots.size and defined.counts_against(tray, readings, other, at))
+  }
+
+  tray.positions().filter(other => counts_against(tray, readings, other, at))
+}
+
+fn counts_against(tray: Tray, readings: Readings, other: Int, at: Int) -> Bool {
   require 0 <= other < tray.slots.size
-  claim result == defined.failure_reaches(tray, readings, other, at)
+  claim result == defined.counts_against(tray, readings, other, at)
+
+  failure_may_reach(tray, readings, other, at) or loss_leaves_unchecked(tray, readings, other, at)
+}
+
+fn failure_may_reach(tray: Tray, readings: Readings, other: Int, at: Int) -> Bool {
+  require 0 <= other < tray.slots.size
+  claim result == defined.failure_may_reach(tray, readings, other, at)
 
   sample = tray.sample_at(at) else return false
   vial = tray.slots[other]
@@ -159,25 +162,29 @@ fn is_telling_failure(tray: Tray, readings: Readings, other: Int, at: Int) -> Bo
 
   if not matters or readings.get(other) != :failed { return false }
   for between in min(other, at) + 1..max(other, at) {
+    invariant every tried in min(other, at) + 1..between {
+      tray.slots[tried] != vial or readings.get(tried) != :passed
+    }
+
     if tray.slots[between] == vial and readings.get(between) == :passed { return false }
   }
 
   true
 }
 
-fn could_be_cleared(tray: Tray, readings: Readings, other: Int, at: Int) -> Bool {
-  require 0 <= other < tray.slots.size and 0 <= at < tray.slots.size
-  claim result == defined.may_yet_be_shielded(tray, readings, other, at)
+fn failure_must_reach(tray: Tray, readings: Readings, other: Int, at: Int) -> Bool {
+  require 0 <= other < tray.slots.size
+  claim result == defined.failure_must_reach(tray, readings, other, at)
 
-  if readings.get(other) != :failed { return false }
+  if not failure_may_reach(tray, readings, other, at) { return false }
   for between in min(other, at) + 1..max(other, at) {
-    if tray.slots[between] == tray.slots[other] and not readings.has(between) { return true }
+    if tray.slots[between] == tray.slots[other] and not readings.has(between) { return false }
   }
 
-  false
+  true
 }
 
-fn is_telling_loss(tray: Tray, readings: Readings, other: Int, at: Int) -> Bool {
+fn loss_leaves_unchecked(tray: Tray, readings: Readings, other: Int, at: Int) -> Bool {
   require 0 <= other < tray.slots.size
   claim result == defined.loss_leaves_unchecked(tray, readings, other, at)
 
@@ -201,7 +208,7 @@ fn is_telling_loss(tray: Tray, readings: Readings, other: Int, at: Int) -> Bool 
 
 fn is_within_count(tray: Tray, other: Int, at: Int) -> Bool {
   require 0 <= other < tray.slots.size and 0 <= at < tray.slots.size
-  claim result == (defined.apart(tray, other, at) <= tray.method.reach)
+  claim result == defined.is_within_count(tray, other, at)
 
   vials_from(tray, min(other, at), max(other, at)) <= tray.method.reach
 }

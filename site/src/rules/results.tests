@@ -3,7 +3,7 @@ import ./sketches { readings_of, tray_of }
 
 fn verdicts(sketch: Str, marks: Str) -> Text {
   tray = tray_of(sketch)
-  found = tray.positions().filter_map(at => verdict_at(tray, readings_of(marks), at))
+  found = tray.positions().filter_map(at => verdict_if_run(tray, readings_of(marks), at))
   found.map(verdict => "{verdict.name}").join(" ")
 }
 
@@ -28,7 +28,7 @@ test "it doesn't wait if a nearer one has failed, or if the unread one is of ano
 
 test "a result that's in doubt anyway still has such a failure among its reasons" {
   expect verdicts("AmAA", "x  x") == "doubtful"
-  expect culprits(tray_of("AmAA"), readings_of("x  x"), 1) == [0, 3]
+  expect readings_against(tray_of("AmAA"), readings_of("x  x"), 1) == [0, 3]
 }
 
 test "another kind of standard neither casts doubt nor stops it" {
@@ -80,7 +80,7 @@ test "or if that run is beyond the count, in which a lost vial keeps its place" 
 
 test "a lost vial doesn't stop a failure's doubt" {
   expect verdicts("AmAmA", "+ ? x") == "doubtful doubtful"
-  expect culprits(tray_of("ooAfA"), readings_of("x?+ +"), 3) == [0, 1]
+  expect readings_against(tray_of("ooAfA"), readings_of("x?+ +"), 3) == [0, 1]
 }
 
 test "a faint sample is in doubt if its nearest blank is lost, and no other sample or blank matters" {
@@ -90,10 +90,10 @@ test "a faint sample is in doubt if its nearest blank is lost, and no other samp
 }
 
 test "only the nearest loss is blamed, if it was within the count and nothing can take its place" {
-  expect culprits(tray_of("AmAA"), readings_of("+ ?x"), 1) == [3]
-  expect culprits(tray_of("AmAAoA"), readings_of("+ ??+?"), 1) == [2]
-  expect culprits(tray_of("AAmAA"), readings_of("?? ??"), 2) == [1, 3]
-  expect culprits(tray_of("AmoooA"), readings_of("+ +++?"), 1) == []
+  expect readings_against(tray_of("AmAA"), readings_of("+ ?x"), 1) == [3]
+  expect readings_against(tray_of("AmAAoA"), readings_of("+ ??+?"), 1) == [2]
+  expect readings_against(tray_of("AAmAA"), readings_of("?? ??"), 2) == [1, 3]
+  expect readings_against(tray_of("AmoooA"), readings_of("+ +++?"), 1) == []
 }
 
 // A symbol that's given several times is drawn that much more often.
@@ -106,8 +106,8 @@ test "a result is in doubt just if it would still be, were every unread vial to 
   tray = tray_of(drawn_line(edit dice, "AAAAAooBmfst."), reach: 1 + dice.below(6))
   marks = drawn_line(edit dice, "   ++xx?")
   for at in tray.positions() {
-    now = verdict_at(tray, readings_of(marks), at)
-    at_best = verdict_at(tray, readings_of(marks.replace(" ", "+")), at)
+    now = verdict_if_run(tray, readings_of(marks), at)
+    at_best = verdict_if_run(tray, readings_of(marks.replace(" ", "+")), at)
     expect at_best == if now == :waiting { some(Verdict.trusted) } else { now }
   }
 }

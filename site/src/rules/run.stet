@@ -1,7 +1,7 @@
 // Everything that the page knows about one run of the instrument.
 import json { Json }
 import ./result_definitions { verdict_on }
-import ./results { Reading, Readings, Verdict }
+import ./results { Reading, Readings, Verdict, verdict_if_run }
 import ./tray { Refusal, Tray }
 import ./vials { Letter }
 
@@ -48,7 +48,7 @@ pub fn Run.verdict_at(self, at: Int) -> Verdict? {
   claim (result is not none) == (@has_been_run() and @tray.sample_at(at) is not none)
   claim if result is some(verdict) { verdict == verdict_on(@tray, @readings, at) }
 
-  if @has_been_run() { results.verdict_at(@tray, @readings, at) } else { none }
+  if @has_been_run() { verdict_if_run(@tray, @readings, at) } else { none }
 }
 
 // A tray that has been run is locked. It's the record of which portions are gone, and its readings

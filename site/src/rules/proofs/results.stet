@@ -2,21 +2,28 @@
 // this is built.
 part of results
 
-// With nothing lost, only flags and failures cast doubt, and a result waits for its nearest checks.
-pub proof fn a_tray_with_no_loss_is_judged_as_before(tray: Tray, readings: Readings, at: Int) {
+// The rules for a lost reading change no verdict on a tray that has none.
+pub proof fn with_nothing_lost_only_flags_and_failures_cast_doubt(
+  tray: Tray,
+  readings: Readings,
+  at: Int,
+) {
   require every other: Int { readings.get(other) != :lost }
 
   spec was_flagged = any problem: Problem { breaks_rule(tray, at, problem) }
-  claim if verdict_at(tray, readings, at) returns some(verdict) {
+  spec has_failure = any other in 0..tray.slots.size {
+    defined.failure_must_reach(tray, readings, other, at)
+  }
+
+  spec lacks_reading = any other in 0..tray.slots.size {
+    defined.is_nearest_check(tray, other, at) and not readings.has(other)
+  }
+
+  claim if verdict_if_run(tray, readings, at) returns some(verdict) {
     verdict
-      == if was_flagged or any other in 0..tray.slots.size {
-        defined.failure_reaches(tray, readings, other, at)
-          and not defined.may_yet_be_shielded(tray, readings, other, at)
-      } {
+      == if was_flagged or has_failure {
         Verdict.doubtful
-      } else if any other in 0..tray.slots.size {
-        defined.is_nearest_check(tray, at, other) and not readings.has(other)
-      } {
+      } else if lacks_reading {
         Verdict.waiting
       } else {
         Verdict.trusted
@@ -37,10 +44,8 @@ pub proof fn only_a_waiting_result_can_change(
   }
 
   prove every other in 0..tray.slots.size {
-    if defined.casts_doubt(tray, readings, other, at)
-        and not defined.may_yet_be_shielded(tray, readings, other, at) {
+    if defined.casts_doubt(tray, readings, other, at) {
       defined.casts_doubt(tray, later, other, at)
-        and not defined.may_yet_be_shielded(tray, later, other, at)
     }
   }
 
@@ -59,7 +64,7 @@ pub proof fn only_a_waiting_result_can_change(
     not defined.loss_leaves_unchecked(tray, later, other, at)
   }
 
-  prove every other in 0..tray.slots.size { not defined.failure_reaches(tray, later, other, at) }
+  prove every other in 0..tray.slots.size { not defined.failure_may_reach(tray, later, other, at) }
 }
 
 // Or to keep her waiting for a result that nothing could save.
