@@ -1,10 +1,10 @@
 import colors
-import json
 import test_tabs { css, open_tab }
+import ./rules/job { Job }
 import ./rules/run { Run }
 import ./rules/tray { Tray }
 import ./rules/vials { Letter, Sample, Signal }
-import ./steps { go_to }
+import ./steps { go_to, open_with }
 
 with test_tabs
 
@@ -52,8 +52,7 @@ test "so it does with the longest names, which may be codes that have no space t
   var run = Run(code.repeat(8), tray)
   run.name_standard(:a, code.repeat(3))
   run.record(0, :failed)
-  tab = open_tab("/")
-  tab.store(:unsent, "run", json.encode(run))
+  tab = open_with(Job(run))
   tab.resize(390, 800)
   too_wide = Stage.all.filter(item => {
     go_to(tab, item.label)
@@ -85,8 +84,7 @@ fn crowded_run() -> Run {
 
 test "the largest tray can be planned and printed in full" {
   set_time_limit(120s)
-  tab = open_tab("/")
-  tab.store(:unsent, "run", json.encode(crowded_run()))
+  tab = open_with(Job(crowded_run()))
   tab.click("Suggest a plan")
   tab.click("Use this plan: Reorder")
   expect tab.is_visible("Nothing is flagged") and tab.count(css(".well .sample")) == 48

@@ -2,7 +2,7 @@ import json
 import test_tabs { css, open_tab, role, wait }
 import ./rules/run { Run }
 import ./rules/sketches { tray_of }
-import ./steps { example_order, go_to, order }
+import ./steps { example_order, go_to, order, store_job }
 
 with test_tabs
 
@@ -106,7 +106,7 @@ test "a tab that slept through the readings doesn't erase them" {
   measured.record(1, :failed)
   tab = open_tab("/")
   tab.hide()
-  tab.store(:unsent, "run", json.encode(measured), is_heard: false)
+  store_job(tab, Job(measured), is_heard: false)
   tab.show()
   tab.click("Put a blank in 4")
   tab.reload()

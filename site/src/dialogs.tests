@@ -4,7 +4,7 @@ import test_tabs { BrowserTab, css, open_tab, role, wait }
 import ./rules/job { Job }
 import ./rules/sketches { job_of }
 import ./steps {
-  click_each, go_to, open_text, open_with, order, run_of, saved_job, slots_of, specks,
+  click_each, go_to, one_tray, open_text, open_with, order, saved_job, specks, store_job,
 }
 
 with test_tabs
@@ -13,7 +13,7 @@ const refusal = "Another tab has changed this job,"
 
 // Its S1 has the same details as the S1 of "Altarpiece".
 fn other_job() -> Job {
-  var job = Job(run_of(specks([2, 2, 2]), slots_of("A S1 A")))
+  var job = one_tray(specks([2, 2, 2]), "A S1 A")
   job.set_title("Other")
   job
 }
@@ -27,7 +27,7 @@ fn open_other_in_a_second_tab() {
 
 test "a sample's form isn't saved into a job that another tab opened, until it's opened again" {
   (opener, saved_as) = each(("Add a sample", 4), ("Edit S1", 1))
-  tab = open_with(run_of(specks([2]), []))
+  tab = open_with(one_tray(specks([2]), ""))
   click_each(tab, "Samples", [opener])
   tab.type("Name", "Mine")
   open_other_in_a_second_tab()
@@ -40,7 +40,7 @@ test "a sample's form isn't saved into a job that another tab opened, until it's
 }
 
 test "nor is a plan used on it" {
-  tab = open_with(run_of(specks([2]), []))
+  tab = open_with(one_tray(specks([2]), ""))
   tab.click("Suggest a plan")
   open_other_in_a_second_tab()
   tab.click("Use this plan: {each("Keep my order", "Reorder", "Fill the tray")}")
@@ -62,9 +62,9 @@ fn interfere(tab: BrowserTab, meanwhile: Meanwhile) -> Job {
     changed.set_title("Other")
   }
 
-  tab.store(:unsent, "run", json.encode(changed), is_heard: meanwhile != :saves_unheard)
+  store_job(tab, changed, is_heard: meanwhile != :saves_unheard)
   if meanwhile != :changes_it_and_back { return changed }
-  tab.store(:unsent, "run", json.encode(before))
+  store_job(tab, before)
   before
 }
 
@@ -83,7 +83,7 @@ test "no dialog changes a job that another tab has changed in any way, however o
 
   tab = open_tab("/")
   for meanwhile in Meanwhile.all {
-    tab.store(:unsent, "run", json.encode(job_of(["AsA|+ +", "Am"])))
+    store_job(tab, job_of(["AsA|+ +", "Am"]))
     tab.reload()
     click_each(tab, stage, clicks.split(';').list())
     if answer == "Save sample" { tab.type("Name", "Mine") }
@@ -95,7 +95,7 @@ test "no dialog changes a job that another tab has changed in any way, however o
 }
 
 test "a tab that only looks at the job spoils no dialog" {
-  tab = open_with(run_of(specks([2]), []))
+  tab = open_with(one_tray(specks([2]), ""))
   tab.click("Suggest a plan")
   second = open_tab("/")
   go_to(second, "Results")

@@ -2,23 +2,18 @@
 import test_tabs { BrowserTab, css, open_tab, wait }
 import ./rules/vials { Sample }
 import ./steps {
-  cells, click_each, flag_titles, go_to, open_text, open_with, order, run_of, saved_job, slots_of,
-  specks, standings,
+  cells, click_each, flag_titles, go_to, marks, one_tray, open_text, open_with, order, review_tray,
+  saved_job, specks, standings, verdicts,
 }
 
 with test_tabs
 
-fn verdicts(tab: BrowserTab) -> List<Text> { tab.texts(css(".verdict")) }
-
-// The marks that are pressed, in run order.
-fn marks(tab: BrowserTab) -> List<Text> { tab.texts(css(".segmented [aria-pressed='true']")) }
-
 fn open_with_a_faint_sample(line: Str) -> BrowserTab {
-  open_with(run_of([Sample { name: "Glaze", signal: :faint }], slots_of(line)))
+  open_with(one_tray([Sample { name: "Glaze", signal: :faint }], line))
 }
 
 test "a result turns from a lost standard to the next, until the mark is taken back" {
-  tab = open_with(run_of(specks([1]), slots_of("A S1 A A")))
+  tab = open_with(one_tray(specks([1]), "A S1 A A"))
   click_each(tab, "Results", ["Passed at 1", "Passed at 4"])
   expect verdicts(tab) == ["Waiting"]
   tab.click("Lost at 3")
@@ -35,7 +30,7 @@ test "a result turns from a lost standard to the next, until the mark is taken b
 }
 
 test "it waits for that next run, whose failure is then the one reason for a rerun" {
-  tab = open_with(run_of(specks([2]), slots_of("A S1 A A")))
+  tab = open_with(one_tray(specks([2]), "A S1 A A"))
   click_each(tab, "Results", ["Passed at 1", "Lost at 3"])
   expect verdicts(tab) == ["Waiting"] and not tab.is_visible("Plan the rerun")
   tab.click("Failed at 4")
@@ -46,7 +41,7 @@ test "it waits for that next run, whose failure is then the one reason for a rer
 }
 
 test "a lost mark locks the tray, isn't passed with the rest, and goes if the tray wasn't run" {
-  tab = open_with(run_of(specks([1, 1]), slots_of("A S1 A S2 A")))
+  tab = open_with(one_tray(specks([1, 1]), "A S1 A S2 A"))
   click_each(tab, "Results", ["Lost at 3"])
   click_each(tab, "Tray", ["Load Blank"])
   expect tab.count(css(".locked")) == 1 and order(tab) == "A S1 A S2 A"
@@ -65,11 +60,10 @@ test "a lost blank costs a faint sample nothing if a later one was clean" {
 }
 
 test "a mark on an earlier tray reaches the report, locks nothing, and is saved with the job" {
-  tab = open_with(run_of(specks([1]), slots_of("A A S1 A")))
+  tab = open_with(one_tray(specks([1]), "A A S1 A"))
   click_each(tab, "Results", ["Passed at 1", "Passed at 4", "Start the next tray", "Start"])
   expect standings(tab) == "Waiting"
-  go_to(tab, "Results")
-  tab.type("Results of", "Tray 1")
+  review_tray(tab, 1)
   tab.click("Lost at 2")
   go_to(tab, "Report")
   expect cells(tab, 2) == ["Trusted"]
@@ -80,13 +74,12 @@ test "a mark on an earlier tray reaches the report, locks nothing, and is saved 
   expect saved_job(tab).runs.size == 1
   open_text(tab, tab.downloads()[0].text())
   tab.click("Replace")
-  go_to(tab, "Results")
-  tab.type("Results of", "Tray 1")
+  review_tray(tab, 1)
   expect marks(tab) == ["Passed", "Lost", "Passed"]
 }
 
 test "a result with no other run within the count is in doubt, says why, and has a rerun" {
-  tab = open_with(run_of(specks([2]), slots_of(each("A S1 A", "A S1 A o o A"))))
+  tab = open_with(one_tray(specks([2]), each("A S1 A", "A S1 A o o A")))
   click_each(tab, "Results", ["Lost at 3", "Mark the rest as passed"])
   reason = "Standard A's reading at 3 was lost, and no other on that side, within the count, can take its place."
   expect verdicts(tab) == ["In doubt"] and tab.texts(css(".reasons")) == [reason]
@@ -105,7 +98,7 @@ test "a faint result whose nearest blank is lost is in doubt, though an earlier 
 }
 
 test "a lost mark replaces another, and is undone, cleared and reloaded as they are" {
-  tab = open_with(run_of(specks([1]), slots_of("A S1 A A")))
+  tab = open_with(one_tray(specks([1]), "A S1 A A"))
   click_each(tab, "Results", ["Failed at 3", "Lost at 3"])
   expect marks(tab) == ["Lost"]
   tab.click("Undo")
@@ -119,7 +112,7 @@ test "a lost mark replaces another, and is undone, cleared and reloaded as they 
 }
 
 test "another tab that passes the rest leaves a lost mark alone" {
-  (first, second) = (open_with(run_of(specks([1]), slots_of("A S1 A A"))), open_tab("/"))
+  (first, second) = (open_with(one_tray(specks([1]), "A S1 A A")), open_tab("/"))
   go_to(second, "Results")
   click_each(first, "Results", ["Lost at 3"])
   wait(1s)
@@ -129,7 +122,7 @@ test "another tab that passes the rest leaves a lost mark alone" {
 }
 
 test "the picture of the tray shows a lost vial as neither passed nor failed" {
-  tab = open_with(run_of([], slots_of("A o A o A")))
+  tab = open_with(one_tray([], "A o A o A"))
   click_each(tab, "Results", ["Passed at 1", "Lost at 2", "Lost at 3", "Residue at 4"])
   expect tab.texts(css(".marked.lost")) == ["", "A"]
   expect tab.texts(css(".marked.good")) == ["A"] and tab.texts(css(".marked.failed")) == [""]

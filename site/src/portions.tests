@@ -1,11 +1,8 @@
 // Keeps count of the paint that's really left, whatever she presses, and holds the page to it.
-import json
-import test_tabs { BrowserTab, css, open_tab, role }
+import test_tabs { BrowserTab, css, role }
 import ./rules/job { Job }
 import ./rules/vials { Sample, Slot }
-import ./steps {
-  cells, click_each, go_to, open_with, pass_and_go_on, run_of, saved_job, slots_of, specks,
-}
+import ./steps { cells, click_each, go_to, one_tray, open_with, pass_and_go_on, saved_job, specks }
 
 with test_tabs
 
@@ -49,7 +46,7 @@ test "a tray that has been run stays as it is, and the next has only the paint t
 ) {
   set_time_limit(5m)
   samples = [Sample { name: "Lake" }, Sample { name: "Ochre", portions: 3 }]
-  tab = open_with(run_of(samples, [:standard(:a), :sample(1), :sample(2), :standard(:a)]))
+  tab = open_with(one_tray(samples, "A S1 S2 A"))
   var left = [1, 3], has_run = false
   for step in steps {
     runs = saved_job(tab).runs
@@ -97,7 +94,7 @@ fn portions_in_the_form(tab: BrowserTab, id: Int) -> List<Text> {
 
 test "a sample's form says that its portions are what's left, once earlier trays have used any" {
   set_time_limit(120s)
-  tab = open_with(run_of(specks([3, 2]), slots_of("A S1 S1 A")))
+  tab = open_with(one_tray(specks([3, 2]), "A S1 S1 A"))
   pass_and_go_on(tab)
   expect portions_in_the_form(tab, 1) == ["Portions left", "1", "Earlier trays used 2."]
   expect portions_in_the_form(tab, 2) == ["Portions", "2"]
@@ -122,7 +119,7 @@ test "a sample's form says that its portions are what's left, once earlier trays
 const uses: List<List<Int>> = List.filled_by(12, mix => [mix % 3, mix / 3 % 2, mix / 6])
 
 fn job_after(trays: Int) -> Job {
-  var job = Job(run_of(specks(List.filled(uses.size, 4)), []))
+  var job = one_tray(specks(List.filled(uses.size, 4)), "")
   for index in 0..trays {
     if index > 0 {
       job.mark_as_run()
@@ -145,8 +142,7 @@ test "every sample's form accounts for all the paint that it began with, on any 
   trays = each(1, 2, 3)
   var job = job_after(trays)
   if each(false, true) { job.mark_as_run() }
-  tab = open_tab("/")
-  tab.store(:unsent, "run", json.encode(job))
+  tab = open_with(job)
   for row, counts in uses {
     used = counts[..trays - 1].sum()
     shown = portions_in_the_form(tab, row + 1)

@@ -3,18 +3,25 @@ import json
 import test_tabs { BrowserTab, css, open_tab, role }
 import ./rules/job { Job }
 import ./rules/run { Run }
-import ./rules/tray { Tray }
+import ./rules/sketches { empty_tray_for }
 import ./rules/vials { Portions, Sample, Slot, TraySize }
 
 pub const example_order = "o A S1 . S2 S3 A o B S5 S4 S4 o C S6 S7 C"
 
-// The samples are S1, S2 and so on. A vial takes 20 minutes, and the count is 3.
-pub fn run_of(samples: [Sample], slots: [Slot], size: TraySize = 12) -> Run {
-  var tray = Tray(size)
-  tray.method.reach = 3
-  for index, sample in samples { tray.set_sample(index + 1, sample) }
-  tray.refill(slots)
-  Run("Altarpiece", tray)
+// A job whose tray hasn't been run. The line lists its vials, as `order` does.
+pub fn one_tray(samples: [Sample], line: Str, size: TraySize = 12) -> Job {
+  var tray = empty_tray_for(samples, size)
+  tray.refill(line.words().list().map(slot_of))
+  Job(Run("Altarpiece", tray))
+}
+
+fn slot_of(word: Str) -> Slot {
+  match word {
+    "." => :empty
+    "o" => :blank
+    "A" => :standard(:a)
+    else => :sample(word.strip_prefix("S")?.to_int() else panic("unknown vial"))
+  }
 }
 
 // Ordinary samples that have these portions.
@@ -22,19 +29,15 @@ pub fn specks(portions: [Portions]) -> List<Sample> {
   portions.map(count => Sample { name: "Speck", portions: count })
 }
 
-// Reads a line such as "o A S1 A".
-pub fn slots_of(line: Str) -> List<Slot> {
-  line.split(' ').list().map(word => match word {
-    "o" => Slot.blank
-    "A" => Slot.standard(:a)
-    else => Slot.sample(word.strip_prefix("S")?.to_int() else panic("unknown vial"))
-  })
+pub fn open_with(job: Job) -> BrowserTab {
+  tab = open_tab("/")
+  store_job(tab, job)
+  tab
 }
 
-pub fn open_with(run: Run) -> BrowserTab {
-  tab = open_tab("/")
-  tab.store(:unsent, "run", json.encode(run))
-  tab
+// Saves a job, as another tab would. A tab that's frozen in the background doesn't hear of that.
+pub fn store_job(tab: BrowserTab, job: Job, is_heard: Bool = true) {
+  tab.store(:unsent, "run", json.encode(job), is_heard: is_heard)
 }
 
 pub fn saved_job(tab: BrowserTab) -> Job {
@@ -55,19 +58,24 @@ pub fn pass_and_go_on(tab: BrowserTab) {
   click_each(tab, "Results", ["Mark the rest as passed", "Start the next tray", "Start"])
 }
 
+pub fn review_tray(tab: BrowserTab, number: Int) {
+  go_to(tab, "Results")
+  tab.type("Results of", "Tray {number}")
+}
+
 pub fn well(number: Int) -> Text { css("#well-{number - 1}") }
 
 // Reads the tray off the page, with "o" for a blank and "." for a gap before the last vial.
 pub fn order(tab: BrowserTab) -> Text {
-  var marks = tab.texts(css(".well"))
-  for at in 0..marks.size {
-    if marks[at].is_empty() {
-      marks[at] = if tab.count(css("#well-{at} .blank")) == 1 { "o" } else { "." }
+  var labels = tab.texts(css(".well"))
+  for at in 0..labels.size {
+    if labels[at].is_empty() {
+      labels[at] = if tab.count(css("#well-{at} .blank")) == 1 { "o" } else { "." }
     }
   }
 
-  while marks.last() == "." { _ = marks.pop() }
-  marks.join(" ")
+  while labels.last() == "." { _ = labels.pop() }
+  labels.join(" ")
 }
 
 // Each sample's standing, as the samples' table shows it. The shelf has to show the same, with the
@@ -83,6 +91,11 @@ pub fn standings(tab: BrowserTab) -> Text {
 }
 
 pub fn flag_titles(tab: BrowserTab) -> List<Text> { tab.texts(css(".flag h3")) }
+
+pub fn verdicts(tab: BrowserTab) -> List<Text> { tab.texts(css(".verdict")) }
+
+// The readings that are pressed, in run order.
+pub fn marks(tab: BrowserTab) -> List<Text> { tab.texts(css(".segmented [aria-pressed='true']")) }
 
 pub fn go_to(tab: BrowserTab, stage: Str) { tab.click(role(:tab, stage)) }
 

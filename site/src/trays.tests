@@ -3,15 +3,15 @@ import json
 import test_tabs { BrowserTab, css, open_tab, wait }
 import ./rules/vials { Sample }
 import ./steps {
-  cells, click_each, enter, go_to, open_text, open_with, order, pass_and_go_on, run_of, saved_job,
-  slots_of, specks, standings,
+  cells, click_each, enter, go_to, one_tray, open_text, open_with, order, pass_and_go_on,
+  review_tray, saved_job, specks, standings, store_job, verdicts,
 }
 
 with test_tabs
 
 test "an earlier tray stays as it ran, keeps its samples, and is saved with the job" {
   set_time_limit(120s)
-  tab = open_with(run_of(specks([1, 1, 1]), slots_of("A S1 S2 A")))
+  tab = open_with(one_tray(specks([1, 1, 1]), "A S1 S2 A"))
   pass_and_go_on(tab)
   first = saved_job(tab).runs[0]
   click_each(tab, "Samples", ["Edit S1"])
@@ -28,9 +28,8 @@ test "an earlier tray stays as it ran, keeps its samples, and is saved with the 
   expect cells(tab, 2) == ["Faint", "Ordinary"]
   job = saved_job(tab)
   expect job.earlier() == [first] and job.current().tray.slots.size == 8
-  go_to(tab, "Results")
-  tab.type("Results of", "Tray 1")
-  expect tab.count(css(".seat")) == 12 and tab.texts(css(".verdict")) == ["Trusted", "Trusted"]
+  review_tray(tab, 1)
+  expect tab.count(css(".seat")) == 12 and verdicts(tab) == ["Trusted", "Trusted"]
 
   click_each(tab, "Tray", ["Save", "New", "An empty job", "Replace"])
   expect tab.texts(css("h1")) == ["Untitled job · Tray 1"]
@@ -60,7 +59,7 @@ test "an older file or saved run is tray 1, its rerun is tray 2, and one Undo ta
 }
 
 test "a sample isn't removed if another tab has run it while she was being asked" {
-  first = open_with(run_of(specks([1]), slots_of("A S1 A")))
+  first = open_with(one_tray(specks([1]), "A S1 A"))
   second = open_tab("/")
   click_each(first, "Samples", ["Remove S1"])
   pass_and_go_on(second)
@@ -71,7 +70,7 @@ test "a sample isn't removed if another tab has run it while she was being asked
 
 // Tray 1 is A, S1, A, and has been run with no readings. Tray 2 is empty.
 fn open_unread() -> BrowserTab {
-  tab = open_with(run_of(specks([2]), slots_of("A S1 A")))
+  tab = open_with(one_tray(specks([2]), "A S1 A"))
   click_each(tab, "Results", ["This tray has been run", "Start the next tray", "Start"])
   tab
 }
@@ -81,9 +80,9 @@ test "an earlier tray takes late readings, and offers nothing else" {
   current = copy saved_job(tab).current()
   go_to(tab, "Results")
   expect tab.is_visible("This tray has been run")
-  tab.type("Results of", "Tray 1")
+  review_tray(tab, 1)
   expect tab.texts(css("h1")) == ["Altarpiece · Tray 1 of 2"]
-  expect tab.texts(css(".verdict")) == ["Waiting"]
+  expect verdicts(tab) == ["Waiting"]
   tab.click("Failed at 3")
   tab.click("Mark the rest as passed")
   expect tab.texts(css(".reasons")) == ["Standard A failed at 3."]
@@ -97,25 +96,23 @@ test "an earlier tray takes late readings, and offers nothing else" {
   }
 
   tab.click("Clear the readings")
-  expect tab.texts(css(".verdict")) == ["Waiting"] and saved_job(tab).runs[0].has_been_run()
+  expect verdicts(tab) == ["Waiting"] and saved_job(tab).runs[0].has_been_run()
   tab.click("Undo")
-  expect tab.texts(css(".verdict")) == ["In doubt"] and saved_job(tab).current() == current
+  expect verdicts(tab) == ["In doubt"] and saved_job(tab).current() == current
   go_to(tab, "Tray")
   expect tab.texts(css("h1")) == ["Altarpiece · Tray 2"] and tab.count(css(".locked")) == 0
 }
 
 test "the tray that she's looking at may become the current one again, by Undo" {
   tab = open_unread()
-  go_to(tab, "Results")
-  tab.type("Results of", "Tray 1")
+  review_tray(tab, 1)
   tab.click("Undo")
   expect tab.texts(css("h1")) == ["Altarpiece · Tray 1"] and tab.is_visible("It wasn't run")
 }
 
 test "one tab can read an earlier tray while another loads the current one" {
   (first, second) = (open_unread(), open_tab("/"))
-  go_to(first, "Results")
-  first.type("Results of", "Tray 1")
+  review_tray(first, 1)
   for label in ["Passed at 1", "Passed at 3"] {
     first.click(label)
     wait(1s)
@@ -123,13 +120,13 @@ test "one tab can read an earlier tray while another loads the current one" {
     wait(1s)
   }
 
-  expect first.texts(css(".verdict")) == ["Trusted"] and order(second) == "o o"
+  expect verdicts(first) == ["Trusted"] and order(second) == "o o"
   expect saved_job(second).runs[0].unread() == [] and saved_job(first).current().tray.end() == 2
 }
 
 // S4 is on the shelf, and the last standard has failed. Tray 2 is empty.
 fn open_half_failed() -> BrowserTab {
-  tab = open_with(run_of(specks([2, 2, 1, 1]), slots_of("A S1 A S2 S3 A")))
+  tab = open_with(one_tray(specks([2, 2, 1, 1]), "A S1 A S2 S3 A"))
   click_each(tab, "Results", ["Failed at 6"])
   pass_and_go_on(tab)
   tab
@@ -164,13 +161,13 @@ test "no plan loads a waiting sample, and the map names one that she loads by ha
 }
 
 test "a trusted sample can be run again by hand, and a failure then calls for no rerun" {
-  tab = open_with(run_of(specks([3]), slots_of("A S1 A")))
+  tab = open_with(one_tray(specks([3]), "A S1 A"))
   pass_and_go_on(tab)
   first = saved_job(tab).runs[0]
   click_each(tab, "Tray", ["Load S1 Speck", "Suggest a plan", "Use this plan: Reorder"])
   expect order(tab) == "A S1 A"
   click_each(tab, "Results", ["Passed at 1", "Failed at 3"])
-  expect tab.texts(css(".verdict")) == ["In doubt"] and tab.count(css(".second-chance")) == 0
+  expect verdicts(tab) == ["In doubt"] and tab.count(css(".second-chance")) == 0
   expect standings(tab) == "Trusted"
   go_to(tab, "Report")
   expect cells(tab, 3) == ["1"]
@@ -185,7 +182,7 @@ test "a trusted sample can be run again by hand, and a failure then calls for no
 
 test "nine samples take two trays of eight, and then nothing is due" {
   set_time_limit(120s)
-  tab = open_with(run_of(specks(List.filled(9, 2)), [], size: 8))
+  tab = open_with(one_tray(specks(List.filled(9, 2)), "", size: 8))
   tab.click("Suggest a plan")
   expect tab.texts(css(".left-out"))
     == ["Left for a later tray: S6 Speck; S7 Speck; S8 Speck; S9 Speck."]
@@ -210,14 +207,12 @@ test "nine samples take two trays of eight, and then nothing is due" {
 
 test "a late failure makes a sample due, and correcting it leaves the sample loaded but named" {
   tab = open_unread()
-  go_to(tab, "Results")
-  tab.type("Results of", "Tray 1")
+  review_tray(tab, 1)
   click_each(tab, "Results", ["Passed at 1", "Failed at 3"])
   expect standings(tab) == "Due"
   click_each(tab, "Tray", ["Suggest a plan", "Use this plan: Fill the tray"])
   expect order(tab) == "A S1 A"
-  go_to(tab, "Results")
-  tab.type("Results of", "Tray 1")
+  review_tray(tab, 1)
   tab.click("Passed at 3")
   expect standings(tab) == "Trusted" and order(tab) == "A S1 A" and tab.count(css(".locked")) == 0
   go_to(tab, "Loading map")
@@ -227,8 +222,7 @@ test "a late failure makes a sample due, and correcting it leaves the sample loa
 
 test "a plan that's being previewed drops a sample that another tab has just found trusted" {
   (first, second) = (open_unread(), open_tab("/"))
-  go_to(first, "Results")
-  first.type("Results of", "Tray 1")
+  review_tray(first, 1)
   click_each(first, "Results", ["Passed at 1", "Failed at 3"])
   wait(1s)
   second.click("Suggest a plan")
@@ -243,16 +237,16 @@ test "a tab that slept through an earlier tray's readings doesn't load a sample 
   var job = saved_job(tab)
   job.record(0, 0, :passed)
   job.record(0, 2, :failed)
-  tab.store(:unsent, "run", json.encode(job))
+  store_job(tab, job)
   tab.click("Suggest a plan")
   job.record(0, 2, :passed)
-  tab.store(:unsent, "run", json.encode(job), is_heard: false)
+  store_job(tab, job, is_heard: false)
   tab.click("Use this plan: Fill the tray")
   expect saved_job(tab) == job and tab.screen().contains("Another tab has changed this job,")
 }
 
 test "the shelf puts the samples that she still needs first, and loading one doesn't move it" {
-  tab = open_with(run_of(specks([1, 1, 1, 1]), slots_of("A S1 A")))
+  tab = open_with(one_tray(specks([1, 1, 1, 1]), "A S1 A"))
   pass_and_go_on(tab)
   expect tab.texts(css(".shelf .samples .vial")) == ["S2", "S3", "S4", "S1"]
   click_each(tab, "Tray", ["Load Standard A", "Load S3 Speck", "Load Standard A"])
@@ -263,14 +257,14 @@ test "the shelf puts the samples that she still needs first, and loading one doe
 
 // The tray is A, S1, A, A. 1 has passed, 4 has failed and 3 is unread.
 fn open_with_a_far_failure() -> BrowserTab {
-  tab = open_with(run_of(specks([2]), slots_of("A S1 A A")))
+  tab = open_with(one_tray(specks([2]), "A S1 A A"))
   click_each(tab, "Results", ["Passed at 1", "Failed at 4"])
   tab
 }
 
 test "a result that an unread standard could still clear waits, and its last portion is spared" {
   tab = open_with_a_far_failure()
-  expect tab.texts(css(".verdict")) == ["Waiting"] and standings(tab) == "Waiting"
+  expect verdicts(tab) == ["Waiting"] and standings(tab) == "Waiting"
   click_each(tab, "Loading map", ["Download as CSV"])
   expect tab.downloads()[0].text().lines()[2] == "2,S1 Speck,20,,Waiting,"
   go_to(tab, "Report")
@@ -289,16 +283,15 @@ test "that standard's reading then settles it" {
 
   tab = open_with_a_far_failure()
   click_each(tab, "Results", ["Start the next tray", "Start"])
-  go_to(tab, "Results")
-  tab.type("Results of", "Tray 1")
+  review_tray(tab, 1)
   tab.click(mark)
-  expect tab.texts(css(".verdict")) == [verdict] and standings(tab) == standing
+  expect verdicts(tab) == [verdict] and standings(tab) == standing
 }
 
 test "a strong sample's residue doesn't count against a faint one on the next tray" {
   madder = Sample { name: "Madder", signal: :strong, portions: 2 }
   glaze = Sample { name: "Glaze", signal: :faint, portions: 2 }
-  tab = open_with(run_of([madder, glaze], slots_of("A S1 A")))
+  tab = open_with(one_tray([madder, glaze], "A S1 A"))
   go_to(tab, "Samples")
   enter(tab, "Blanks between strong and faint", "2")
   pass_and_go_on(tab)
@@ -309,7 +302,7 @@ test "a strong sample's residue doesn't count against a faint one on the next tr
 }
 
 test "an earlier tray keeps the names that it ran with, and the report has the present ones" {
-  tab = open_with(run_of([Sample { name: "Lake", portions: 2 }], slots_of("A S1 A")))
+  tab = open_with(one_tray([Sample { name: "Lake", portions: 2 }], "A S1 A"))
   go_to(tab, "Samples")
   enter(tab, "Name of standard A", "Alizarin")
   pass_and_go_on(tab)
@@ -317,8 +310,7 @@ test "an earlier tray keeps the names that it ran with, and the report has the p
   tab.type("Name", "Madder")
   tab.click("Save sample")
   enter(tab, "Name of standard A", "Purpurin")
-  go_to(tab, "Results")
-  tab.type("Results of", "Tray 1")
+  review_tray(tab, 1)
   expect cells(tab, 2)[0].ends_with("Standard A (Alizarin)")
   expect cells(tab, 2)[1].ends_with("S1 Lake")
   go_to(tab, "Report")

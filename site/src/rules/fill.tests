@@ -1,15 +1,7 @@
 import random
 import ./full_size { drawn_tray }
-import ./sketches { sketch_of, tray_of }
+import ./sketches { empty_tray_for, sketch_of, tray_of }
 import ./vials { Letter, Method, Minutes, Signal, TraySize }
-
-// The samples are S1, S2 and so on. A vial takes 20 minutes, and the count is 3.
-fn shelf_of(samples: [Sample], size: TraySize) -> Tray {
-  var tray = Tray(size)
-  tray.method.reach = 3
-  for index, sample in samples { tray.set_sample(index + 1, sample) }
-  tray
-}
 
 fn due_on(tray: Tray) -> List<Int> {
   tray.samples.keys().filter(id => tray.loaded(id) == 0 and tray.portions_left(id) > 0)
@@ -24,25 +16,26 @@ fn keeping(minutes: Minutes?, signal: Signal = :ordinary) -> Sample {
 }
 
 test "a sample that can't be reached in time makes way for a later one" {
-  found = filled(shelf_of([keeping(40), keeping(40), keeping(40), keeping(10), keeping(none)], 12))
+  found =
+    filled(empty_tray_for([keeping(40), keeping(40), keeping(40), keeping(10), keeping(none)], 12))
   expect loaded_ids(found.plan) == [1, 2, 5]
   expect found.left_for_later == [3] and found.late_even_alone == [4]
 }
 
 test "a sample that's reached exactly at its limit isn't late alone, but a faint one needs longer" {
   samples = [keeping(19), keeping(20), keeping(39, :faint), keeping(40, :faint)]
-  found = filled(shelf_of(samples, 12))
+  found = filled(empty_tray_for(samples, 12))
   expect found.late_even_alone == [1, 3] and found.left_for_later == [4]
 }
 
 test "a lower number is preferred, even where two higher ones would fit in its place" {
   other = Sample { name: "Tempera", standard: :b }
-  found = filled(shelf_of([other] + List.filled(5, keeping(none)), 8))
+  found = filled(empty_tray_for([other] + List.filled(5, keeping(none)), 8))
   expect loaded_ids(found.plan) == [1, 2, 3, 4] and found.left_for_later == [5, 6]
 }
 
 test "a perishable sample with a high number goes ahead of the others" {
-  found = filled(shelf_of([keeping(none), keeping(none), keeping(20)], 8))
+  found = filled(empty_tray_for([keeping(none), keeping(none), keeping(20)], 8))
   expect found.plan.sample_vials() == [:sample(3), :sample(1), :sample(2)]
 }
 

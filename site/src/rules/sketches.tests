@@ -41,6 +41,15 @@ pub fn tray_of(
   tray
 }
 
+// An empty tray, on which a vial takes 20 minutes and the count is 3. The samples are S1, S2 and so
+// on.
+pub fn empty_tray_for(samples: [Sample], size: TraySize) -> Tray {
+  var tray = Tray(size)
+  tray.method.reach = 3
+  for index, sample in samples { tray.set_sample(index + 1, sample) }
+  tray
+}
+
 // The empty positions at the end are left off.
 pub fn sketch_of(slots: [Slot]) -> Text {
   last = slots.find_last_where(slot => slot != :empty) else return ""

@@ -1,6 +1,6 @@
 import test_tabs { css, open_tab }
 import ../rules/vials { Sample }
-import ../steps { cells, flag_titles, go_to, open_with, order, run_of }
+import ../steps { cells, flag_titles, go_to, one_tray, open_with, order }
 
 with test_tabs
 
@@ -32,7 +32,7 @@ test "a double click makes one insertion, and not the next flag's too" {
 
 test "a faint sample with no blank is flagged, on the map too, and the insertion clears that" {
   glaze = Sample { name: "Glaze", signal: :faint }
-  tab = open_with(run_of([glaze], [:empty, :standard(:a), :sample(1), :standard(:a)]))
+  tab = open_with(one_tray([glaze], ". A S1 A"))
   expect flag_titles(tab) == ["Needs a blank before 3"]
   go_to(tab, "Loading map")
   expect tab.is_visible("Not ready to run: 1 flag.")

@@ -1,11 +1,11 @@
 import test_tabs { css }
-import ../steps { cells, go_to, open_with, run_of, specks }
+import ../steps { cells, go_to, one_tray, open_with, specks }
 
 with test_tabs
 
 test "a printout has the counts and every sample, and no buttons" {
   set_time_limit(120s)
-  tab = open_with(run_of(specks(List.filled(120, 1) + [0]), []))
+  tab = open_with(one_tray(specks(List.filled(120, 1) + [0]), ""))
   go_to(tab, "Report")
   expect tab.is_visible("Print")
   tab.set_printing(true)
@@ -15,7 +15,7 @@ test "a printout has the counts and every sample, and no buttons" {
 }
 
 test "a job with no samples says so" {
-  tab = open_with(run_of([], []))
+  tab = open_with(one_tray([], ""))
   go_to(tab, "Report")
   expect tab.is_visible("There are no samples yet.")
 }

@@ -1,8 +1,8 @@
-import json
 import test_tabs { css, open_tab }
+import ../rules/job { Job }
 import ../rules/run { Run }
 import ../rules/sketches { tray_of }
-import ../steps { example_order, flag_titles, order, well }
+import ../steps { example_order, flag_titles, order, store_job, well }
 
 with test_tabs
 
@@ -96,8 +96,8 @@ test "from any position, vials run in the order that she loads them, by click or
 
   // 0 stands for no position chosen, which loads after the last vial.
   for number in 0..=8 {
-    tab.store(:unsent, "run", json.encode(Run("Small", tray_of(sketch, size: 8))))
-    marks = tab.texts(css(".well"))
+    store_job(tab, Job(Run("Small", tray_of(sketch, size: 8))))
+    labels = tab.texts(css(".well"))
     at = if number == 0 { 8 } else { number - 1 }
     if number > 0 { tab.click(well(number)) }
     for (key, vial) in [("a", "Standard A"), ("b", "Standard B"), ("b", "Standard B")] {
@@ -108,6 +108,6 @@ test "from any position, vials run in the order that she loads them, by click or
       }
     }
 
-    expect tab.texts(css(".well")).join("") == "{marks[..at].join("")}ABB{marks[at..].join("")}"
+    expect tab.texts(css(".well")).join("") == "{labels[..at].join("")}ABB{labels[at..].join("")}"
   }
 }

@@ -1,5 +1,5 @@
 import test_tabs { BrowserTab, css, open_tab }
-import ../steps { cells, click_each, go_to, open_with, pass_and_go_on, run_of, slots_of, specks }
+import ../steps { cells, click_each, go_to, one_tray, open_with, pass_and_go_on, specks }
 
 with test_tabs
 
@@ -49,7 +49,7 @@ fn left_off(tab: BrowserTab) -> List<Text> {
 }
 
 test "the map names just the Due samples that are left off, and has no such line if there's none" {
-  tab = open_with(run_of(specks([1, 1, 1, 1]), slots_of("A S1 A")))
+  tab = open_with(one_tray(specks([1, 1, 1, 1]), "A S1 A"))
   pass_and_go_on(tab)
   click_each(tab, "Tray", ["Load Standard A", "Load S3 Speck", "Load Standard A"])
   expect left_off(tab) == ["Not on this tray: S2 Speck; S4 Speck."]
@@ -58,7 +58,7 @@ test "the map names just the Due samples that are left off, and has no such line
 }
 
 test "it names no sample that's waiting or has no portion, nor a Due one that ran on this tray" {
-  tab = open_with(run_of(specks([2, 2, 0, 1]), slots_of("A S1 A")))
+  tab = open_with(one_tray(specks([2, 2, 0, 1]), "A S1 A"))
   click_each(tab, "Results", ["This tray has been run", "Start the next tray", "Start"])
   click_each(tab, "Tray", ["Load S2 Speck"])
   click_each(tab, "Results", ["This tray has been run"])

@@ -1,8 +1,6 @@
 import test_tabs { css, open_tab }
 import ../rules/vials { Minutes, Sample }
-import ../steps {
-  click_each, example_order, flag_titles, open_with, order, run_of, slots_of, specks,
-}
+import ../steps { click_each, example_order, flag_titles, one_tray, open_with, order, specks }
 
 with test_tabs
 
@@ -50,7 +48,7 @@ test "the tray that she gets is the one that was previewed" {
 
 test "filling names what's left for later, and apart from that what would be late even alone" {
   limits: List<Minutes?> = [40, 40, 40, 10, none]
-  tab = open_with(run_of(limits.map(keeps_for => Sample { name: "Speck", keeps_for }), []))
+  tab = open_with(one_tray(limits.map(keeps_for => Sample { name: "Speck", keeps_for }), ""))
   tab.click("Suggest a plan")
   expect tab.texts(css(".fill .left")) == ["No flags"]
   expect tab.texts(css(".left-out"))
@@ -61,7 +59,7 @@ test "filling names what's left for later, and apart from that what would be lat
 }
 
 test "filling keeps both vials of a loaded sample" {
-  tab = open_with(run_of(specks([1, 1, 1, 1, 1, 1, 2]), slots_of("S7 S7"), size: 8))
+  tab = open_with(one_tray(specks([1, 1, 1, 1, 1, 1, 2]), "S7 S7", size: 8))
   tab.click("Suggest a plan")
   expect tab.texts(css(".left-out")) == ["Left for a later tray: S4 Speck; S5 Speck; S6 Speck."]
   tab.click("Use this plan: Fill the tray")
@@ -69,7 +67,7 @@ test "filling keeps both vials of a loaded sample" {
 }
 
 test "filling offers nothing if the loaded vials have no layout, or if the tray has been run" {
-  tab = open_with(run_of(specks([1, 1, 1, 1, 1, 1, 2]), slots_of("S1 S2 S3 S4 S5 S6"), size: 8))
+  tab = open_with(one_tray(specks([1, 1, 1, 1, 1, 1, 2]), "S1 S2 S3 S4 S5 S6", size: 8))
   tab.click("Suggest a plan")
   expect tab.has_text(css(".fill"), "No flag-free layout of the loaded vials was found.")
   expect tab.count(css(".choice button")) == 0
@@ -86,7 +84,7 @@ test "“Keep my order” and “Reorder” load a sample that's late even alone
     ("Fill the tray", ".fill", "A S2 A", "No flags"),
   )
 
-  tab = open_with(run_of([Sample { name: "Lake", portions: 2, keeps_for: 10 }] + specks([2]), []))
+  tab = open_with(one_tray([Sample { name: "Lake", portions: 2, keeps_for: 10 }] + specks([2]), ""))
   tab.click("Suggest a plan")
   expect tab.texts(css("{choice} .left")) == [preview]
   expect tab.texts(css(".fill .left-out")) == ["Late even alone on a tray: S1 Lake."]
@@ -95,7 +93,7 @@ test "“Keep my order” and “Reorder” load a sample that's late even alone
 }
 
 test "filling lays out her own blanks and standards afresh, and one Undo brings them back" {
-  tab = open_with(run_of(specks([2, 2]), slots_of("o o A S1 A A")))
+  tab = open_with(one_tray(specks([2, 2]), "o o A S1 A A"))
   click_each(tab, "Tray", ["Suggest a plan", "Use this plan: Fill the tray"])
   expect order(tab) == "A S1 S2 A"
   tab.click("Undo")

@@ -1,7 +1,7 @@
 import test_tabs { BrowserTab, css, open_tab }
 import ../rules/vials { Sample }
 import ../steps {
-  cells, click_each, enter, example_order, go_to, open_with, order, run_of, slots_of, specks,
+  cells, click_each, enter, example_order, go_to, one_tray, open_with, order, specks, verdicts,
 }
 
 with test_tabs
@@ -18,7 +18,7 @@ test "a failed standard puts just its own samples in doubt" {
   expect tab.texts(css(".marked.failed")) == ["B"]
   expect tab.texts(css(".marked.doubtful")) == ["S5", "S4", "S4", "S7"]
   expect tab.texts(css(".marked.good .sample")) == ["S1", "S2", "S3", "S6"]
-  expect tab.texts(css(".verdict")).join(", ")
+  expect verdicts(tab).join(", ")
     == "Trusted, Trusted, Trusted, In doubt, In doubt, In doubt, Trusted, In doubt"
   expect tab.texts(css(".reasons"))[2..]
     == ["Standard B failed at 14.", "It keeps for 3 h, but is reached after 5 h 20 min."]
@@ -31,7 +31,7 @@ test "a dirty blank is named, and a second press takes the reading back" {
   tab.click("Residue at 4")
   expect tab.texts(css(".reasons"))[0] == "The blank at 4 showed residue."
   tab.click("Residue at 4")
-  expect tab.texts(css(".verdict"))[1] == "Waiting" and tab.is_disabled("Clear the readings")
+  expect verdicts(tab)[1] == "Waiting" and tab.is_disabled("Clear the readings")
 }
 
 test "the tray can't be changed under its readings" {
@@ -54,7 +54,7 @@ test "nor can the samples or the method, which would change the verdicts" {
   tab = open_tab("/")
   go_to(tab, "Results")
   tab.click("Mark the rest as passed")
-  judged = tab.texts(css(".verdict"))
+  judged = verdicts(tab)
   go_to(tab, "Samples")
   enter(tab, "Minutes for each vial", "1")
   tab.click("Edit S2")
@@ -65,7 +65,7 @@ test "nor can the samples or the method, which would change the verdicts" {
   tab.click("Remove")
   expect tab.value("Minutes for each vial") == "20" and cells(tab, 2)[..2] == ["Strong", "Faint"]
   go_to(tab, "Results")
-  expect tab.texts(css(".verdict")) == judged
+  expect verdicts(tab) == judged
 }
 
 test "a standard can still be renamed" {
@@ -81,13 +81,13 @@ test "a standard can still be renamed" {
 
 test "a faint result waits for the unread blank and standard that could still clear it" {
   samples = [Sample { name: "Glaze", signal: :faint }, Sample { name: "Lake" }]
-  tab = open_with(run_of(samples, slots_of("o o A S1 A S2 A")))
+  tab = open_with(one_tray(samples, "o o A S1 A S2 A"))
   click_each(tab, "Results", ["Residue at 1", "Passed at 3", "Failed at 7"])
-  expect tab.texts(css(".verdict")) == ["Waiting", "In doubt"]
+  expect verdicts(tab) == ["Waiting", "In doubt"]
   tab.click("Passed at 5")
-  expect tab.texts(css(".verdict")) == ["Waiting", "In doubt"]
+  expect verdicts(tab) == ["Waiting", "In doubt"]
   tab.click("Clean at 2")
-  expect tab.texts(css(".verdict")) == ["Trusted", "In doubt"]
+  expect verdicts(tab) == ["Trusted", "In doubt"]
 }
 
 fn rows_of_the_map(tab: BrowserTab) -> List<Text> {
@@ -98,7 +98,7 @@ fn rows_of_the_map(tab: BrowserTab) -> List<Text> {
 
 fn expect_no_verdict(tab: BrowserTab) {
   go_to(tab, "Results")
-  expect tab.texts(css(".verdict")) == ["Not run yet", "Not run yet"]
+  expect verdicts(tab) == ["Not run yet", "Not run yet"]
   expect tab.texts(css(".hub > *")) == ["Results", "Not run yet"]
   expect tab.count(css(".reasons, .marked.doubtful")) == 0
   expect rows_of_the_map(tab) == [
@@ -110,10 +110,10 @@ fn expect_no_verdict(tab: BrowserTab) {
 }
 
 test "a tray has verdicts from its first reading, and none before it's run or if it wasn't" {
-  tab = open_with(run_of(specks([2, 2]), slots_of("A S1 A S2")))
+  tab = open_with(one_tray(specks([2, 2]), "A S1 A S2"))
   expect_no_verdict(tab)
   click_each(tab, "Results", ["Passed at 1"])
-  expect tab.texts(css(".verdict")) == ["Waiting", "In doubt"]
+  expect verdicts(tab) == ["Waiting", "In doubt"]
   expect tab.texts(css(".hub > *")) == ["Results", "1 in doubt", "0 trusted, 1 waiting"]
   expect tab.texts(css(".marked.doubtful")) == ["S2"]
   expect rows_of_the_map(tab) == [
@@ -130,6 +130,6 @@ test "nor does its printout have any" {
   tab = open_tab("/")
   go_to(tab, "Results")
   tab.set_printing(true)
-  expect tab.texts(css(".verdict")) == List.filled(8, "Not run yet")
+  expect verdicts(tab) == List.filled(8, "Not run yet")
   expect tab.texts(css(".hub > *")) == ["Results", "Not run yet"]
 }

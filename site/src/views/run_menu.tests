@@ -1,5 +1,5 @@
 import test_tabs { css, open_tab }
-import ../steps { example_order, flag_titles, go_to, open_text, order }
+import ../steps { example_order, flag_titles, go_to, open_text, order, verdicts }
 
 with test_tabs
 
@@ -59,7 +59,7 @@ test "an older file with readings opens locked, and its faint sample with no bla
   open_text(tab, older_file(`[[0,"passed"],[2,"passed"]]`))
   expect order(tab) == "A S1 A" and tab.count(css(".locked")) == 1
   go_to(tab, "Results")
-  expect tab.texts(css(".verdict")) == ["In doubt"]
+  expect verdicts(tab) == ["In doubt"]
   expect tab.texts(css(".reasons"))
     == ["It's faint, and no blank runs before it to show that there's no residue."]
 }

@@ -1,13 +1,13 @@
 import test_tabs { BrowserTab, css, open_tab, wait }
 import ../rules/vials { Sample }
-import ../steps { cells, go_to, open_with, order, run_of }
+import ../steps { cells, go_to, one_tray, open_with, order, verdicts }
 
 with test_tabs
 
 // S1's only portion is on the tray, between two standards that have passed. S2 is on the shelf.
 fn open_measured() -> BrowserTab {
   samples = [Sample { name: "Lake" }, Sample { name: "Ochre" }]
-  tab = open_with(run_of(samples, [:standard(:a), :sample(1), :standard(:a)]))
+  tab = open_with(one_tray(samples, "A S1 A"))
   go_to(tab, "Results")
   tab.click("Passed at 1")
   tab.click("Passed at 3")
@@ -52,10 +52,10 @@ test "saying that it wasn't run asks first, and then clears the readings and unl
   tab.click("It wasn't run")
   expect tab.has_text(css("dialog"), "The loaded portions will count as unmeasured.")
   tab.click("Cancel")
-  expect tab.stored(:unsent, "run") == measured and tab.texts(css(".verdict")) == ["Trusted"]
+  expect tab.stored(:unsent, "run") == measured and verdicts(tab) == ["Trusted"]
   tab.click("It wasn't run")
   tab.click("Unlock")
-  expect tab.texts(css(".verdict")) == ["Not run yet"] and tab.is_disabled("Clear the readings")
+  expect verdicts(tab) == ["Not run yet"] and tab.is_disabled("Clear the readings")
   expect not tab.is_visible("Start the next tray") and not tab.is_visible("It wasn't run")
   go_to(tab, "Samples")
   expect cells(tab, 4) == ["1 of 1", "0 of 1"]

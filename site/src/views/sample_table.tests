@@ -1,5 +1,5 @@
 import test_tabs { css, open_tab, wait }
-import ../steps { cells, click_each, enter, flag_titles, go_to, open_with, order, run_of, specks }
+import ../steps { cells, click_each, enter, flag_titles, go_to, one_tray, open_with, order, specks }
 
 with test_tabs
 
@@ -117,7 +117,7 @@ test "names and headings are shown whole, however wide the screen" {
 
 test "a new sample takes the number after the highest, even if a removed sample had it" {
   (removed, numbers) = each(("S3", "S1 S2 S3"), ("S2", "S1 S3 S4"))
-  tab = open_with(run_of(specks([2, 2, 2]), []))
+  tab = open_with(one_tray(specks([2, 2, 2]), ""))
   click_each(tab, "Samples", ["Remove {removed}", "Remove", "Add a sample"])
   tab.type("Name", "Woad")
   tab.click("Save sample")

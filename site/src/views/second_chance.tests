@@ -1,7 +1,8 @@
 import test_tabs { BrowserTab, css, open_tab, wait }
 import ../rules/vials { Minutes, Sample }
 import ../steps {
-  cells, click_each, example_order, flag_titles, go_to, open_with, order, run_of, slots_of, specks,
+  cells, click_each, example_order, flag_titles, go_to, one_tray, open_with, order, review_tray,
+  specks, verdicts,
 }
 
 with test_tabs
@@ -62,7 +63,7 @@ test "a rerun isn't started from readings that another tab has changed meanwhile
 }
 
 test "a tray with no blank or standard has a rerun, once she says that it has been run" {
-  tab = open_with(run_of([Sample { name: "Lake", portions: 2 }], [:sample(1)]))
+  tab = open_with(one_tray([Sample { name: "Lake", portions: 2 }], "S1"))
   go_to(tab, "Results")
   expect not tab.is_visible("Plan the rerun")
   tab.click("This tray has been run")
@@ -86,7 +87,7 @@ test "a tray that has been run has no rerun while a blank or a standard is unrea
 
 test "a faint sample that's rerun for residue isn't trusted until a blank has been read as clean" {
   glaze = Sample { name: "Glaze", signal: :faint, portions: 2 }
-  tab = open_with(run_of([glaze], [:blank, :standard(:a), :sample(1), :standard(:a)]))
+  tab = open_with(one_tray([glaze], "o A S1 A"))
   go_to(tab, "Results")
   tab.click("Residue at 1")
   ask_for_rerun(tab, [])
@@ -95,15 +96,15 @@ test "a faint sample that's rerun for residue isn't trusted until a blank has be
   go_to(tab, "Results")
   tab.click("Passed at 2")
   tab.click("Passed at 4")
-  expect tab.texts(css(".verdict")) == ["Waiting"]
+  expect verdicts(tab) == ["Waiting"]
   tab.click("Clean at 1")
-  expect tab.texts(css(".verdict")) == ["Trusted"]
+  expect verdicts(tab) == ["Trusted"]
   tab.click("Residue at 1")
-  expect tab.texts(css(".verdict")) == ["In doubt"]
+  expect verdicts(tab) == ["In doubt"]
 }
 
 test "a rerun that won't fit points to filling the next tray" {
-  tab = open_with(run_of(specks(List.filled(6, 2)), slots_of("S1 S2 S3 S4 S5 S6"), size: 8))
+  tab = open_with(one_tray(specks(List.filled(6, 2)), "S1 S2 S3 S4 S5 S6", size: 8))
   go_to(tab, "Results")
   tab.click("This tray has been run")
   tab.click("Plan the rerun")
@@ -112,7 +113,7 @@ test "a rerun that won't fit points to filling the next tray" {
 
 // S1 keeps for this long, and S2 is stable. Each has two portions.
 fn open_with_a_perishable(keeps_for: Minutes, line: Str) -> BrowserTab {
-  open_with(run_of([Sample { name: "Lake", portions: 2, keeps_for }] + specks([2]), slots_of(line)))
+  open_with(one_tray([Sample { name: "Lake", portions: 2, keeps_for }] + specks([2]), line))
 }
 
 test "a rerun leaves out a sample that's late even alone, which keeps its portion and stays Due" {
@@ -149,7 +150,7 @@ test "a sample that was late, but is in time alone, has its rerun" {
 
 test "two samples that are each in time alone share a rerun, which flags the one that's late" {
   lake = Sample { name: "Lake", portions: 2, keeps_for: 20 }
-  tab = open_with(run_of([lake, lake], slots_of("A S1 S2 A")))
+  tab = open_with(one_tray([lake, lake], "A S1 S2 A"))
   click_each(tab, "Results", ["Passed at 1", "Failed at 4"])
   expect tab.texts(css(".second-chance p")) == ["Can be measured again: S1 Lake; S2 Lake."]
   click_each(tab, "Results", ["Plan the rerun", "Start"])
@@ -157,12 +158,12 @@ test "two samples that are each in time alone share a rerun, which flags the one
 }
 
 test "a sample that's waiting on an earlier tray has no second chance until that result fails" {
-  tab = open_with(run_of(specks([3, 2]), slots_of("A S1 A")))
+  tab = open_with(one_tray(specks([3, 2]), "A S1 A"))
   click_each(tab, "Results", ["This tray has been run", "Start the next tray", "Start"])
   click_each(tab, "Tray", ["Load Standard A", "Load S1 Speck", "Load S2 Speck", "Load Standard A"])
   click_each(tab, "Results", ["Passed at 1", "Failed at 4"])
   expect tab.texts(css(".second-chance p")) == ["Can be measured again: S2 Speck."]
-  tab.type("Results of", "Tray 1")
+  review_tray(tab, 1)
   tab.click("Failed at 1")
   tab.type("Results of", "Tray 2 (current)")
   expect tab.texts(css(".second-chance p")) == ["Can be measured again: S1 Speck; S2 Speck."]

@@ -1,4 +1,5 @@
 import test_tabs { BrowserTab, css, open_tab }
+import ../rules/job { Job }
 import ../rules/run { Run }
 import ../rules/sketches { tray_of }
 import ../steps { open_with }
@@ -34,5 +35,5 @@ test "the lanes show where each rule is kept" {
 }
 
 test "no stretch is free of residue until a blank has run" {
-  expect lane(open_with(Run("", tray_of("AfAofA"))), 1) == "-✕-#✓="
+  expect lane(open_with(Job(Run("", tray_of("AfAofA")))), 1) == "-✕-#✓="
 }
