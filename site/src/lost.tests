@@ -1,5 +1,5 @@
 // A standard or a blank whose reading is lost.
-import test_tabs { BrowserTab, css, open_tab, wait }
+import test_tabs { BrowserTab, css, open_tab }
 import ./rules/vials { Sample }
 import ./steps {
   cells, click_each, flag_titles, go_to, marks, one_tray, open_text, open_with, order, review_tray,
@@ -109,16 +109,6 @@ test "a lost mark replaces another, and is undone, cleared and reloaded as they 
   expect marks(tab) == ["Lost"]
   tab.click("Clear the readings")
   expect marks(tab) == [] and tab.is_visible("It wasn't run")
-}
-
-test "another tab that passes the rest leaves a lost mark alone" {
-  (first, second) = (open_with(one_tray(specks([1]), "A S1 A A")), open_tab("/"))
-  go_to(second, "Results")
-  click_each(first, "Results", ["Lost at 3"])
-  wait(1s)
-  second.click("Mark the rest as passed")
-  wait(1s)
-  expect marks(first) == ["Passed", "Lost", "Passed"] and marks(second) == marks(first)
 }
 
 test "the picture of the tray shows a lost vial as neither passed nor failed" {

@@ -58,6 +58,13 @@ pub fn pass_and_go_on(tab: BrowserTab) {
   click_each(tab, "Results", ["Mark the rest as passed", "Start the next tray", "Start"])
 }
 
+// Tray 1 is A, S1, A, and has been run with no readings. Tray 2 is empty.
+pub fn open_with_an_unread_tray() -> BrowserTab {
+  tab = open_with(one_tray(specks([2]), "A S1 A"))
+  click_each(tab, "Results", ["This tray has been run", "Start the next tray", "Start"])
+  tab
+}
+
 pub fn review_tray(tab: BrowserTab, number: Int) {
   go_to(tab, "Results")
   tab.type("Results of", "Tray {number}")

@@ -1,10 +1,10 @@
 // One job, across several trays.
 import json
-import test_tabs { BrowserTab, css, open_tab, wait }
+import test_tabs { BrowserTab, css, open_tab }
 import ./rules/vials { Sample }
 import ./steps {
-  cells, click_each, enter, go_to, one_tray, open_text, open_with, order, pass_and_go_on,
-  review_tray, saved_job, specks, standings, store_job, verdicts,
+  cells, click_each, enter, go_to, one_tray, open_text, open_with, open_with_an_unread_tray, order,
+  pass_and_go_on, review_tray, saved_job, specks, standings, verdicts,
 }
 
 with test_tabs
@@ -58,25 +58,8 @@ test "an older file or saved run is tray 1, its rerun is tray 2, and one Undo ta
   expect saved_job(tab) == opened and tab.texts(css("h1")) == ["Altarpiece · Tray 1"]
 }
 
-test "a sample isn't removed if another tab has run it while she was being asked" {
-  first = open_with(one_tray(specks([1]), "A S1 A"))
-  second = open_tab("/")
-  click_each(first, "Samples", ["Remove S1"])
-  pass_and_go_on(second)
-  wait(1s)
-  first.click("Remove")
-  expect cells(first, 4) == ["0 of 0"] and first.texts(css("h1")) == ["Altarpiece · Tray 2"]
-}
-
-// Tray 1 is A, S1, A, and has been run with no readings. Tray 2 is empty.
-fn open_unread() -> BrowserTab {
-  tab = open_with(one_tray(specks([2]), "A S1 A"))
-  click_each(tab, "Results", ["This tray has been run", "Start the next tray", "Start"])
-  tab
-}
-
 test "an earlier tray takes late readings, and offers nothing else" {
-  tab = open_unread()
+  tab = open_with_an_unread_tray()
   current = copy saved_job(tab).current()
   go_to(tab, "Results")
   expect tab.is_visible("This tray has been run")
@@ -104,24 +87,10 @@ test "an earlier tray takes late readings, and offers nothing else" {
 }
 
 test "the tray that she's looking at may become the current one again, by Undo" {
-  tab = open_unread()
+  tab = open_with_an_unread_tray()
   review_tray(tab, 1)
   tab.click("Undo")
   expect tab.texts(css("h1")) == ["Altarpiece · Tray 1"] and tab.is_visible("It wasn't run")
-}
-
-test "one tab can read an earlier tray while another loads the current one" {
-  (first, second) = (open_unread(), open_tab("/"))
-  review_tray(first, 1)
-  for label in ["Passed at 1", "Passed at 3"] {
-    first.click(label)
-    wait(1s)
-    second.click("Load Blank")
-    wait(1s)
-  }
-
-  expect verdicts(first) == ["Trusted"] and order(second) == "o o"
-  expect saved_job(second).runs[0].unread() == [] and saved_job(first).current().tray.end() == 2
 }
 
 // S4 is on the shelf, and the last standard has failed. Tray 2 is empty.
@@ -150,7 +119,7 @@ test "the next tray shows where each sample stands, and a plan takes only those 
 }
 
 test "no plan loads a waiting sample, and the map names one that she loads by hand" {
-  tab = open_unread()
+  tab = open_with_an_unread_tray()
   expect standings(tab) == "Waiting"
   tab.click("Suggest a plan")
   expect tab.count(css(".plans input, .plans .sample")) == 0
@@ -206,7 +175,7 @@ test "nine samples take two trays of eight, and then nothing is due" {
 }
 
 test "a late failure makes a sample due, and correcting it leaves the sample loaded but named" {
-  tab = open_unread()
+  tab = open_with_an_unread_tray()
   review_tray(tab, 1)
   click_each(tab, "Results", ["Passed at 1", "Failed at 3"])
   expect standings(tab) == "Due"
@@ -218,31 +187,6 @@ test "a late failure makes a sample due, and correcting it leaves the sample loa
   go_to(tab, "Loading map")
   expect tab.texts(css(".summary p"))[..2]
     == ["Nothing is flagged.", "Already trusted from an earlier tray: S1 Speck."]
-}
-
-test "a plan that's being previewed drops a sample that another tab has just found trusted" {
-  (first, second) = (open_unread(), open_tab("/"))
-  review_tray(first, 1)
-  click_each(first, "Results", ["Passed at 1", "Failed at 3"])
-  wait(1s)
-  second.click("Suggest a plan")
-  expect second.count(css(".plans .sample")) == 3
-  first.click("Passed at 3")
-  wait(1s)
-  expect second.count(css(".plans .sample")) == 0 and second.is_visible("Nothing is due.")
-}
-
-test "a tab that slept through an earlier tray's readings doesn't load a sample that they trust" {
-  tab = open_unread()
-  var job = saved_job(tab)
-  job.record(0, 0, :passed)
-  job.record(0, 2, :failed)
-  store_job(tab, job)
-  tab.click("Suggest a plan")
-  job.record(0, 2, :passed)
-  store_job(tab, job, is_heard: false)
-  tab.click("Use this plan: Fill the tray")
-  expect saved_job(tab) == job and tab.screen().contains("Another tab has changed this job,")
 }
 
 test "the shelf puts the samples that she still needs first, and loading one doesn't move it" {

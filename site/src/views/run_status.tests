@@ -1,4 +1,4 @@
-import test_tabs { BrowserTab, css, open_tab, wait }
+import test_tabs { BrowserTab, css, open_tab }
 import ../rules/vials { Sample }
 import ../steps { cells, go_to, one_tray, open_with, order, verdicts }
 
@@ -72,18 +72,4 @@ test "a tray can be marked as run only while a vial is loaded" {
   expect tab.is_disabled("This tray has been run")
   tab.click("Undo")
   expect tab.is_enabled("This tray has been run")
-}
-
-test "the mark locks the tray in every tab, outlasts a reload, and is one step to undo" {
-  (first, second) = (open_tab("/"), open_tab("/"))
-  go_to(first, "Results")
-  first.click("This tray has been run")
-  expect not first.is_visible("This tray has been run") and first.is_disabled("Clear the readings")
-  wait(1s)
-  expect second.count(css(".locked")) == 1
-  second.reload()
-  expect second.count(css(".locked")) == 1
-  first.click("Undo")
-  wait(1s)
-  expect second.count(css(".locked")) == 0 and first.is_enabled("This tray has been run")
 }

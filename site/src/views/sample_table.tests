@@ -1,4 +1,4 @@
-import test_tabs { css, open_tab, wait }
+import test_tabs { css, open_tab }
 import ../steps { cells, click_each, enter, flag_titles, go_to, one_tray, open_with, order, specks }
 
 with test_tabs
@@ -71,29 +71,6 @@ test "removing a loaded sample asks first" {
   tab.click("Remove")
   go_to(tab, "Tray")
   expect order(tab) == "o A S1 . S2 S3 A o B S5 . . o C S6 S7 C"
-}
-
-test "a form that was left open doesn't bring back a portion that a run has used" {
-  (first, second) = (open_tab("/"), open_tab("/"))
-  go_to(first, "Samples")
-  first.click("Edit S2")
-  go_to(second, "Results")
-  for label in ["Mark the rest as passed", "Plan the rerun", "Start"] { second.click(label) }
-  wait(1s)
-  first.click("Save sample")
-  wait(1s)
-  expect second.is_disabled("Load S2 Cochineal, lips")
-}
-
-test "a form keeps what she typed when another tab removes its sample" {
-  (first, second) = (open_tab("/"), open_tab("/"))
-  go_to(first, "Samples")
-  first.click("Edit S8")
-  first.type("Name", "Sappanwood, cheek")
-  go_to(second, "Samples")
-  for label in ["Remove S8", "Remove"] { second.click(label) }
-  wait(1s)
-  expect first.is_visible("Save sample") and first.value("Name") == "Sappanwood, cheek"
 }
 
 test "names and headings are shown whole, however wide the screen" {

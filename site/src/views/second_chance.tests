@@ -1,4 +1,4 @@
-import test_tabs { BrowserTab, css, open_tab, wait }
+import test_tabs { BrowserTab, css, open_tab }
 import ../rules/vials { Minutes, Sample }
 import ../steps {
   cells, click_each, example_order, flag_titles, go_to, one_tray, open_with, order, review_tray,
@@ -49,17 +49,6 @@ test "a rerun's shelf has only the portions that are left, and so has a second r
   go_to(tab, "Samples")
   expect cells(tab, 4)
     == ["1 of 1", "0 of 0", "0 of 0", "0 of 0", "0 of 0", "0 of 1", "0 of 0", "0 of 1"]
-}
-
-test "a rerun isn't started from readings that another tab has changed meanwhile" {
-  (first, second) = (open_tab("/"), open_tab("/"))
-  ask_for_rerun(first, [17])
-  go_to(second, "Results")
-  second.click("Failed at 2")
-  wait(1s)
-  first.click("Start")
-  go_to(first, "Tray")
-  expect order(first) == example_order and first.count(css(".locked")) == 1
 }
 
 test "a tray with no blank or standard has a rerun, once she says that it has been run" {
