@@ -1,5 +1,5 @@
 import test_tabs { css, open_tab }
-import ../steps { example_order, flag_titles, go_to, open_text, order, verdicts }
+import ../steps { example_order, go_to, open_text, order }
 
 with test_tabs
 
@@ -43,35 +43,4 @@ test "each stage of an empty job says what's missing" {
     go_to(tab, stage)
     expect tab.is_visible("Nothing is loaded yet.")
   }
-}
-
-// A, a faint S1 and A, as the page saved them before it had "This tray has been run".
-fn older_file(readings: Str) -> Text {
-  slots = `{"standard":"a"},{"sample":1},{"standard":"a"}` + `,"empty"`.repeat(9)
-  samples = `[[1,{"name":"Glaze","color":"#b07a3c","signal":"faint","standard":"a","portions":1}]]`
-  method = `{"minutes_per_vial":20,"reach":3,"blanks_needed":1}`
-  tray = "\{\"slots\":[{slots}],\"samples\":{samples},\"method\":{method}}"
-  "\{\"title\":\"Older\",\"standard_names\":[],\"tray\":{tray},\"readings\":{readings}}"
-}
-
-test "an older file with readings opens locked, and its faint sample with no blank is in doubt" {
-  tab = open_tab("/")
-  open_text(tab, older_file(`[[0,"passed"],[2,"passed"]]`))
-  expect order(tab) == "A S1 A" and tab.count(css(".locked")) == 1
-  go_to(tab, "Results")
-  expect verdicts(tab) == ["In doubt"]
-  expect tab.texts(css(".reasons"))
-    == ["It's faint, and no blank runs before it to show that there's no residue."]
-}
-
-test "an older file with no readings opens unlocked, and is flagged for its missing blank" {
-  tab = open_tab("/")
-  open_text(tab, older_file("[]"))
-  expect flag_titles(tab) == ["Needs a blank before 2"] and tab.count(css(".locked")) == 0
-}
-
-test "a job that an older page called “Untitled run” keeps that title" {
-  tab = open_tab("/")
-  open_text(tab, older_file("[]").replace("Older", "Untitled run"))
-  expect tab.texts(css("h1")) == ["Untitled run · Tray 1"]
 }

@@ -1,6 +1,6 @@
 import test_tabs { BrowserTab, css, open_tab }
 import ../rules/vials { Sample }
-import ../steps { cells, go_to, one_tray, open_with, order, verdicts }
+import ../steps { cells, enter, example_order, go_to, one_tray, open_with, order, verdicts }
 
 with test_tabs
 
@@ -72,4 +72,49 @@ test "a tray can be marked as run only while a vial is loaded" {
   expect tab.is_disabled("This tray has been run")
   tab.click("Undo")
   expect tab.is_enabled("This tray has been run")
+}
+
+test "the tray can't be changed under its readings" {
+  tab = open_tab("/")
+  go_to(tab, "Results")
+  tab.double_click("Passed at 2")
+  go_to(tab, "Tray")
+  tab.click("Load Blank")
+  tab.click("Put a blank in 4")
+  expect order(tab) == example_order and tab.count(css(".locked")) == 1
+  go_to(tab, "Results")
+  tab.click("It wasn't run")
+  tab.click("Unlock")
+  go_to(tab, "Tray")
+  tab.click("Load Blank")
+  expect order(tab) == "{example_order} o" and tab.count(css(".locked")) == 0
+}
+
+test "nor can the samples or the method, which would change the verdicts" {
+  tab = open_tab("/")
+  go_to(tab, "Results")
+  tab.click("Mark the rest as passed")
+  judged = verdicts(tab)
+  go_to(tab, "Samples")
+  enter(tab, "Minutes for each vial", "1")
+  tab.click("Edit S2")
+  tab.type("Expected signal", "Ordinary")
+  tab.click("Save sample")
+  tab.click("Cancel")
+  tab.click("Remove S1")
+  tab.click("Remove")
+  expect tab.value("Minutes for each vial") == "20" and cells(tab, 2)[..2] == ["Strong", "Faint"]
+  go_to(tab, "Results")
+  expect verdicts(tab) == judged
+}
+
+test "a standard can still be renamed" {
+  tab = open_tab("/")
+  go_to(tab, "Results")
+  tab.click("Failed at 2")
+  go_to(tab, "Samples")
+  enter(tab, "Name of standard A", "Purpurin")
+  go_to(tab, "Results")
+  expect cells(tab, 2)[1].ends_with("Standard A (Purpurin)")
+  expect tab.attribute("Failed at 2", "aria-pressed") == "true"
 }

@@ -1,9 +1,6 @@
 import test_tabs { BrowserTab, css, open_tab }
 import ../rules/vials { Minutes, Sample }
-import ../steps {
-  cells, click_each, example_order, flag_titles, go_to, one_tray, open_with, order, review_tray,
-  specks, verdicts,
-}
+import ../steps { cells, click_each, example_order, flag_titles, go_to, one_tray, open_with, order, review_tray, specks, verdicts }
 
 with test_tabs
 
