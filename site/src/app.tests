@@ -41,7 +41,7 @@ test "every stage fits a phone" {
   }
 }
 
-test "so it does with the longest names, which may be codes that have no space to break at" {
+test "every stage fits a phone with the longest names, which may have no space to break at" {
   set_time_limit(120s)
   code = "NG1234_x7_"
   var tray = Tray(8)

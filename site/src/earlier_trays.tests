@@ -102,7 +102,7 @@ test "an earlier tray keeps the names that it ran with, and the report has the p
   expect cells(tab, 2) == ["Trusted"] and cells(tab, 3) == ["1"]
 }
 
-test "a mark on an earlier tray reaches the report, locks nothing, and is saved with the job" {
+test "a lost mark on an earlier tray reaches the report, locks nothing, and is saved with the job" {
   tab = open_with(one_tray(specks([1]), "A A S1 A"))
   click_each(tab, "Results", ["Passed at 1", "Passed at 4", "Start the next tray", "Start"])
   expect standings(tab) == "Waiting"

@@ -4,7 +4,11 @@ import test_tabs { BrowserTab, css, open_tab, role, wait }
 import ./example { example_run }
 import ./rules/job { Job }
 import ./rules/sketches { job_of }
-import ./steps { cells, click_each, example_order, go_to, marks, one_tray, open_text, open_with, open_with_an_unread_tray, order, pass_and_go_on, review_tray, saved_job, specks, store_job, verdicts }
+import ./steps {
+  cells, click_each, example_order, go_to, marks, one_tray, open_text, open_with,
+  open_with_an_unread_tray, order, pass_and_go_on, review_tray, saved_job, specks, store_job,
+  verdicts,
+}
 
 with test_tabs
 

@@ -44,7 +44,7 @@ test "a tray has verdicts from its first reading, and none before it's run or if
   expect_no_verdict(tab)
 }
 
-test "nor does its printout have any" {
+test "the printout of a tray that hasn't been run has no verdict" {
   tab = open_tab("/")
   go_to(tab, "Results")
   tab.set_printing(true)
@@ -89,7 +89,7 @@ test "a result that an unread standard could still clear waits, and its last por
   expect tab.count(css(".plans .sample")) == 0
 }
 
-test "that standard's reading then settles it" {
+test "a result that waits on a standard before a failure is settled by that standard's reading" {
   (mark, verdict, standing) = each(
     ("Passed at 3", "Trusted", "Trusted"),
     ("Failed at 3", "In doubt", "Due"),
@@ -135,7 +135,7 @@ test "a result turns from a lost standard to the next, until the mark is taken b
   expect verdicts(tab) == ["Waiting"] and marks(tab) == ["Passed", "Passed"]
 }
 
-test "it waits for that next run, whose failure is then the one reason for a rerun" {
+test "a result waits for the run after a lost standard, whose failure is then its one reason" {
   tab = open_with(one_tray(specks([2]), "A S1 A A"))
   click_each(tab, "Results", ["Passed at 1", "Lost at 3"])
   expect verdicts(tab) == ["Waiting"] and not tab.is_visible("Plan the rerun")
@@ -154,7 +154,7 @@ test "a lost blank costs a faint sample nothing if a later one was clean" {
   expect flag_titles(tab) == [] and tab.is_visible("Nothing is flagged")
 }
 
-test "a result with no other run within the count is in doubt, says why, and has a rerun" {
+test "a result whose lost standard has no stand-in is in doubt, says why, and has a rerun" {
   tab = open_with(one_tray(specks([2]), each("A S1 A", "A S1 A o o A")))
   click_each(tab, "Results", ["Lost at 3", "Mark the rest as passed"])
   reason = "Standard A's reading at 3 was lost, and no other on that side, within the count, can take its place."

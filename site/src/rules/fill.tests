@@ -98,7 +98,7 @@ test "forty samples leave none out that could follow the last vial" (seed: u32) 
   expect_the_rules_of_filling(tray, filled(tray))
 }
 
-test "and whatever could follow it is put there, if the search should miss it" (seed: u32) {
+test "a sample is appended just if some blanks and standards would let it follow" (seed: u32) {
   var plan = drawn_shelf(seed, 12, 8 + seed % 17)
   for id in 1..=12 {
     longer = appended(plan, id)
@@ -107,7 +107,7 @@ test "and whatever could follow it is put there, if the search should miss it" (
   }
 }
 
-test "a full-size tray that's partly loaded keeps its vials, and leaves none out either" (
+test "filling a partly loaded tray keeps its vials, and leaves out none that could follow" (
   seed: u32,
 ) {
   set_time_limit(5m)

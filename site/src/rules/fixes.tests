@@ -58,7 +58,10 @@ test "a fix clears its flag, keeps the samples in order and counts truly" (drawn
   for index in 0..flags_of(tray).size { expect_a_true_fix(tray, index) }
 }
 
-test "so does the fix for one flag of each kind on a full-size tray" (seed: u32, pick: u8) {
+test "on a full-size tray, a fix of each kind clears its flag and counts truly" (
+  seed: u32,
+  pick: u8,
+) {
   tray = drawn_tray(seed)
   found = flags_of(tray)
   for problem in Problem.all {

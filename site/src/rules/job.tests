@@ -33,7 +33,7 @@ test "a file is refused whole if any of its trays would be" {
   expect json.try_decode<Job>(file_of(runs)) is none
 }
 
-test "or if it has no tray, an earlier one that wasn't run, or a result without its sample" {
+test "a file is refused if it has no tray, an earlier one not run, or a result without its sample" {
   job = job_of(["AmA|+ x", ""])
   (first, second) = (json.encode(job.runs[0]), json.encode(job.runs[1]))
   expect json.try_decode<Job>(file_of([])) is none

@@ -30,7 +30,7 @@ test "the blank opens the run if it would cost a standard anywhere else" {
   expect planned(tray_of("AfA", reach: 1), :keep_order) == "oAfA"
 }
 
-test "but not if that would make a sample late" {
+test "the blank doesn't open the run if that would make a sample late" {
   expect planned(tray_of("AmmpAfA"), :keep_order) == "AmmpAofA"
 }
 

@@ -22,11 +22,11 @@ test "a result waits for an unread standard or blank whose pass would stop the d
   expect verdicts("AmAAA", "+ ? x") == "waiting" and verdicts("ooAfA", "x + +") == "waiting"
 }
 
-test "it doesn't wait if a nearer one has failed, or if the unread one is of another kind" {
+test "a result doesn't wait for a standard beyond a failure, or for a vial of another kind" {
   expect verdicts("AmAAA", "+ x x") == "doubtful" and verdicts("AmBoA", "+   x") == "doubtful"
 }
 
-test "a result that's in doubt anyway still has such a failure among its reasons" {
+test "a failure that could yet be cleared is among the reasons of a result that's in doubt anyway" {
   expect verdicts("AmAA", "x  x") == "doubtful"
   expect readings_against(tray_of("AmAA"), readings_of("x  x"), 1) == [0, 3]
 }
@@ -64,13 +64,13 @@ test "a result that relied on a lost standard turns to the next run on the same 
   expect verdicts("AmAAA", "+ ??+") == "trusted"
 }
 
-test "it's in doubt if there's no such run, whatever has passed on the other side" {
+test "a lost standard with no other run on its side casts doubt, whatever passed on the other" {
   expect verdicts("AAmA", each("++ ?", "   ?")) == "doubtful"
   expect verdicts("AmAA", each("? ++", "+ ??")) == "doubtful"
   expect verdicts("AmABB", "+ ?++") == "doubtful"
 }
 
-test "or if that run is beyond the count, in which a lost vial keeps its place" {
+test "no run beyond the count stands in for a lost standard, and a lost vial adds to the count" {
   expect verdicts("AmAoA", "+ ??+") == "trusted" and verdicts("AmA..oA", "+ ?  ?+") == "trusted"
   expect verdicts("AmAooA", each("+ ???+", "+ ?")) == "doubtful"
   expect verdicts("AooAmA", each("+??? +", "   ? +")) == "doubtful"

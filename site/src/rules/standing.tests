@@ -32,11 +32,11 @@ test "the shelf offers a sample only if it has a portion and isn't loaded" {
   expect due_samples(Job(Run("", tray_of("", portions: 0)))).is_empty()
 }
 
-test "nor does it offer one that's trusted or waiting" {
+test "the shelf offers no sample that's trusted or waiting" {
   expect due_samples(job_of(["AmABtBoAfA|+ +   x+ +", "p"])) == [1, 2, 6]
 }
 
-test "it offers them by number, whatever their order in a file" {
+test "the shelf offers the Due samples by number, whatever their order in a file" {
   var tray = Tray(8)
   for id in [10, 2, 7] { tray.set_sample(id, Sample { name: "Speck" }) }
   expect due_samples(Job(Run("", tray))) == [2, 7, 10]
@@ -48,7 +48,7 @@ test "the shelf lists the Due and Loaded samples together by number, and then th
     == "3 due, 5 loaded, 6 due, 1 trusted, 2 spent, 4 waiting"
 }
 
-test "that's so whatever their order in a file" {
+test "the shelf's order doesn't depend on the samples' order in a file" {
   var tray = Tray(8)
   for id in [10, 3, 2, 1] {
     tray.set_sample(id, Sample { name: "Speck", portions: 1 - id % 2 })

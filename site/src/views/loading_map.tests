@@ -29,7 +29,7 @@ test "a printout has the title and the map, and no buttons" {
   expect not tab.is_visible("Print") and not tab.is_visible("Undo")
 }
 
-test "the download has the order and the results" {
+test "the map's download has the order and the results" {
   tab = open_tab("/")
   go_to(tab, "Results")
   tab.click("Failed at 2")
@@ -57,7 +57,7 @@ test "the map names just the Due samples that are left off, and has no such line
   expect left_off(tab) == []
 }
 
-test "it names no sample that's waiting or has no portion, nor a Due one that ran on this tray" {
+test "the map doesn't call a sample left off if it's waiting, has no portion or ran on this tray" {
   tab = open_with(one_tray(specks([2, 2, 0, 1]), "A S1 A"))
   click_each(tab, "Results", ["This tray has been run", "Start the next tray", "Start"])
   click_each(tab, "Tray", ["Load S2 Speck"])

@@ -90,7 +90,7 @@ test "the tray can't be changed under its readings" {
   expect order(tab) == "{example_order} o" and tab.count(css(".locked")) == 0
 }
 
-test "nor can the samples or the method, which would change the verdicts" {
+test "a run tray's samples and method can't be changed, since that would change its verdicts" {
   tab = open_tab("/")
   go_to(tab, "Results")
   tab.click("Mark the rest as passed")
@@ -108,7 +108,7 @@ test "nor can the samples or the method, which would change the verdicts" {
   expect verdicts(tab) == judged
 }
 
-test "a standard can still be renamed" {
+test "a standard can be renamed once its tray has been run" {
   tab = open_tab("/")
   go_to(tab, "Results")
   tab.click("Failed at 2")

@@ -1,6 +1,9 @@
 import test_tabs { BrowserTab, css, open_tab }
 import ../rules/vials { Minutes, Sample }
-import ../steps { cells, click_each, example_order, flag_titles, go_to, one_tray, open_with, order, review_tray, specks, verdicts }
+import ../steps {
+  cells, click_each, example_order, flag_titles, go_to, one_tray, open_with, order, review_tray,
+  specks, verdicts,
+}
 
 with test_tabs
 
@@ -113,14 +116,14 @@ test "a rerun leaves out a sample that's late even alone, which keeps its portio
   expect cells(tab, 2) == ["Due", "Loaded"] and cells(tab, 3) == ["1", "1"]
 }
 
-test "no rerun can be started for just such a sample" {
+test "no rerun can be started if every doubtful sample is late even alone" {
   tab = open_with_a_perishable(10, each("A S1 S2 A", "A S1 A"))
   click_each(tab, "Results", ["Mark the rest as passed"])
   expect tab.texts(css(".second-chance p")) == ["Late even alone on a tray: S1 Lake."]
   expect tab.is_disabled("Plan the rerun")
 }
 
-test "one that has no portion left is named only for that" {
+test "a sample that's late even alone and has no portion left is named only as having none" {
   tab = open_with_a_perishable(10, "A S1 S1 A")
   click_each(tab, "Results", ["Mark the rest as passed"])
   expect tab.texts(css(".second-chance p")) == ["No portion is left of: S1 Lake."]
