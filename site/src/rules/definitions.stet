@@ -37,6 +37,13 @@ pub spec fn is_reached_within(tray: Tray, at: Int, minutes: Int) -> Bool {
   distance(tray, 0, at) * tray.method.minutes_per_vial <= minutes
 }
 
+// The two trays differ only in what's loaded.
+pub spec fn is_layout_of(plan: Tray, tray: Tray) -> Bool {
+  identical(plan.samples, tray.samples)
+    and plan.method == tray.method
+    and plan.slots.size == tray.slots.size
+}
+
 // What the instrument measures in these positions, in order.
 pub spec fn vials_in(slots: [Slot]) -> [Slot] { slots.filter(slot => slot != :empty) }
 

@@ -1,8 +1,8 @@
 // Fills a tray with as many of the samples that are due as it can take with no flag.
-import ./definitions { distance, has_standard_before }
+import ./definitions { distance, has_standard_before, is_layout_of }
 import ./flags {
-  Problem, blank_before, blanks_owed, breaks_rule, flags_of, is_late_even_alone, standard_before,
-  vials_from,
+  blank_before, blanks_owed, breaks_a_rule, breaks_no_rule, breaks_rule, has_no_flag,
+  is_late_even_alone, no_layout_reaches_it_in_time, standard_before, vials_from,
 }
 import ./job { Job }
 import ./plans { plan_for, plan_with }
@@ -16,26 +16,13 @@ part proofs/fill
 // Each due sample is on the plan, or else in one of these lists.
 pub data Filling { plan: Tray, left_for_later: List<Int>, late_even_alone: List<Int> }
 
-spec fn is_sound(tray: Tray) -> Bool {
-  every at in 0..tray.slots.size {
-    every problem: Problem { not breaks_rule(tray, at, problem) }
-  }
-}
-
-// The two trays differ only in what's loaded.
-spec fn is_layout_of(plan: Tray, tray: Tray) -> Bool {
-  identical(plan.samples, tray.samples)
-    and plan.method == tray.method
-    and plan.slots.size == tray.slots.size
-}
-
 // `longer` begins with the plan, and has this sample somewhere after that, with no flag.
 spec fn goes_on_to(plan: Tray, longer: Tray, id: Int, at: Int) -> Bool {
   is_layout_of(longer, plan)
     and longer.slots[..plan.end()] == plan.slots[..plan.end()]
     and plan.end() <= at < longer.slots.size
     and longer.slots[at] == :sample(id)
-    and every problem: Problem { not breaks_rule(longer, at, problem) }
+    and not breaks_a_rule(longer, at)
 }
 
 spec fn could_follow(plan: Tray, id: Int) -> Bool {
@@ -70,7 +57,10 @@ pub fn filling_for(job: Job) -> Filling? {
 fn fill(tray: Tray, due: [Int]) -> Filling? {
   proved require every id in due { tray.loaded(id) == 0 and tray.portions_left(id) > 0 }
   proved require every id: Int { due.count_of(id) <= 1 }
-  claim if result is some(found) { adds_only(tray, found.plan, due) and is_sound(found.plan) }
+  claim if result is some(found) {
+    adds_only(tray, found.plan, due) and breaks_no_rule(found.plan)
+  }
+
   claim if result is some(found) {
     every id in due {
       found.plan.loaded(id) == 1 or not could_follow(found.plan, id)
@@ -105,17 +95,10 @@ fn fill(tray: Tray, due: [Int]) -> Filling? {
   Filling { left_for_later: wanted.filter(id => plan.loaded(id) == 0), late_even_alone, plan }
 }
 
-// The harm would be to tell her that a sample can't be measured, when some layout would do.
-pub proof fn no_layout_reaches_it_in_time(tray: Tray, plan: Tray, id: Int, at: Int) {
-  require is_late_even_alone(tray, id) and is_layout_of(plan, tray)
-  require 0 <= at < plan.slots.size and plan.slots[at] == :sample(id)
-  claim any problem: Problem { breaks_rule(plan, at, problem) }
-}
-
 // What "Reorder" gives with these samples too, if that has no flag.
 fn reordered(tray: Tray, ids: [Int]) -> Tray? {
   claim if result is some(plan) {
-    is_sound(plan)
+    breaks_no_rule(plan)
       and is_layout_of(plan, tray)
       and every id: Int { plan.loaded(id) == tray.loaded(id) + ids.count_of(id) }
   }
@@ -133,26 +116,19 @@ fn reordered(tray: Tray, ids: [Int]) -> Tray? {
     found is some(plan) and every at in 0..plan.slots.size { plan.slots[at] is not :sample(_) }
   }
 
-  if_sound(found)
-}
-
-fn if_sound(take plan: Tray?) -> Tray? {
-  claim (result is not none) == (old plan is some(tray) and is_sound(tray))
-  claim result is none or identical(result, old plan)
-
-  if plan is some(tray) and flags_of(tray).first() is none { plan } else { none }
+  if found is some(plan) and has_no_flag(plan) { found } else { none }
 }
 
 // A new layout may make room for a sample that was passed over, so this goes round until none fits.
 fn topped_up(take plan: Tray, wanted: [Int]) -> Tray {
-  proved require is_sound(plan)
-  claim is_sound(result) and adds_only(old plan, result, wanted)
+  proved require breaks_no_rule(plan)
+  claim breaks_no_rule(result) and adds_only(old plan, result, wanted)
   claim every id in wanted { result.loaded(id) > 0 or not could_follow(result, id) }
 
   loop {
     var has_grown = false, passed_over = List<Sample>()
     for index, id in wanted {
-      invariant is_sound(plan) and adds_only(old plan, plan, wanted)
+      invariant breaks_no_rule(plan) and adds_only(old plan, plan, wanted)
       invariant has_grown or every tried in wanted[..index] {
         plan.loaded(tried) > 0 or not could_follow(plan, tried)
       }
@@ -170,9 +146,9 @@ fn topped_up(take plan: Tray, wanted: [Int]) -> Tray {
 fn squeezed_in(plan: Tray, id: Int, edit passed_over: List<Sample>) -> Tray? {
   sample = try plan.samples.get(id)
   if passed_over.any(other => is_as_easy(other, than: sample)) { return none }
-  found = if_sound(plan_with(plan, id))
-  if found is none { passed_over.push(sample) }
-  found
+  if plan_with(plan, id) is some(found) and has_no_flag(found) { return found }
+  passed_over.push(sample)
+  none
 }
 
 fn is_as_easy(sample: Sample, than: Sample) -> Bool {
@@ -184,7 +160,7 @@ fn is_as_easy(sample: Sample, than: Sample) -> Bool {
 fn appended(plan: Tray, id: Int) -> Tray? {
   claim if result is none { not could_follow(plan, id) }
   claim if result is some(longer) {
-    is_sound(longer) and is_layout_of(longer, plan) and every other: Int {
+    breaks_no_rule(longer) and is_layout_of(longer, plan) and every other: Int {
       longer.loaded(other) == plan.loaded(other) + Int(other == id)
     }
   }
@@ -214,7 +190,8 @@ fn appended(plan: Tray, id: Int) -> Tray? {
     panic("it fits, and has a portion")
   }
 
-  if_sound(longer) else panic("it has its blanks and standards, and is in time")
+  if not has_no_flag(longer) { panic("it has its blanks and standards, and is in time") }
+  longer
 }
 
 // Whether there's room and time after the last vial for this sample, and room for its standard.

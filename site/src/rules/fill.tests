@@ -1,4 +1,5 @@
 import random
+import ./flags { flags_of }
 import ./full_size { drawn_tray }
 import ./sketches { empty_tray_for, sketch_of, tray_of }
 import ./vials { Letter, Method, Minutes, Signal, TraySize }

@@ -1,6 +1,7 @@
 // Finds everything that would spoil a sample's measurement.
 import ./definitions {
-  has_blank_before, has_standard_after, has_standard_before, is_reached_within, is_washed_before,
+  has_blank_before, has_standard_after, has_standard_before, is_layout_of, is_reached_within,
+  is_washed_before,
 }
 import ./tray { Tray }
 import ./vials { Letter }
@@ -21,6 +22,14 @@ pub spec fn breaks_rule(tray: Tray, at: Int, problem: Problem) -> Bool {
     :no_standard_after => not has_standard_after(tray, at, sample.standard)
     :degraded => sample.keeps_for is some(limit) and not is_reached_within(tray, at, limit)
   }
+}
+
+pub spec fn breaks_a_rule(tray: Tray, at: Int) -> Bool {
+  any problem: Problem { breaks_rule(tray, at, problem) }
+}
+
+pub spec fn breaks_no_rule(tray: Tray) -> Bool {
+  every at in 0..tray.slots.size { not breaks_a_rule(tray, at) }
 }
 
 // Every sample has its standard on both sides, and every faint one has its blanks.
@@ -45,6 +54,12 @@ pub fn flags_of(tray: Tray) -> List<Flag> {
   }
 
   found
+}
+
+pub fn has_no_flag(tray: Tray) -> Bool {
+  claim result == breaks_no_rule(tray)
+
+  flags_of(tray).first() is none
 }
 
 pub fn flags_at(tray: Tray, at: Int) -> List<Flag> {
@@ -83,6 +98,13 @@ pub fn is_late_even_alone(tray: Tray, id: Int) -> Bool {
   sample = tray.samples.get(id) else return false
   wait = (1 + Int(sample.signal == :faint)) * tray.method.minutes_per_vial
   sample.keeps_for is some(limit) and wait > limit
+}
+
+// The harm would be to tell her that a sample can't be measured, when some layout would do.
+pub proof fn no_layout_reaches_it_in_time(tray: Tray, plan: Tray, id: Int, at: Int) {
+  require is_late_even_alone(tray, id) and is_layout_of(plan, tray)
+  require 0 <= at < plan.slots.size and plan.slots[at] == :sample(id)
+  claim breaks_a_rule(plan, at)
 }
 
 pub fn last_strong_before(tray: Tray, at: Int) -> Int? {

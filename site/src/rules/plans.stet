@@ -1,5 +1,5 @@
 // Suggests a layout for the whole tray. The search is a quick one, and may miss a shorter layout.
-import ./definitions { adding_controls_moves_no_sample, only_adds_controls }
+import ./definitions { adding_controls_moves_no_sample, is_layout_of, only_adds_controls }
 import ./flags { breaks_rule, has_every_control, has_problem }
 import ./tray { Tray, slide }
 import ./vials { Slot, max_positions }
@@ -15,14 +15,11 @@ const search_rounds = 3
 pub fn plan_for(tray: Tray, approach: Approach, extra: [Slot] = []) -> Tray? {
   require extra.all(vial => vial is :sample(_))
   claim if result is some(plan) {
-    identical(plan.samples, tray.samples)
-      and every id: Int { plan.loaded(id) == tray.loaded(id) + count_of(extra, id) }
+    every id: Int { plan.loaded(id) == tray.loaded(id) + count_of(extra, id) }
   }
 
   // It's judged by the lab's own method, which it can't relax.
-  claim if result is some(plan) {
-    has_every_control(plan) and plan.method == tray.method and plan.slots.size == tray.slots.size
-  }
+  claim if result is some(plan) { is_layout_of(plan, tray) and has_every_control(plan) }
 
   // "Keep my order" keeps every vial that she loaded, her own blanks and standards too.
   claim if approach == :keep_order and result is some(plan) {
@@ -59,9 +56,7 @@ pub fn plan_for(tray: Tray, approach: Approach, extra: [Slot] = []) -> Tray? {
 // The tray with one more vial, wherever that costs least. It's much quicker than reordering.
 pub fn plan_with(tray: Tray, id: Int) -> Tray? {
   claim if result is some(plan) {
-    identical(plan.samples, tray.samples)
-      and plan.method == tray.method
-      and plan.slots.size == tray.slots.size
+    is_layout_of(plan, tray)
       and every other: Int { plan.loaded(other) == tray.loaded(other) + Int(other == id) }
   }
 
@@ -74,9 +69,7 @@ pub fn plan_with(tray: Tray, id: Int) -> Tray? {
 fn laid_out(tray: Tray, sequence: [Slot]) -> Tray? {
   proved require not sequence.has(:empty)
   claim if result is some(plan) {
-    identical(plan.samples, tray.samples)
-      and plan.method == tray.method
-      and plan.slots.size == tray.slots.size
+    is_layout_of(plan, tray)
       and has_every_control(plan)
       and only_adds_controls(sequence, plan.vials())
       and plan.sample_vials() == sequence.filter(slot => slot is :sample(_))

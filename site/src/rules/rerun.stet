@@ -1,5 +1,7 @@
 // Plans a second run, for the samples that the first left without a result to trust.
-import ./flags { Problem, breaks_rule, flags_of, has_every_control, is_late_even_alone }
+import ./flags {
+  breaks_a_rule, breaks_no_rule, flags_of, has_every_control, has_no_flag, is_late_even_alone,
+}
 import ./job { Job }
 import ./plans { plan_for }
 import ./standing { has_only_doubt, spared_by }
@@ -60,11 +62,7 @@ fn needs_repeating(job: Job, id: Int) -> Bool {
 
 // None of these vials breaks a rule, wherever the tray has one.
 spec fn are_safe_on(tray: Tray, vials: [Slot]) -> Bool {
-  every at in 0..tray.slots.size {
-    every problem: Problem {
-      not (vials.has(tray.slots[at]) and breaks_rule(tray, at, problem))
-    }
-  }
+  every at in 0..tray.slots.size { not (vials.has(tray.slots[at]) and breaks_a_rule(tray, at)) }
 }
 
 // A fresh tray, with one vial of each repeatable sample. It's none if no layout is found that has
@@ -87,9 +85,7 @@ pub fn rerun_of(job: Job) -> Tray? {
 
   // The harm would be a second chance that's worse than the first. If these samples had no flag
   // then, they have a rerun with none, however tight the room and the time.
-  claim if are_safe_on(tray, repeats(job)) {
-    result is some(next) and are_safe_on(next, next.slots)
-  }
+  claim if are_safe_on(tray, repeats(job)) { result is some(next) and breaks_no_rule(next) }
 
   (emptied, extra) = (job.current().tray.after_run(), repeats(job))
   prove emptied.sample_vials().is_empty()
@@ -99,7 +95,7 @@ pub fn rerun_of(job: Job) -> Tray? {
 
   // A new layout is usually shorter, but the search can miss an order as good as the first run's.
   kept = in_the_same_places(job.current().tray, extra)
-  mended = if is_flagged(kept) { plan_for(kept, :keep_order) } else { some(kept) }
+  mended = if has_no_flag(kept) { some(kept) } else { plan_for(kept, :keep_order) }
   less_flagged(plan_for(emptied, :reorder, extra), mended)
 }
 
@@ -117,21 +113,15 @@ spec fn opens_with(tray: Tray, id: Int, at: Int) -> Bool {
 // that a rerun takes has a layout in which it isn't flagged.
 pub proof fn a_rerun_takes_only_what_could_be_trusted(job: Job, id: Int, alone: Tray, at: Int) {
   require alone.holds_the_rest_of(job.current().tray) and opens_with(alone, id, at)
-  claim if rerun_of(job) returns some(next) { next.loaded(id) == 0 or not is_flagged_at(alone, at) }
-}
-
-fn is_flagged(tray: Tray) -> Bool {
-  claim result == not are_safe_on(tray, tray.slots)
-
-  flags_of(tray).first() is not none
+  claim if rerun_of(job) returns some(next) { next.loaded(id) == 0 or not breaks_a_rule(alone, at) }
 }
 
 // A tie goes to the first.
 fn less_flagged(take first: Tray?, take second: Tray?) -> Tray? {
   claim identical(result, old first) or identical(result, old second)
   claim (result is none) == (old first is none and old second is none)
-  claim if old second is some(other) and are_safe_on(other, other.slots) {
-    result is some(best) and are_safe_on(best, best.slots)
+  claim if old second is some(other) and breaks_no_rule(other) {
+    result is some(best) and breaks_no_rule(best)
   }
 
   a = first else return second
@@ -147,7 +137,7 @@ fn in_the_same_places(tray: Tray, vials: [Slot]) -> Tray {
 
   claim result.holds_the_rest_of(tray)
   claim every id: Int { result.loaded(id) == Int(vials.has(:sample(id))) }
-  claim if are_safe_on(tray, vials) { are_safe_on(result, result.slots) }
+  claim if are_safe_on(tray, vials) { breaks_no_rule(result) }
 
   var slots = List<Slot>()
   for at, slot in tray.slots {
@@ -164,7 +154,7 @@ fn in_the_same_places(tray: Tray, vials: [Slot]) -> Tray {
   next.refill(slots) catch _ { panic("each of these samples has a portion left") }
   prove next.slots == slots and only_takes_out_samples(tray.slots, next.slots)
   prove every at in 0..slots.size {
-    if is_flagged_at(next, at) { is_flagged_at(tray, at) }
+    if breaks_a_rule(next, at) { breaks_a_rule(tray, at) }
   } by {
     taking_out_samples_flags_no_other(tray, next, at)
   }

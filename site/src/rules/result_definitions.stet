@@ -2,7 +2,7 @@
 // results.stet does the work, and each function there is proved to agree with its namesake here.
 // `at` is a sample's position, and `other` is that of a vial which may bear on its result.
 import ./definitions { distance }
-import ./flags { Problem, breaks_rule }
+import ./flags { breaks_a_rule }
 import ./results { Readings, Verdict }
 import ./tray { Tray }
 import ./vials { Letter }
@@ -23,8 +23,7 @@ pub spec fn verdict_on(tray: Tray, readings: Readings, at: Int) -> Verdict {
 }
 
 pub spec fn is_in_doubt(tray: Tray, readings: Readings, at: Int) -> Bool {
-  was_flagged = any problem: Problem { breaks_rule(tray, at, problem) }
-  was_flagged or any other in 0..tray.slots.size { casts_doubt(tray, readings, other, at) }
+  breaks_a_rule(tray, at) or any other in 0..tray.slots.size { casts_doubt(tray, readings, other, at) }
 }
 
 // This reading puts the result in doubt, however the unread vials turn out.

@@ -2,7 +2,8 @@
 // result_definitions.stet has the rules that this is proved to follow.
 import ./definitions { distance }
 import ./flags {
-  Problem, blank_before, breaks_rule, has_problem, standard_after, standard_before, vials_from,
+  Problem, blank_before, breaks_a_rule, breaks_rule, has_problem, standard_after, standard_before,
+  vials_from,
 }
 import ./result_definitions as defined
 import ./tray { Tray }
@@ -56,7 +57,7 @@ pub fn verdict_if_run(tray: Tray, readings: Readings, at: Int) -> Verdict? {
   // Or to spend paint on a rerun for a lost reading, when nothing failed and its checks have
   // passed.
   claim if tray.sample_at(at) is some(sample) and result == :doubtful {
-    (any problem: Problem { breaks_rule(tray, at, problem) })
+    breaks_a_rule(tray, at)
       or (any other in 0..tray.slots.size { readings.get(other) == :failed })
       or not defined.is_vouched_for(tray, readings, at, sample.standard)
       or (sample.signal == :faint and not defined.follows_a_clean_blank(tray, readings, at))

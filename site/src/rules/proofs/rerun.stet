@@ -7,14 +7,10 @@ spec fn only_takes_out_samples(before: [Slot], after: [Slot]) -> Bool {
   }
 }
 
-spec fn is_flagged_at(tray: Tray, at: Int) -> Bool {
-  any problem: Problem { breaks_rule(tray, at, problem) }
-}
-
 proof fn taking_out_samples_flags_no_other(tray: Tray, next: Tray, at: Int) {
   require next.holds_the_rest_of(tray) and only_takes_out_samples(tray.slots, next.slots)
   require 0 <= at < tray.slots.size
 
   // It may be another flag, since carryover becomes the lack of a blank once its source is gone.
-  claim if is_flagged_at(next, at) { is_flagged_at(tray, at) }
+  claim if breaks_a_rule(next, at) { breaks_a_rule(tray, at) }
 }

@@ -10,7 +10,6 @@ pub proof fn with_nothing_lost_only_flags_and_failures_cast_doubt(
 ) {
   require every other: Int { readings.get(other) != :lost }
 
-  spec was_flagged = any problem: Problem { breaks_rule(tray, at, problem) }
   spec has_failure = any other in 0..tray.slots.size {
     defined.failure_must_reach(tray, readings, other, at)
   }
@@ -21,7 +20,7 @@ pub proof fn with_nothing_lost_only_flags_and_failures_cast_doubt(
 
   claim if verdict_if_run(tray, readings, at) returns some(verdict) {
     verdict
-      == if was_flagged or has_failure {
+      == if breaks_a_rule(tray, at) or has_failure {
         Verdict.doubtful
       } else if lacks_reading {
         Verdict.waiting
