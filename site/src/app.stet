@@ -18,7 +18,7 @@ import ./views/sample_table { SampleTable }
 import ./views/unreadable { UnreadableNotice }
 import ./words
 
-// Any other question could be answered after the run that it's about has gone.
+// Any other question could be answered after the job that it's about has gone.
 claim never uses dialog.confirm except [bench.confirm]
 
 // Paint that was measured never counts as unmeasured unless she has said yes.

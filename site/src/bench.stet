@@ -18,8 +18,16 @@ var chosen: Int? = none
 var chosen_tray: Int? = none
 var outside_changes = 0
 
-live store =
-  storage.slot("run", Job(example_run()), area: :unsent, on.outside_change: note_outside_change())
+// This dates from when a job was one run. Every browser has its saved job under it, so under any
+// other key the page would find nothing, and show the example.
+const storage_key = "run"
+
+live store = storage.slot(
+  storage_key,
+  Job(example_run()),
+  area: :unsent,
+  on.outside_change: note_outside_change(),
+)
 
 // Undo would erase another tab's work, so the history is forgotten when one makes a change.
 fn note_outside_change() {
@@ -29,7 +37,8 @@ fn note_outside_change() {
 
 pub live job = @store.value
 pub live run = @job.current()
-pub live tray_number = @job.runs.size
+pub live tray_number = @job.last() + 1
+pub live tray_count = @job.runs.size
 pub live is_unreadable = @store.is_unreadable
 pub live tray = @run.tray
 pub live flags = flags_of(@tray)
@@ -60,7 +69,7 @@ pub fn review_current() { @chosen_tray = none }
 // The saved text that couldn't be read. If another tab has saved since, the slot has set it aside.
 pub fn unreadable_text() -> Text? {
   @store.read_again()
-  Storage.get(:unsent, if @is_unreadable { "run" } else { "run.unread" })
+  Storage.get(:unsent, if @is_unreadable { storage_key } else { "{storage_key}.unread" })
 }
 
 // A tab that was frozen hasn't heard what the others saved. This shows her the newer job, if there
@@ -164,7 +173,8 @@ pub fn mark_as_run() { change(it => it.mark_as_run()) }
 
 pub fn mark_as_not_run() { change(it => it.mark_as_not_run()) }
 
-pub fn open(other: Job) {
+// The other may be an unrelated job, or this one with a further tray.
+pub fn replace_job(other: Job) {
   take_step(it => it = other) catch refusal { return tell(refusal) }
   (@chosen, @chosen_tray) = (none, none)
 }

@@ -163,5 +163,5 @@ pub fn Job.with_rerun(self) -> Job? {
 
   run = @current()
   rerun = try rerun_of(self)
-  Job { runs: @runs + [run.followed_by(run.title, rerun)] }
+  Job { runs: @runs + [run.with_the_same_standards(run.title, rerun)] }
 }

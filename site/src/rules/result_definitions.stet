@@ -23,7 +23,8 @@ pub spec fn verdict_on(tray: Tray, readings: Readings, at: Int) -> Verdict {
 }
 
 pub spec fn is_in_doubt(tray: Tray, readings: Readings, at: Int) -> Bool {
-  breaks_a_rule(tray, at) or any other in 0..tray.slots.size { casts_doubt(tray, readings, other, at) }
+  breaks_a_rule(tray, at)
+    or any other in 0..tray.slots.size { casts_doubt(tray, readings, other, at) }
 }
 
 // This reading puts the result in doubt, however the unread vials turn out.

@@ -21,8 +21,8 @@ pub Run is Json
 
 pub fn Run.new(title: Str, take tray: Tray) -> Run { Run { title, tray } }
 
-// Another run in the same lab, which has the same standards.
-pub fn Run.followed_by(self, title: Str, take tray: Tray) -> Run {
+// Another run in the same lab, for this job or a new one.
+pub fn Run.with_the_same_standards(self, title: Str, take tray: Tray) -> Run {
   claim not result.has_been_run()
 
   Run { title, standard_names: @standard_names, tray, is_marked_as_run: false }
@@ -34,7 +34,7 @@ pub fn Run.next_tray(self) -> Run {
   claim result.title == @title and identical(result.standard_names, @standard_names)
   claim not result.has_been_run()
 
-  @followed_by(@title, @tray.after_run())
+  @with_the_same_standards(@title, @tray.after_run())
 }
 
 pub fn Run.has_been_run(self) -> Bool {

@@ -1,10 +1,10 @@
 import icons { Icon }
 import ../bench
 import ../words
-import ./run_menu { RunMenu }
+import ./job_menu { JobMenu }
 
 pub view Masthead(on.open) {
-  out_of = if bench.is_reviewing_earlier { " of {bench.tray_number}" } else { "" }
+  out_of = if bench.is_reviewing_earlier { " of {bench.tray_count}" } else { "" }
 
   <header>
     <hgroup>
@@ -34,7 +34,7 @@ pub view Masthead(on.open) {
       >
         <Icon name={icons.redo_2}/>
       </button>
-      <RunMenu on.open={on.open()}/>
+      <JobMenu on.open={on.open()}/>
     </div>
   </header>
 }

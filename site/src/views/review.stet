@@ -35,7 +35,7 @@ pub view Review(on.next_tray) {
       if not bench.is_reviewing_earlier { <SecondChance on.rerun={on.next_tray()}/> }
     </section>
     <section class="stack">
-      if bench.tray_number > 1 { <TrayChooser/> }
+      if bench.tray_count > 1 { <TrayChooser/> }
       if bench.is_reviewing_earlier {
         <p class="card hint no-print">
           "This is an earlier tray, so only its readings can change. "
@@ -120,13 +120,13 @@ view Readings() {
         "contents" => <span class="named">
           <Vial tray={@tray} slot={slot}/>{line.contents}
         </span>
-        else => <Outcome line={line}/>
+        else => <ResultCell line={line}/>
       }
     }
   </data_table.Table>
 }
 
-view Outcome(line: Line) {
+view ResultCell(line: Line) {
   at = line.position - 1
 
   if @verdicts[at] is some(verdict) {

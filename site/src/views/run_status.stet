@@ -7,7 +7,7 @@ pub view RunStatus(on.next_tray) {
 
     detail = "Tray {bench.tray_number} stays in the job, under Results. The next starts empty, with the portions that this one didn't use."
     if await bench.confirm("Start the next tray?", detail, "Start") {
-      bench.open(bench.job.with_next_tray())
+      bench.replace_job(bench.job.with_next_tray())
       await on.next_tray()
     }
   }

@@ -15,7 +15,7 @@ pub view SecondChance(on.rerun) {
     )
     detail = "Tray {bench.tray_number} stays in the job, under Results. Each time limit starts again, so prepare fresh vials, and don't reuse the old ones."
     if await bench.confirm("Start the rerun?", detail, "Start") {
-      bench.open(next)
+      bench.replace_job(next)
       await on.rerun()
     }
   }

@@ -13,7 +13,7 @@ import ../rules/tray { Tray }
 fn empty_job() -> Job {
   var tray = Tray(bench.tray.slots.size)
   tray.method = bench.tray.method
-  Job(bench.run.followed_by("Untitled job", tray))
+  Job(bench.run.with_the_same_standards("Untitled job", tray))
 }
 
 fn save_file() {
@@ -21,14 +21,14 @@ fn save_file() {
 }
 
 // The buttons that start, open and save a job.
-pub view RunMenu(on.open) {
+pub view JobMenu(on.open) {
   action switch_to(other: Job) {
     skip if running
 
     detail = "It takes the place of “{bench.run.title}”, so save that first if you want to keep it."
     is_untouched = bench.job == Job(example_run())
     if is_untouched or await bench.confirm("Open “{other.current().title}”?", detail, "Replace") {
-      bench.open(other)
+      bench.replace_job(other)
       await on.open()
     }
   }
