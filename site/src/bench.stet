@@ -101,26 +101,11 @@ fn take_step(make: fn(edit Job) fails Refusal) fails Refusal {
   @store.set(next)
 }
 
-pub fn change(make: fn(edit Job)) {
-  take_step(it => make(edit it)) catch refusal { tell(refusal) }
-}
-
-pub fn change_tray(make: fn(edit Tray) fails Refusal) fails Refusal {
-  var next = copy @tray
-  make(edit next)
-  take_step(it => it.set_tray(next))
-}
-
 pub fn tell(refusal: Refusal) { toasts.show(words.refusal_reason(refusal)) }
 
-// Asks about the job as it stands, so a yes doesn't count if another tab has changed it meanwhile.
-pub fn confirm(title: Str, detail: Str, accept: Str, is_destructive: Bool = false) -> Bool {
-  seen = snapshot()
-  if not await dialog.confirm(title, detail, accept, is_destructive: is_destructive) {
-    return false
-  }
-
-  check_unchanged(seen) catch refusal {
+// If the work is refused, this tells her why and returns false. So do the two that follow.
+fn attempt(work: fn() fails Refusal) -> ignorable Bool {
+  work() catch refusal {
     tell(refusal)
     return false
   }
@@ -128,37 +113,48 @@ pub fn confirm(title: Str, detail: Str, accept: Str, is_destructive: Bool = fals
   true
 }
 
+pub fn change(make: fn(edit Job) fails Refusal) -> ignorable Bool { attempt(() => take_step(make)) }
+
+pub fn change_tray(make: fn(edit Tray) fails Refusal) -> ignorable Bool {
+  attempt(() => change_tray_or_fail(make))
+}
+
+// This is for a form that shows the refusal itself.
+pub fn change_tray_or_fail(make: fn(edit Tray) fails Refusal) fails Refusal {
+  var next = copy @tray
+  make(edit next)
+  take_step(it => it.set_tray(next))
+}
+
+// Asks about the job as it stands, so a yes doesn't count if another tab has changed it meanwhile.
+pub fn confirm(title: Str, detail: Str, accept: Str, is_destructive: Bool = false) -> Bool {
+  seen = snapshot()
+  is_accepted = await dialog.confirm(title, detail, accept, is_destructive: is_destructive)
+  is_accepted and attempt(() => check_unchanged(seen))
+}
+
 pub fn load(vial: Slot, at: Int) {
   var landing = at
-  change_tray(it => landing = it.insert(at, vial)) catch refusal { return tell(refusal) }
-  @chosen = landing + 1
+  if change_tray(it => landing = it.insert(at, vial)) { @chosen = landing + 1 }
 }
 
 pub fn load_next(vial: Slot) { load(vial, @next_place) }
 
 pub fn move(from: Int, to: Int) {
   if @tray.slots[from] == :empty or not (0 <= to < @tray.slots.size) { return }
-  change_tray(it => it.move(from, to)) catch refusal { return tell(refusal) }
-  @chosen = to
+  if change_tray(it => it.move(from, to)) { @chosen = to }
 }
 
-pub fn take_out(at: Int) {
-  change_tray(it => it.take_out(at)) catch refusal { tell(refusal) }
-}
+pub fn take_out(at: Int) { change_tray(it => it.take_out(at)) }
 
-pub fn insert(insertion: Insertion) {
-  change_tray(it => insertion.apply(edit it)) catch refusal { tell(refusal) }
-}
+pub fn insert(insertion: Insertion) { change_tray(it => insertion.apply(edit it)) }
 
 pub fn adopt(plan: Tray, seen: Snapshot) {
-  check_unchanged(seen) catch refusal { return tell(refusal) }
-  take_step(it => it.set_tray(plan)) catch refusal { return tell(refusal) }
-  @chosen = none
+  if attempt(() => check_unchanged(seen)) and change(it => it.set_tray(plan)) { @chosen = none }
 }
 
 pub fn unload() {
-  change_tray(it => it.unload()) catch refusal { return tell(refusal) }
-  @chosen = none
+  if change_tray(it => it.unload()) { @chosen = none }
 }
 
 pub fn record(at: Int, reading: Reading?) { change(it => it.record(@reviewed_index, at, reading)) }
@@ -175,18 +171,17 @@ pub fn mark_as_not_run() { change(it => it.mark_as_not_run()) }
 
 // The other may be an unrelated job, or this one with a further tray.
 pub fn replace_job(other: Job) {
-  take_step(it => it = other) catch refusal { return tell(refusal) }
-  (@chosen, @chosen_tray) = (none, none)
+  if change(it => it = other) { (@chosen, @chosen_tray) = (none, none) }
 }
 
 pub fn step_back() {
-  catch_up() catch refusal { return tell(refusal) }
+  if not attempt(() => catch_up()) { return }
   var shown = copy @job
   if @history.undo(edit shown) { @store.set(shown) }
 }
 
 pub fn step_forward() {
-  catch_up() catch refusal { return tell(refusal) }
+  if not attempt(() => catch_up()) { return }
   var shown = copy @job
   if @history.redo(edit shown) { @store.set(shown) }
 }

@@ -3,13 +3,9 @@ import ../bench
 import ../rules/vials { Letter, Method, TraySize }
 import ./vial { Vial }
 
-fn set_method(method: Method) {
-  bench.change_tray(it => it.method = method) catch refusal { bench.tell(refusal) }
-}
+fn set_method(method: Method) { bench.change_tray(it => it.method = method) }
 
-fn resize(size: TraySize) {
-  bench.change_tray(it => it.resize(size)) catch refusal { bench.tell(refusal) }
-}
+fn resize(size: TraySize) { bench.change_tray(it => it.resize(size)) }
 
 fn set_title(typed: Str) {
   title = unicode.trim(typed)

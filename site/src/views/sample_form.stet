@@ -32,7 +32,9 @@ pub view SampleForm(id: Int?, sample: Sample, on.close) {
       keeps_for: @keeps_for,
     }
 
-    bench.change_tray(it => it.set_sample(id else it.next_sample_id(), edited)) catch refusal {
+    bench.change_tray_or_fail(
+      it => it.set_sample(id else it.next_sample_id(), edited)
+    ) catch refusal {
       return complain(words.refusal_reason(refusal))
     }
 

@@ -42,7 +42,7 @@ action remove(row: SampleRow) {
   vials = row.loaded.with_noun("vial", "vials")
   detail = if row.loaded == 0 { "" } else { "This also takes {vials} out of the tray." }
   if await bench.confirm("Remove {row.name}?", detail, "Remove", is_destructive: true) {
-    bench.change_tray(it => it.remove_sample(row.id)) catch refusal { bench.tell(refusal) }
+    bench.change_tray(it => it.remove_sample(row.id))
   }
 }
 
