@@ -4,9 +4,35 @@ import ./rules/job { Job }
 import ./rules/run { Run }
 import ./rules/tray { Tray }
 import ./rules/vials { Letter, Sample, Signal }
-import ./steps { go_to, open_with }
+import ./steps { cells, click_each, go_to, open_with, order }
 
 with test_tabs
+
+test "the README's first job runs as shown" {
+  tab = open_tab("/")
+  for label in ["New", "An empty job"] { tab.click(label) }
+  for (name, signal) in [("Madder", "Strong"), ("Cochineal", "Faint")] {
+    tab.click("Add a sample")
+    tab.type("Name", name)
+    tab.type("Portions", "2")
+    tab.type("Expected signal", signal)
+    tab.click("Save sample")
+  }
+
+  click_each(tab, "Tray", ["Suggest a plan", "Use this plan: Fill the tray"])
+  expect order(tab) == "o A S2 S1 A"
+  go_to(tab, "Loading map")
+  expect tab.is_visible("Nothing is flagged.") and tab.is_visible("Print")
+  click_each(tab, "Results", ["Residue at 1", "Mark the rest as passed"])
+  expect tab.is_enabled("Plan the rerun")
+  go_to(tab, "Report")
+  expect cells(tab, 1)[0].ends_with("S1 Madder") and cells(tab, 1)[1].ends_with("S2 Cochineal")
+  expect cells(tab, 2) == ["Trusted", "Due"] and cells(tab, 3) == ["1", "1"]
+  expect cells(tab, 4) == [
+    "Tray 1, position 4: Trusted.",
+    "Tray 1, position 3: In doubt. The blank at 1 showed residue.",
+  ]
+}
 
 test "the example's mistakes are flagged and explained" {
   tab = open_tab("/")
