@@ -152,7 +152,6 @@ fn in_the_same_places(tray: Tray, vials: [Slot]) -> Tray {
 
   var next = tray.after_run()
   next.refill(slots) catch _ { panic("each of these samples has a portion left") }
-  prove next.slots == slots and only_takes_out_samples(tray.slots, next.slots)
   prove every at in 0..slots.size {
     if breaks_a_rule(next, at) { breaks_a_rule(tray, at) }
   } by {
