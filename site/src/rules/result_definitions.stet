@@ -1,5 +1,5 @@
 // The rules on results, in the plainest words that the prover can read. None of this is built.
-// results.stet does the work, and each function there is proved to agree with its namesake here.
+// results.stet does the work. A function there that has a namesake here is proved to agree with it.
 // `at` is a sample's position, and `other` is that of a vial which may bear on its result.
 import ./definitions { distance }
 import ./flags { breaks_a_rule }
